@@ -1,0 +1,15 @@
+# Notes
+
+## Open questions about the spec
+- **What form do the "random numbers" take?** We take a `random.Rng`, which the run advances. A seed then repeats a run exactly, and the numbers can't be out of range.
+- **What is the "consistency score"?** We give the chance, from 0 to 1, that rounds with honest errors would differ as much as these did (the tail of chi-squared).
+- **May the grid change in the rounds that count?** We take it that it may not, since they would then be learning it. The sharing of points among cells does go on adapting.
+- **Is a box with a flat, reversed or infinite side allowed?** We refuse it, since no point can be drawn evenly from inside it.
+
+## Rules that must always hold
+1. My function is never called more often than my budget allows.
+2. No part of my box is ever given up on: it always has some chance of being sampled.
+3. What was seen while the grid was being learned never counts in my answer.
+4. If my function gives NaN or an infinity, it isn't called again, and I'm told the point.
+5. My function is only called inside my box.
+6. The standard error is honest, and I'm told when the rounds disagree.
