@@ -1,0 +1,45 @@
+// One side of the box, cut into bins. Each bin is sampled equally often, so points are densest
+// where the bins are narrowest.
+
+pub type Axis {
+  // Bin i runs from edges[i] to edges[i + 1].
+  pub readonly edges: List<F64>,
+
+  // The first and last numbers that are strictly between the axis's ends.
+  inner_low: F64,
+  inner_high: F64,
+}
+
+// Where a point fell along an axis.
+pub data Spot { coordinate: F64, bin: Int, bin_width: F64 }
+
+// Returns none unless the edges are in order, and span a finite width with a number inside it.
+pub fn Axis.from_edges(take edges: List<F64>) -> Axis? {
+  low = try edges.first()
+  high = try edges.last()
+  inner_low = low.nextafter(high)
+  inner_high = high.nextafter(low)
+  if not ((high - low).is_finite() and low < inner_low <= inner_high < high) { return none }
+  for i in 1..edges.size {
+    if not (edges[i - 1] <= edges[i]) { return none }
+  }
+
+  Axis { edges, inner_low, inner_high }
+}
+
+pub fn Axis.low(self) -> F64 { @edges[0] }
+pub fn Axis.high(self) -> F64 { @edges[@edges.size - 1] }
+pub fn Axis.bins(self) -> Int { @edges.size - 1 }
+
+// Finds the spot that has this share of the axis's samples below it, where 0 <= share <= 1.
+pub inline fn Axis.locate(self, share: F64) -> Spot {
+  position = share * F64(@bins())
+  bin = position.to_int_clamped(0, @bins() - 1)  // A share of 1 belongs to the last bin.
+  bin_width = @edges[bin + 1] - @edges[bin]
+  coordinate = @edges[bin] + (position - F64(bin)) * bin_width
+
+  // Rounding can land on an end, where a function such as 1 / sqrt(1 - x) is infinite although its
+  // integral isn't.
+  inside = if coordinate >= @inner_low { min(coordinate, @inner_high) } else { @inner_low }
+  Spot { coordinate: inside, bin, bin_width }
+}

@@ -1,0 +1,32 @@
+fn axis_of(take edges: List<F64>) -> Axis { Axis.from_edges(edges) else panic("bad edges") }
+
+test "each bin gets an equal share of the samples" {
+  axis = axis_of([-2.0, 0.0, 1.0, 2.0, 10.0])
+  expect axis.locate(0.125) == Spot { coordinate: -1.0, bin: 0, bin_width: 2.0 }
+  expect axis.locate(0.5) == Spot { coordinate: 1.0, bin: 2, bin_width: 1.0 }
+  expect axis.locate(0.875) == Spot { coordinate: 6.0, bin: 3, bin_width: 8.0 }
+}
+
+test "the ends themselves are never sampled" {
+  axis = axis_of([1.0, 2.0])
+  expect axis.locate(0.0).coordinate == 1.0 + F64.epsilon()
+  expect axis.locate(1.0).coordinate == 2.0 - F64.epsilon()
+}
+
+test "edges that don't span a finite width in order are refused" {
+  (nan, infinity, largest) = (F64.nan(), F64.infinity(), F64.max_value())
+  refused: List<List<F64>> = [
+    [],
+    [1.0],
+    [1.0, 1.0],
+    [1.0, 0.0],
+    [0.0, 0.6, 0.4, 1.0],
+    [0.0, nan, 1.0],
+    [nan, 1.0],
+    [0.0, infinity],
+    [-largest, largest],
+    [1.0, 1.0 + F64.epsilon()],
+  ]
+
+  for edges in refused { expect Axis.from_edges(edges) is none }
+}

@@ -1,0 +1,61 @@
+// The box, with each of its axes cut into bins.
+
+import ./axis { Axis }
+import ./wide { Wide }
+
+pub type Grid { axes: List<Axis> }
+
+pub type BadBox = no_axes | bad_axis(Int)
+
+pub BadBox is Shown {
+  fn text(self) -> Text {
+    match self {
+      :no_axes => "the box has no axes"
+      :bad_axis(index) => "axis {index} has to run from low to high, over a finite width"
+    }
+  }
+}
+
+// Returns the grid that samples a box evenly. The box has a (low, high) pair for each axis.
+pub fn Grid.uniform(box: [(F64, F64)]) -> Grid fails BadBox {
+  if box.is_empty() { fail :no_axes }
+
+  var axes = List<Axis>()
+  for index, (low, high) in box {
+    axes.push(Axis.from_edges([low, high]) else fail :bad_axis(index))
+  }
+
+  Grid { axes }
+}
+
+pub fn Grid.dimensions(self) -> Size { @axes.size }
+
+// A point in the box, and the bin that it's in on each axis.
+internal data Sample { point: List<F64>, bins: List<Int> }
+
+// Turns points of the unit cube into points of the box.
+internal type Mapping { grid: read Grid, bin_combinations: Wide }
+
+internal fn Grid.mapping(self) -> Mapping {
+  var bin_combinations = Wide.of(1.0)
+  for axis in @axes { bin_combinations = bin_combinations.times(F64(axis.bins())) }
+  Mapping { grid: self, bin_combinations }
+}
+
+internal fn Mapping.blank_sample(self) -> Sample {
+  Sample { point: List.filled(@grid.dimensions(), 0.0), bins: List.filled(@grid.dimensions(), 0) }
+}
+
+// Moves the sample to the image of a point in the unit cube. Returns its weight, which is one over
+// the density of samples there.
+internal fn Mapping.place(self, unit_point: [F64], edit sample: Sample) -> Wide {
+  var weight = @bin_combinations
+  for index, axis in @grid.axes {
+    spot = axis.locate(unit_point[index])
+    sample.point[index] = spot.coordinate
+    sample.bins[index] = spot.bin
+    weight = weight.times(spot.bin_width)
+  }
+
+  weight
+}
