@@ -1,0 +1,72 @@
+// The rules in NOTES.md, as a user of the package sees them.
+
+import random
+import vegas { BadBox, BudgetTooSmall, NotFinite, integrate }
+
+const square = [(0.0, 1.0); 2]
+
+test "it integrates x * y over a rectangle" {
+  var rng = random.new(1)
+  found = integrate(x => x[0] * x[1], [(0.0, 2.0), (-1.0, 3.0)], 10_000, edit rng)
+  expect found.integral.is_near(8.0, 4.0 * found.standard_error) and found.standard_error < 0.2
+}
+
+test "the function is never called more often than the budget allows" (budget: i8, seed: Int) {
+  var rng = random.new(seed), calls = 0
+  _ = integrate(x => {
+    calls += 1
+    x[0]
+  }, square, budget, edit rng) catch BudgetTooSmall(e) {
+    expect budget < e.needed and calls == 0
+    return
+  }
+
+  expect calls <= budget
+}
+
+test "a value that isn't finite stops the run, and its point is reported" {
+  bad = each(F64.nan(), F64.infinity(), -F64.infinity())
+  bad_call = each(1, 150, 400)
+  var rng = random.new(1), points = List<List<F64>>()
+  _ = integrate(x => {
+    points.push(x)
+    if points.size == bad_call { bad } else { x[0] }
+  }, square, 400, edit rng) catch NotFinite(e) {
+    expect points.size == bad_call and e.point == points[bad_call - 1]
+    expect e.value.bits() == bad.bits()
+    return
+  }
+
+  panic("the run should have stopped")
+}
+
+expect "{NotFinite { point: [0.5, 2.0], value: F64.nan() }}" == "the function gave NaN at [0.5, 2]"
+
+data Canceled {}
+
+test "the function's own failure stops the run" {
+  var rng = random.new(1), calls = 0
+  expect integrate(x => {
+    calls += 1
+    if calls == 70 { fail Canceled {} }
+    x[0]
+  }, square, 400, edit rng) fails Canceled {}
+
+  expect calls == 70
+}
+
+test "any box is refused, or sampled strictly inside" (low: F64, high: F64, seed: Int) {
+  var rng = random.new(seed)
+  _ = integrate(
+    x => {
+      expect low < x[1] < high
+      if x[1] < low / 2.0 + high / 2.0 { 0.5 } else { 0.0 }
+    },
+    [(0.0, 1.0), (low, high)],
+    200,
+    edit rng,
+  ) catch BadBox(e) {
+    expect e == :bad_axis(1)
+    expect not (low.nextafter(F64.infinity()) < high and (high - low).is_finite())
+  }
+}
