@@ -13,3 +13,8 @@
 4. If my function gives NaN or an infinity, it isn't called again, and I'm told the point.
 5. My function is only called inside my box.
 6. The standard error is honest, and I'm told when the rounds disagree.
+
+## Other rules
+- The box is checked before the budget, and both before the function is first called.
+- What's left of the budget after it's split evenly among the rounds isn't spent.
+- A round's standard error is never less than 64 epsilons of the size of what it added up, which allows for rounding.

@@ -5,12 +5,42 @@ pub module
 import random { Rng }
 import ./grid
 import ./sampling { sample_round }
+import ./summary { Summary, summarize }
 import ./tally
 
 pub type Grid = grid.Grid
 pub type BadBox = grid.BadBox
 pub type NotFinite = sampling.NotFinite
+pub type Overflow = summary.Overflow
 pub type Round = tally.Round
+pub type Verdict = summary.Verdict
+
+// It takes two rounds to tell whether they agree.
+pub type MeasuringRounds = Size where it >= 2
+
+// The budget is split evenly among all the rounds.
+pub data Options {
+  // The rounds that make up the estimate.
+  measuring_rounds: MeasuringRounds = 10,
+}
+
+pub data Estimate {
+  integral: F64,
+  standard_error: F64,
+
+  // The chance, from 0 to 1, that rounds with honest errors would differ as much as these did.
+  consistency: F64,
+
+  // This is :disagree if the consistency is under 0.01, and the error is then not to be trusted.
+  // It's :only_zeros if every round came to exactly 0, which may mean that a peak was missed.
+  verdict: Verdict,
+
+  // What each measuring round found. The integral is their mean.
+  rounds: List<Round>,
+
+  // How many times the function was called.
+  evaluations: Int,
+}
 
 // The budget doesn't allow two points in each round, so there could be no standard error.
 pub data BudgetTooSmall { needed: Int }
@@ -26,8 +56,19 @@ pub fn integrate<E>(
   box: [(F64, F64)],
   budget: Int,
   edit rng: Rng,
-) -> Round fails BadBox | BudgetTooSmall | NotFinite | E {
+  options: Options = Options {},
+) -> Estimate fails BadBox | BudgetTooSmall | NotFinite | Overflow | E {
   uniform = Grid.uniform(box)
-  if budget < 2 { fail BudgetTooSmall { needed: 2 } }
-  sample_round(f, uniform, budget, edit rng).round()
+  round_count = options.measuring_rounds
+  if budget < 2 * round_count { fail BudgetTooSmall { needed: 2 * round_count } }
+  round_size = budget / round_count
+
+  var rounds = List<Round>()
+  for _ in 0..options.measuring_rounds {
+    rounds.push(sample_round(f, uniform, round_size, edit rng).round())
+  }
+
+  Summary { integral, standard_error, consistency, verdict } = summarize(rounds)
+  evaluations = round_size * round_count
+  Estimate { integral, standard_error, consistency, verdict, rounds, evaluations }
 }

@@ -1,7 +1,7 @@
 // The rules in NOTES.md, as a user of the package sees them.
 
 import random
-import vegas { BadBox, BudgetTooSmall, NotFinite, integrate }
+import vegas { BadBox, BudgetTooSmall, NotFinite, Overflow, integrate }
 
 const square = [(0.0, 1.0); 2]
 
@@ -13,7 +13,7 @@ test "it integrates x * y over a rectangle" {
 
 test "the function is never called more often than the budget allows" (budget: i8, seed: Int) {
   var rng = random.new(seed), calls = 0
-  _ = integrate(x => {
+  found = integrate(x => {
     calls += 1
     x[0]
   }, square, budget, edit rng) catch BudgetTooSmall(e) {
@@ -21,7 +21,7 @@ test "the function is never called more often than the budget allows" (budget: i
     return
   }
 
-  expect calls <= budget
+  expect calls <= budget and calls == found.evaluations
 }
 
 test "a value that isn't finite stops the run, and its point is reported" {
@@ -69,4 +69,25 @@ test "any box is refused, or sampled strictly inside" (low: F64, high: F64, seed
     expect e == :bad_axis(1)
     expect not (low.nextafter(F64.infinity()) < high and (high - low).is_finite())
   }
+}
+
+test "a function that drifts from round to round is reported" {
+  var rng = random.new(1), calls = 0
+  found = integrate(x => {
+    calls += 1
+    x[0] + F64(calls) / 4_000.0
+  }, square, 4_000, edit rng)
+
+  expect found.verdict == :disagree and found.consistency < 1e-6
+}
+
+test "a peak that no point lands on isn't reported as agreement" {
+  var rng = random.new(1)
+  found = integrate(x => if x[0] < 1e-12 { 1e12 } else { 0.0 }, square, 1_000, edit rng)
+  expect found.verdict == :only_zeros and found.integral == 0.0
+}
+
+test "an integral that's too large for an F64 fails" {
+  var rng = random.new(1)
+  expect integrate(_ => 1e300, [(0.0, 1e10)], 1_000, edit rng) fails Overflow {}
 }

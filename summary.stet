@@ -1,0 +1,85 @@
+// Combines the rounds that count, and judges whether they agree.
+
+import math
+import ./tally { Round }
+
+// With `only_zeros`, every round came to exactly 0. That's all that can be seen of a peak that no
+// point landed on, so it isn't called agreement.
+pub type Verdict = agree | disagree | only_zeros
+
+pub data Summary { integral: F64, standard_error: F64, consistency: F64, verdict: Verdict }
+
+// A round's integral or its error is beyond the range of F64, although each value was finite.
+pub data Overflow {}
+
+pub Overflow is Shown {
+  fn text(self) -> Text { "the integral or its error is too large for an F64" }
+}
+
+// Rounds with honest errors score less than this in one run out of a hundred.
+const least_consistency = 0.01
+
+pub fn summarize(rounds: [Round]) -> Summary fails Overflow {
+  require rounds.size >= 2
+
+  var largest = 0.0
+  for round in rounds {
+    largest = max(largest, max(round.integral.abs(), round.standard_error))
+  }
+
+  if not largest.is_finite() { fail Overflow {} }
+  if largest == 0.0 {
+    return Summary { integral: 0.0, standard_error: 0.0, consistency: 1.0, verdict: :only_zeros }
+  }
+
+  // Scaling keeps the squares below in range.
+  scaled = rounds.map(round => Round {
+    integral: round.integral / largest,
+    standard_error: round.standard_error / largest,
+  })
+
+  // The rounds count equally. Weighting them by their errors would be biased, since a round that
+  // misses part of a peak comes out both too low and too sure of itself.
+  count = F64(rounds.size)
+  mean = math.exact_sum(scaled.map(round => round.integral)) / count
+
+  // A cell whose few points all miss a jump reports no variance, but the rounds still scatter.
+  reported = math.sum_of(scaled, round => round.standard_error.powi(2)) / count
+  scatter = math.sum_of(scaled, round => (round.integral - mean).powi(2)) / (count - 1.0)
+
+  consistency = chi_squared_tail(chi_squared(scaled), rounds.size - 1)
+  Summary {
+    integral: mean * largest,
+    standard_error: (max(reported, scatter) / count).sqrt() * largest,
+    consistency,
+    verdict: if consistency >= least_consistency { :agree } else { :disagree },
+  }
+}
+
+// How far the rounds are from the value that fits them best, each by its own error. Their numbers
+// have been scaled to at most 1.
+fn chi_squared(rounds: [Round]) -> F64 {
+  best_fit =
+    math.sum_of(rounds, round => round.integral * precision(round)) / math.sum_of(rounds, precision)
+
+  math.sum_of(rounds, round => (round.integral - best_fit).powi(2) * precision(round))
+}
+
+// A round that saw only zeros has an error of 0, so it's given the rounding error of the largest.
+fn precision(round: Round) -> F64 { 1.0 / max(round.standard_error, F64.epsilon()).powi(2) }
+
+// The chance that chi-squared with this many degrees of freedom is at least `value`. This is the
+// finite series of Abramowitz and Stegun 26.4.4 and 26.4.5, with each term worked out by its
+// logarithm so that it holds for many degrees.
+fn chi_squared_tail(value: F64, degrees: Int) -> F64 {
+  half = value / 2.0
+  if half == 0.0 { return 1.0 }
+
+  var tail = if degrees % 2 == 1 { half.sqrt().erfc() } else { 0.0 }
+  for twice_power in degrees % 2..degrees by 2 {
+    power = F64(twice_power) / 2.0
+    tail += (power * half.ln() - half - (power + 1.0).ln_gamma()).exp()
+  }
+
+  min(tail, 1.0)  // The sum can round to just over 1.
+}

@@ -1,0 +1,58 @@
+fn summary_of(rounds: [(F64, F64)]) -> Summary {
+  summarize(rounds.map(((integral, standard_error)) => Round { integral, standard_error }))
+}
+
+test "the tail of chi-squared matches the published critical values" {
+  (value, degrees, tail) = each(
+    (3.841, 1, 0.05),
+    (9.210, 2, 0.01),
+    (0.584, 3, 0.9),
+    (21.666, 9, 0.01),
+    (9.342, 10, 0.5),
+    (124.342, 100, 0.05),
+    (1074.679, 1000, 0.05),
+    (0.0, 4, 1.0),
+    (1e33, 9, 0.0),
+  )
+
+  expect chi_squared_tail(value, degrees).is_near(tail, 1e-4)
+}
+
+test "rounds count equally, whatever their errors and their scale" {
+  scale = each(1.0, 1e-300, 1e307)
+  found = summary_of([(10.0 * scale, 3.0 * scale), (15.0 * scale, 4.0 * scale)])
+  expect (found.integral / scale).is_near(12.5, 1e-12)
+  expect (found.standard_error / scale).is_near(2.5, 1e-12)
+
+  // They're one standard deviation apart.
+  expect found.consistency.is_near(0.3173, 1e-4) and found.verdict == :agree
+}
+
+test "rounds that are far apart disagree, and their scatter sets the error" {
+  found = summary_of([(1.0, 0.01), (3.0, 0.01)])
+  expect found.verdict == :disagree and found.standard_error.is_near(1.0, 1e-12)
+  expect summary_of([(0.0, 0.0), (3.0, 0.0)]).verdict == :disagree
+}
+
+test "the line between agreeing and disagreeing is at one in a hundred" {
+  expect summary_of([(0.0, 3.0), (2.57 * 5.0, 4.0)]).verdict == :agree
+  expect summary_of([(0.0, 3.0), (2.58 * 5.0, 4.0)]).verdict == :disagree
+}
+
+expect summary_of([(0.0, 0.0), (0.0, 0.0)]).verdict == :only_zeros
+expect summary_of([(0.0, 1.0), (0.0, 1.0)]).verdict == :agree
+
+test "any rounds give finite numbers, unless one isn't finite" (
+  first: (F64, F64),
+  second: (F64, F64),
+  rest: List<(F64, F64)>,
+) {
+  rounds = (rest + [first, second]).map(((integral, error)) => (integral, error.abs()))
+  if rounds.all(((integral, error)) => integral.is_finite() and error.is_finite()) {
+    found = summary_of(rounds)
+    expect found.integral.is_finite() and found.standard_error.is_finite()
+    expect 0.0 <= found.consistency <= 1.0
+  } else {
+    expect summary_of(rounds) fails Overflow {}
+  }
+}
