@@ -1,6 +1,8 @@
 // One side of the box, cut into bins. Each bin is sampled equally often, so points are densest
 // where the bins are narrowest.
 
+import math
+
 pub type Axis {
   // Bin i runs from edges[i] to edges[i + 1].
   pub readonly edges: List<F64>,
@@ -30,16 +32,41 @@ pub fn Axis.from_edges(take edges: List<F64>) -> Axis? {
 pub fn Axis.low(self) -> F64 { @edges[0] }
 pub fn Axis.high(self) -> F64 { @edges[@edges.size - 1] }
 pub fn Axis.bins(self) -> Int { @edges.size - 1 }
+pub fn Axis.bin_width(self, bin: Int) -> F64 { @edges[bin + 1] - @edges[bin] }
 
 // Finds the spot that has this share of the axis's samples below it, where 0 <= share <= 1.
 pub inline fn Axis.locate(self, share: F64) -> Spot {
   position = share * F64(@bins())
   bin = position.to_int_clamped(0, @bins() - 1)  // A share of 1 belongs to the last bin.
-  bin_width = @edges[bin + 1] - @edges[bin]
+  bin_width = @bin_width(bin)
   coordinate = @edges[bin] + (position - F64(bin)) * bin_width
 
   // Rounding can land on an end, where a function such as 1 / sqrt(1 - x) is infinite although its
   // integral isn't.
   inside = if coordinate >= @inner_low { min(coordinate, @inner_high) } else { @inner_low }
   Spot { coordinate: inside, bin, bin_width }
+}
+
+// Spreads a positive weight evenly over each bin, and cuts the axis anew into bins that hold equal
+// amounts of it.
+pub fn Axis.recut(self, weights: [F64], bins: Int) -> Axis {
+  require weights.size == @bins(), bins >= 1
+
+  weight_per_bin = math.sum(weights) / F64(bins)
+  var edges: List<F64> = [@low()], source = 0, weight_below = 0.0
+  for index in 1..bins {
+    target = weight_per_bin * F64(index)
+    while source < weights.size - 1 and weight_below + weights[source] <= target {
+      weight_below += weights[source]
+      source += 1
+    }
+
+    // Rounding mustn't put the edges out of order.
+    edge = @edges[source] + (target - weight_below) / weights[source] * @bin_width(source)
+    previous = edges[index - 1]
+    edges.push(if edge >= previous { min(edge, @high()) } else { previous })
+  }
+
+  edges.push(@high())
+  Axis { ..self, edges }
 }

@@ -30,3 +30,7 @@ test "edges that don't span a finite width in order are refused" {
 
   for edges in refused { expect Axis.from_edges(edges) is none }
 }
+
+expect axis_of([0.0, 8.0]).recut([1.0], 4).edges == [0.0, 2.0, 4.0, 6.0, 8.0]
+expect axis_of([0.0, 6.0, 8.0]).recut([3.0, 1.0], 4).edges == [0.0, 2.0, 4.0, 6.0, 8.0]
+expect axis_of([0.0, 4.0, 10.0]).recut([1.0, 3.0], 2).edges == [0.0, 6.0, 10.0]

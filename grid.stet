@@ -3,7 +3,7 @@
 import ./axis { Axis }
 import ./wide { Wide }
 
-pub type Grid { axes: List<Axis> }
+pub type Grid { internal readonly axes: List<Axis> }
 
 pub type BadBox = no_axes | bad_axis(Int)
 
@@ -29,6 +29,25 @@ pub fn Grid.uniform(box: [(F64, F64)]) -> Grid fails BadBox {
 }
 
 pub fn Grid.dimensions(self) -> Size { @axes.size }
+
+// Returns a grid with the same box, whose axes are recut with a weight for each of their bins.
+internal fn Grid.recut(self, weights: [List<F64>]) -> Grid {
+  require weights.size == @axes.size
+
+  axes =
+    List.filled_by(@axes.size, index => { @axes[index].recut(weights[index], @axes[index].bins()) })
+
+  Grid { axes }
+}
+
+// Returns a grid that samples as this one does, with at least this many bins on each axis.
+internal fn Grid.with_bins(self, bins: Int) -> Grid {
+  axes = @axes.map(axis => {
+    if axis.bins() >= bins { axis } else { axis.recut(List.filled(axis.bins(), 1.0), bins) }
+  })
+
+  Grid { axes }
+}
 
 // A point in the box, and the bin that it's in on each axis.
 internal data Sample { point: List<F64>, bins: List<Int> }

@@ -6,6 +6,7 @@ import random { Rng }
 import ./grid
 import ./sampling { sample_round }
 import ./summary { Summary, summarize }
+import ./survey { Survey }
 import ./tally
 
 pub type Grid = grid.Grid
@@ -20,6 +21,9 @@ pub type MeasuringRounds = Size where it >= 2
 
 // The budget is split evenly among all the rounds.
 pub data Options {
+  // The first rounds, which only reshape the grid. Their values are left out of the estimate.
+  learning_rounds: Size = 10,
+
   // The rounds that make up the estimate.
   measuring_rounds: MeasuringRounds = 10,
 }
@@ -40,6 +44,9 @@ pub data Estimate {
 
   // How many times the function was called.
   evaluations: Int,
+
+  // The grid that the measuring rounds used.
+  grid: Grid,
 }
 
 // The budget doesn't allow two points in each round, so there could be no standard error.
@@ -59,16 +66,46 @@ pub fn integrate<E>(
   options: Options = Options {},
 ) -> Estimate fails BadBox | BudgetTooSmall | NotFinite | Overflow | E {
   uniform = Grid.uniform(box)
-  round_count = options.measuring_rounds
+  round_count = options.learning_rounds + options.measuring_rounds
   if budget < 2 * round_count { fail BudgetTooSmall { needed: 2 * round_count } }
   round_size = budget / round_count
 
+  learned = learn(f, uniform, options.learning_rounds, round_size, edit rng)
   var rounds = List<Round>()
   for _ in 0..options.measuring_rounds {
-    rounds.push(sample_round(f, uniform, round_size, edit rng).round())
+    rounds.push(sample_round(f, learned, round_size, edit rng, (_, _) => {}).round())
   }
 
   Summary { integral, standard_error, consistency, verdict } = summarize(rounds)
   evaluations = round_size * round_count
-  Estimate { integral, standard_error, consistency, verdict, rounds, evaluations }
+  Estimate { integral, standard_error, consistency, verdict, rounds, evaluations, grid: learned }
+}
+
+// Finer bins follow a function more closely, but each needs a few points to be judged by.
+fn bins_for(round_size: Int) -> Int { (round_size / 10).clamp(8, 1000) }
+
+// Runs the learning rounds. What they found of the integral goes no further than this function.
+fn learn<E>(
+  f: fn([F64]) -> F64 fails E,
+  start: Grid,
+  rounds: Size,
+  round_size: Int,
+  edit rng: Rng,
+) -> Grid fails NotFinite | E {
+  if rounds == 0 { return start }
+
+  var current = start.with_bins(bins_for(round_size))
+  for _ in 0..rounds {
+    var survey = Survey.new(current)
+    _ = sample_round(
+      f,
+      current,
+      round_size,
+      edit rng,
+      (bins, value) => survey.add(bins, value, 1.0),
+    )
+    current = survey.improve(current)
+  }
+
+  current
 }

@@ -1,7 +1,7 @@
 // The rules in NOTES.md, as a user of the package sees them.
 
 import random
-import vegas { BadBox, BudgetTooSmall, NotFinite, Overflow, integrate }
+import vegas { BadBox, BudgetTooSmall, NotFinite, Options, Overflow, integrate }
 
 const square = [(0.0, 1.0); 2]
 
@@ -90,4 +90,26 @@ test "a peak that no point lands on isn't reported as agreement" {
 test "an integral that's too large for an F64 fails" {
   var rng = random.new(1)
   expect integrate(_ => 1e300, [(0.0, 1e10)], 1_000, edit rng) fails Overflow {}
+}
+
+test "what the learning rounds saw is left out of the estimate" {
+  var rng = random.new(1), calls = 0
+  options = Options { learning_rounds: 3, measuring_rounds: 2 }
+  found = integrate(_ => {
+    calls += 1
+    if calls <= 3_000 { 1e9 } else { 7.0 }
+  }, square, 5_000, edit rng, options)
+
+  expect found.integral.is_near(7.0, 1e-10) and found.rounds.size == 2
+}
+
+test "a stretch where nothing was seen in learning is still sampled" {
+  var rng = random.new(1), calls = 0
+  found = integrate(x => {
+    calls += 1
+    is_counted = if calls <= 30_000 { x[0] < 0.01 } else { x[0] > 0.5 }
+    if is_counted { 1.0 } else { 0.0 }
+  }, [(0.0, 1.0)], 60_000, edit rng)
+
+  expect found.integral.is_near(0.5, 4.0 * found.standard_error) and found.standard_error < 0.05
 }

@@ -1,0 +1,137 @@
+// Learns a better grid from a round's samples.
+//
+// Each axis is recut so that its bins hold equal parts of the integral of |f|. Done naively, that
+// fails on a sharp peak in many dimensions: one lucky point outweighs all the others, and the grid
+// collapses around it, far from the top. So the values are first flattened, by taking square roots
+// until enough points matter, and the bins are blurred as much as that number of points calls for.
+// As the grid closes in on the peak, the values even out and both measures fall away.
+
+import math
+import ./axis { Axis }
+import ./grid { Grid }
+import ./wide { Unit, Wide }
+
+// Level k has the values' sizes after k square roots. Seven bring a ratio of 1e300 down to 220.
+const levels = 8
+
+// Every learned axis gives this share of its points to sampling evenly, so that no stretch of it
+// is starved, whatever was seen there.
+const even_share = 0.01
+
+// And this share stays as the last grid had it, which keeps the grid from swinging between rounds.
+const kept_share = 0.1
+
+// How many effective points, in each dimension, it takes to trust one detail of an axis's shape.
+// Noise in the axes multiplies, which is why more dimensions need more points.
+const points_per_detail = 5.0
+
+// Blurring always leaves this many details, or the grid couldn't move toward a peak at all.
+const least_details = 3.0
+
+// `coverage` is the sum of the shares of the points in the bin.
+type Bin { coverage: F64 = 0.0, sums: [F64; levels] = [0.0; levels] }
+
+pub type Survey {
+  unit: Unit = Unit.new(),
+  axes: List<List<Bin>>,
+  sums: [F64; levels] = [0.0; levels],
+  squares: [F64; levels] = [0.0; levels],
+}
+
+pub fn Survey.new(grid: Grid) -> Survey {
+  Survey { axes: grid.axes.map(axis => List.filled(axis.bins(), Bin {})) }
+}
+
+// Records a weighted value, given its bin on each axis. `share` is in proportion to the part of the
+// unit cube that the point stands for.
+pub fn Survey.add(edit self, bins: [Int], number: Wide, share: F64) {
+  if @unit.grow_for(number) is some(shift) { @rescale(shift) }
+
+  var amounts = [0.0; levels], size = @unit.measure(number).abs()
+  for level in 0..levels {
+    amounts[level] = size * share
+    @sums[level] += amounts[level]
+    @squares[level] += amounts[level] * amounts[level]
+    size = size.sqrt()
+  }
+
+  for index, edit axis in @axes {
+    edit bin = axis[bins[index]]
+    bin.coverage += share
+    for level in 0..levels { bin.sums[level] += amounts[level] }
+  }
+}
+
+fn Survey.rescale(edit self, shift: Int) {
+  for level in 0..levels {
+    factor = F64(shift).ldexp(-level).exp2()
+    @sums[level] *= factor
+    @squares[level] *= factor * factor
+    for edit axis in @axes {
+      for edit bin in axis { bin.sums[level] *= factor }
+    }
+  }
+}
+
+// How many equal values would carry as much information as the ones at this level.
+fn Survey.effective_points(self, level: Int) -> F64 { @sums[level].powi(2) / @squares[level] }
+
+// The least flattening that leaves a point for each dimension, or else half of all that it could.
+fn Survey.level_to_use(self) -> Int {
+  wanted = min(F64(@axes.size), @effective_points(levels - 1) / 2.0)
+  for level in 0..levels - 1 {
+    if @effective_points(level) >= wanted { return level }
+  }
+
+  levels - 1
+}
+
+// Returns the grid for the next round, given the one that was surveyed.
+pub fn Survey.improve(self, grid: Grid) -> Grid {
+  if @sums[0] == 0.0 { return grid }  // Zeros say nothing about where to look.
+
+  level = @level_to_use()
+  details = max(least_details, @effective_points(level) / (points_per_detail * F64(@axes.size)))
+  weights = List.filled_by(grid.dimensions(), index => {
+    bin_weights(grid.axes[index], importance(@axes[index], level, details))
+  })
+
+  grid.recut(weights)
+}
+
+// The mean value in and around each bin. A mean, unlike a sum, doesn't depend on how many points
+// happened to fall there, so a flat function keeps a flat grid.
+fn importance(bins: [Bin], level: Int, details: F64) -> List<F64> {
+  radius = (F64(bins.size) / details / 4.0).to_int() else panic("details is at least 3")
+  sums = blurred(bins.map(bin => bin.sums[level]), radius)
+  coverage = blurred(bins.map(bin => bin.coverage), radius)
+  overall_mean = math.sum(sums) / math.sum(coverage)
+  List.filled_by(bins.size, at => {
+    if coverage[at] > 0.0 { sums[at] / coverage[at] } else { overall_mean }
+  })
+}
+
+// Two passes of a moving sum make a triangular blur. The second always takes in the next bins, so
+// that a wide bin which holds just the foot of a peak gets noticed.
+fn blurred(values: [F64], radius: Int) -> List<F64> {
+  moving_sums(moving_sums(values, radius), max(radius, 1))
+}
+
+fn moving_sums(values: [F64], radius: Int) -> List<F64> {
+  var below: List<F64> = [0.0]
+  for at, value in values { below.push(below[at] + value) }
+  List.filled_by(values.size, at => {
+    below[min(at + radius + 1, values.size)] - below[max(at - radius, 0)]
+  })
+}
+
+// The share of the next round's points that each of an axis's bins should get.
+fn bin_weights(axis: Axis, importances: [F64]) -> List<F64> {
+  total = math.sum(importances)
+  List.filled_by(axis.bins(), bin => {
+    even = axis.bin_width(bin) / (axis.high() - axis.low())
+    kept = 1.0 / F64(axis.bins())
+    learned = importances[bin] / total
+    even_share * even + kept_share * kept + (1.0 - even_share - kept_share) * learned
+  })
+}

@@ -1,0 +1,53 @@
+import ./grid { Grid }
+
+fn line(bins: Int) -> Grid { Grid.uniform([(0.0, 1.0)]).with_bins(bins) }
+
+test "the grid closes in on where the values are, but leaves no bin too wide" {
+  var grid = line(500)
+  for _ in 0..12 {
+    var survey = Survey.new(grid)
+    for bin in 0..500 {
+      axis = grid.axes[0]
+      overlap = max(0.0, min(axis.edges[bin + 1], 0.301) - max(axis.edges[bin], 0.3))
+      survey.add([bin], Wide.of(-overlap), 1.0)
+    }
+
+    grid = survey.improve(grid)
+    for bin in 0..500 {
+      expect 0.0 < grid.axes[0].bin_width(bin) <= 100.0 / 500.0 + 1e-12
+    }
+  }
+
+  expect grid.axes[0].edges.count(edge => 0.3 <= edge <= 0.301) > 450
+}
+
+test "a flat function keeps a flat grid, however unevenly its points fell" (bins: List<u8>) {
+  grid = line(256)
+  var survey = Survey.new(grid)
+  for bin in bins { survey.add([Int(bin)], Wide.of(3.0), 1.0) }
+  for at, edge in survey.improve(grid).axes[0].edges { expect edge.is_near(F64(at) / 256.0, 1e-12) }
+}
+
+test "values are flattened only when too few of them matter" {
+  (second, level) = each((1.0, 0), (1e-3, 2), (1e-300, 0))
+  var survey = Survey.new(Grid.uniform([(0.0, 1.0); 3]))
+  survey.add([0, 0, 0], Wide.of(1.0), 1.0)
+  for _ in 0..9 { survey.add([0, 0, 0], Wide.of(second), 1.0) }
+  expect survey.level_to_use() == level
+}
+
+test "the order of the values doesn't matter, although the unit grows" {
+  values = [1e-40, 1e-20, 1.0, 1e40]
+  var rising = Survey.new(line(4)), falling = Survey.new(line(4))
+  for bin, value in values { rising.add([bin], Wide.of(value), 1.0) }
+  for bin, value in reverse values { falling.add([bin], Wide.of(value), 1.0) }
+  for level in 0..levels {
+    expect rising.effective_points(level).is_near(falling.effective_points(level), 1e-12)
+    for bin in 0..4 {
+      expect (rising.axes[0][bin].sums[level] / falling.axes[0][bin].sums[level]).is_near(
+        1.0,
+        1e-12,
+      )
+    }
+  }
+}
