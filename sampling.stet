@@ -2,7 +2,8 @@
 
 import random { Rng }
 import ./grid { Grid }
-import ./tally { Tally }
+import ./strata { Strata }
+import ./tally { Round, Tally }
 import ./wide { Wide }
 
 // The function gave NaN or an infinity at this point.
@@ -18,25 +19,38 @@ fn evaluate<E>(f: fn([F64]) -> F64 fails E, point: [F64]) -> F64 fails NotFinite
   value
 }
 
-// Passes `observe` each point's bins and its weighted value.
+// Samples every cell, and tells the strata how noisy each was. `observe` is passed each point's
+// bins, its weighted value and its share of its cell.
 pub fn sample_round<E>(
   f: fn([F64]) -> F64 fails E,
   grid: Grid,
-  size: Int,
+  edit strata: Strata,
   edit rng: Rng,
-  observe: fn([Int], Wide),
-) -> Tally fails NotFinite | E {
+  observe: fn([Int], Wide, F64),
+) -> Round fails NotFinite | E {
   mapping = grid.mapping()
+  slice_widths = strata.slices.map(slices => 1.0 / F64(slices))
   var tally = Tally.new(), sample = mapping.blank_sample()
-  var unit_point = List.filled(grid.dimensions(), 0.0)
-  for _ in 0..size {
-    for edit share in unit_point { share = rng.float() }
-    weight = mapping.place(unit_point, edit sample)
-    value = weight.times(evaluate(f, sample.point))
-    tally.add(value)
-    observe(sample.bins, value)
+  var cell = List.filled(grid.dimensions(), 0), unit_point = List.filled(grid.dimensions(), 0.0)
+
+  counts = strata.allocate()
+  for count in counts {
+    share = 1.0 / F64(count)
+    for _ in 0..count {
+      for axis, edit position in unit_point {
+        position = (F64(cell[axis]) + rng.float()) * slice_widths[axis]
+      }
+
+      weight = mapping.place(unit_point, edit sample)
+      value = weight.times(evaluate(f, sample.point))
+      tally.add(value)
+      observe(sample.bins, value, share)
+    }
+
+    tally.finish_cell()
+    strata.next_cell(edit cell)
   }
 
-  tally.finish_cell()
-  tally
+  strata.record(tally.variances)
+  tally.round()
 }

@@ -12,7 +12,7 @@ pub type Tally {
 
   // These have an item for each finished cell. The variance is that of one of its points.
   means: List<F64> = [],
-  variances: List<F64> = [],
+  pub readonly variances: List<F64> = [],
 
   // The sum of the variances of the cells' means.
   total_variance: F64 = 0.0,

@@ -5,6 +5,7 @@ pub module
 import random { Rng }
 import ./grid
 import ./sampling { sample_round }
+import ./strata { Strata, least_points }
 import ./summary { Summary, summarize }
 import ./survey { Survey }
 import ./tally
@@ -18,6 +19,7 @@ pub type Verdict = summary.Verdict
 
 // It takes two rounds to tell whether they agree.
 pub type MeasuringRounds = Size where it >= 2
+pub type CellCount = Size where it >= 1
 
 // The budget is split evenly among all the rounds.
 pub data Options {
@@ -26,6 +28,9 @@ pub data Options {
 
   // The rounds that make up the estimate.
   measuring_rounds: MeasuringRounds = 10,
+
+  // The most cells that the box is cut into, at about 60 bytes each. 1 turns stratification off.
+  max_cells: CellCount = 1 << 20,
 }
 
 pub data Estimate {
@@ -67,13 +72,15 @@ pub fn integrate<E>(
 ) -> Estimate fails BadBox | BudgetTooSmall | NotFinite | Overflow | E {
   uniform = Grid.uniform(box)
   round_count = options.learning_rounds + options.measuring_rounds
-  if budget < 2 * round_count { fail BudgetTooSmall { needed: 2 * round_count } }
+  needed = least_points * round_count
+  if budget < needed { fail BudgetTooSmall { needed } }
   round_size = budget / round_count
 
-  learned = learn(f, uniform, options.learning_rounds, round_size, edit rng)
+  var cells = Strata.new(uniform.dimensions(), round_size, options.max_cells)
+  learned = learn(f, uniform, options.learning_rounds, edit cells, edit rng)
   var rounds = List<Round>()
   for _ in 0..options.measuring_rounds {
-    rounds.push(sample_round(f, learned, round_size, edit rng, (_, _) => {}).round())
+    rounds.push(sample_round(f, learned, edit cells, edit rng, (_, _, _) => {}))
   }
 
   Summary { integral, standard_error, consistency, verdict } = summarize(rounds)
@@ -89,21 +96,18 @@ fn learn<E>(
   f: fn([F64]) -> F64 fails E,
   start: Grid,
   rounds: Size,
-  round_size: Int,
+  edit cells: Strata,
   edit rng: Rng,
 ) -> Grid fails NotFinite | E {
   if rounds == 0 { return start }
 
-  var current = start.with_bins(bins_for(round_size))
+  var current = start.with_bins(bins_for(cells.round_size))
   for _ in 0..rounds {
     var survey = Survey.new(current)
-    _ = sample_round(
-      f,
-      current,
-      round_size,
-      edit rng,
-      (bins, value) => survey.add(bins, value, 1.0),
-    )
+    _ = sample_round(f, current, edit cells, edit rng, (bins, value, share) => {
+      survey.add(bins, value, share)
+    })
+
     current = survey.improve(current)
   }
 

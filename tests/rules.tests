@@ -113,3 +113,16 @@ test "a stretch where nothing was seen in learning is still sampled" {
 
   expect found.integral.is_near(0.5, 4.0 * found.standard_error) and found.standard_error < 0.05
 }
+
+test "a noisy part of the box gets extra points, and every cell gets some" {
+  var rng = random.new(1), hits = [0; 4], calls = 0
+  options = Options { learning_rounds: 0, max_cells: 4 }
+  _ = integrate(x => {
+    quarter = Int(x[0] >= 0.5) + 2 * Int(x[1] >= 0.5)
+    calls += 1
+    if calls > 400 { hits[quarter] += 1 }  // The first round has nothing to go by.
+    if quarter == 2 { x[0] } else { 5.0 }
+  }, square, 4_000, edit rng, options)
+
+  expect hits[2] > 3_000 and hits.all(count => count >= 9 * 20)
+}

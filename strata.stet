@@ -1,0 +1,92 @@
+// Cuts the unit cube into equal cells, and shares a round's points among them.
+//
+// The grid can only follow what shows along the axes. Two peaks on a diagonal look to it like 2^d
+// peaks, and it's the cells that tell the real ones from the rest.
+
+import math
+
+pub type Strata {
+  // How many slices each axis is cut into. Cells are numbered with the first axis changing fastest.
+  pub readonly slices: List<Int>,
+
+  // Each cell's share of the variance. Each round counts half as much as the one after it.
+  noise: List<F64>,
+
+  pub readonly round_size: Int,
+}
+
+// It takes two points to estimate a cell's variance.
+pub const least_points = 2
+
+// This part of the spare points is spread evenly, since a cell that looks quiet may only have been
+// unlucky.
+const even_share = 0.2
+
+// Makes as many cells as it can, while leaving about half of a round's points to spare.
+pub fn Strata.new(dimensions: Size, round_size: Int, max_cells: Size) -> Strata {
+  require dimensions >= 1, round_size >= least_points
+
+  limit = min(round_size / (2 * least_points), max_cells)
+  var slices = List.filled(dimensions, 1), cells = 1, axis = 0
+  loop {
+    more_cells = cells + cells / slices[axis]
+    if more_cells > limit { break }
+    cells = more_cells
+    slices[axis] += 1
+    axis = (axis + 1) % dimensions
+  }
+
+  Strata { slices, noise: List.filled(cells, 0.0), round_size }
+}
+
+// Steps a cell's slice on each axis to those of the next cell.
+pub fn Strata.next_cell(self, edit cell: [Int]) {
+  for axis, edit slice in cell {
+    slice += 1
+    if slice < @slices[axis] { return }
+    slice = 0
+  }
+}
+
+// Takes in each cell's variance in the latest round, in any unit.
+pub fn Strata.record(edit self, variances: [F64]) {
+  require variances.size == @noise.size
+
+  total = math.sum(variances)
+  if total == 0.0 { return }
+  for cell, edit noise in @noise { noise = (noise + variances[cell] / total) / 2.0 }
+}
+
+// Returns how many points each cell gets in the next round.
+pub fn Strata.allocate(self) -> List<Int> {
+  // The best share is in proportion to the standard deviation, but a few points only give a rough
+  // idea of that, so this takes it to the power 3/4.
+  needs = @noise.map(variance => {
+    fourth_root = variance.sqrt().sqrt()
+    fourth_root * fourth_root.sqrt()
+  })
+
+  total_need = math.sum(needs)
+  even = even_share / F64(needs.size)
+  weights = needs.map(need => {
+    share = if total_need > 0.0 { even + (1.0 - even_share) * need / total_need } else { even }
+    (share * 1e15).ceil().to_int(1, 1 << 50) else panic("a share is above 0, and at most 1")
+  })
+
+  share_out(@round_size, weights)
+}
+
+// Gives each cell the least that it needs, and then the spare points in proportion to its weight.
+// Each fraction of a point is carried on to the next cell, so none is lost.
+fn share_out(points: Int, weights: [Int]) -> List<Int> {
+  spare = points - least_points * weights.size
+  whole = weights.sum()
+  var counts = List<Int>(), carry: i128 = 0
+  for weight in weights {
+    due = i128(spare) * weight + carry
+    counts.push(least_points + Int(due / whole))
+    carry = due % whole
+  }
+
+  counts
+}
