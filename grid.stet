@@ -18,14 +18,35 @@ pub BadBox is Shown {
 
 // Returns the grid that samples a box evenly. The box has a (low, high) pair for each axis.
 pub fn Grid.uniform(box: [(F64, F64)]) -> Grid fails BadBox {
-  if box.is_empty() { fail :no_axes }
+  Grid.from_edges(box.map(((low, high)) => [low, high]))
+}
+
+// Makes a grid from each axis's edges, which run in order from the box's low side to its high one.
+pub fn Grid.from_edges(edges: [List<F64>]) -> Grid fails BadBox {
+  if edges.is_empty() { fail :no_axes }
 
   var axes = List<Axis>()
-  for index, (low, high) in box {
-    axes.push(Axis.from_edges([low, high]) else fail :bad_axis(index))
+  for index, axis_edges in edges {
+    axes.push(Axis.from_edges(axis_edges) else fail :bad_axis(index))
   }
 
   Grid { axes }
+}
+
+// The edges of each axis's bins. Each bin of an axis is sampled about equally often.
+pub fn Grid.edges(self) -> List<List<F64>> { @axes.map(axis => axis.edges) }
+
+pub fn Grid.box(self) -> List<(F64, F64)> { @axes.map(axis => (axis.low(), axis.high())) }
+
+// JSON and other formats hold a grid as its edges.
+pub Grid is StandIn {
+  fn stand_in(self) -> List<List<F64>> { @edges() }
+
+  rejection = "must have an axis, and each axis's edges must rise over a finite width"
+
+  fn from_stand_in(take edges: List<List<F64>>) -> Grid? {
+    Grid.from_edges(edges) catch _ { none }
+  }
 }
 
 pub fn Grid.dimensions(self) -> Size { @axes.size }

@@ -50,7 +50,7 @@ pub data Estimate {
   // How many times the function was called.
   evaluations: Int,
 
-  // The grid that the measuring rounds used.
+  // The grid that the measuring rounds used, which `integrate_from` can start from.
   grid: Grid,
 }
 
@@ -70,14 +70,25 @@ pub fn integrate<E>(
   edit rng: Rng,
   options: Options = Options {},
 ) -> Estimate fails BadBox | BudgetTooSmall | NotFinite | Overflow | E {
-  uniform = Grid.uniform(box)
+  integrate_from(f, Grid.uniform(box), budget, edit rng, options)
+}
+
+// Like `integrate`, but it starts from a grid, such as one that was learned for a similar function,
+// and covers that grid's box. With no learning rounds, the grid is used just as it is.
+pub fn integrate_from<E>(
+  f: fn([F64]) -> F64 fails E,
+  start: Grid,
+  budget: Int,
+  edit rng: Rng,
+  options: Options = Options {},
+) -> Estimate fails BudgetTooSmall | NotFinite | Overflow | E {
   round_count = options.learning_rounds + options.measuring_rounds
   needed = least_points * round_count
   if budget < needed { fail BudgetTooSmall { needed } }
   round_size = budget / round_count
 
-  var cells = Strata.new(uniform.dimensions(), round_size, options.max_cells)
-  learned = learn(f, uniform, options.learning_rounds, edit cells, edit rng)
+  var cells = Strata.new(start.dimensions(), round_size, options.max_cells)
+  learned = learn(f, start, options.learning_rounds, edit cells, edit rng)
   var rounds = List<Round>()
   for _ in 0..options.measuring_rounds {
     rounds.push(sample_round(f, learned, edit cells, edit rng, (_, _, _) => {}))

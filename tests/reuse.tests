@@ -1,0 +1,59 @@
+import json { Json }
+import math { tau }
+import random
+import vegas { Grid, Options, integrate, integrate_from }
+
+const box = [(-1.0, 1.0), (0.0, 3.0), (-5.0, 5.0)]
+
+// Its integral over the box is 1.
+fn bell(x: [F64], width: F64) -> F64 {
+  exponent = math.sum_of(x, coordinate => ((coordinate - 0.5) / width).powi(2))
+  (-exponent / 2.0).exp() / (width * tau.sqrt()).powi(3)
+}
+
+fn learned_grid() -> Grid {
+  var rng = random.new(1)
+  integrate(x => bell(x, 0.05), box, 40_000, edit rng).grid
+}
+
+test "a learned grid serves a similar function, with no more learning" {
+  grid = learned_grid()
+  expect grid.box() == box
+
+  var rng = random.new(2)
+  options = Options { learning_rounds: 0 }
+  reused = integrate_from(x => bell(x, 0.045), grid, 5_000, edit rng, options)
+  expect reused.integral.is_near(1.0, 4.0 * reused.standard_error) and reused.standard_error < 0.02
+  expect reused.grid.edges() == grid.edges() and reused.evaluations == 5_000
+}
+
+test "a grid that was learned for one function can learn another" {
+  var rng = random.new(3)
+  found = integrate_from(x => x[1], learned_grid(), 40_000, edit rng)
+  expect found.integral.is_near(90.0, 4.0 * found.standard_error) and found.standard_error < 0.2
+}
+
+data Saved is Json { grid: Grid }
+
+test "a grid that's read back from JSON gives the same run" {
+  grid = learned_grid()
+  loaded = json.decode<Saved>(json.encode(Saved { grid })).grid
+  var first = random.new(4), second = random.new(4)
+  expect integrate_from(x => bell(x, 0.05), loaded, 1_000, edit first).rounds
+    == integrate_from(x => bell(x, 0.05), grid, 1_000, edit second).rounds
+}
+
+test "a damaged grid isn't read" {
+  expect json.try_decode<Saved>(`{"grid":[[0,0.25,1]]}`) is not none
+  expect json.try_decode<Saved>(each(`{"grid":[]}`, `{"grid":[[0,2,1]]}`, `{"grid":[[]]}`)) is none
+}
+
+type Edges = List<F64> where 2 <= it.size <= 8
+
+test "any edges that make a grid can be learned from" (drawn: Edges, seed: Int) {
+  grid = Grid.from_edges([drawn.sorted(), [0.0, 0.0, 1.0, 1.0]]) catch _ { return }
+  var rng = random.new(seed)
+  found = integrate_from(x => x[1] * 1e-10, grid, 400, edit rng)
+  expect found.grid.box() == grid.box() and found.integral >= 0.0
+  expect Grid.from_edges(found.grid.edges()) succeeds
+}
