@@ -102,7 +102,8 @@ pub fn Survey.improve(self, grid: Grid) -> Grid {
 // The mean value in and around each bin. A mean, unlike a sum, doesn't depend on how many points
 // happened to fall there, so a flat function keeps a flat grid.
 fn importance(bins: [Bin], level: Int, details: F64) -> List<F64> {
-  radius = (F64(bins.size) / details / 4.0).to_int() else panic("details is at least 3")
+  // The next bins are always taken in, so that a wide one with just the foot of a peak is noticed.
+  radius = max(1, (F64(bins.size) / details / 2.0).to_int() else panic("details is at least 3"))
   sums = blurred(bins.map(bin => bin.sums[level]), radius)
   coverage = blurred(bins.map(bin => bin.coverage), radius)
   overall_mean = math.sum(sums) / math.sum(coverage)
@@ -111,18 +112,18 @@ fn importance(bins: [Bin], level: Int, details: F64) -> List<F64> {
   })
 }
 
-// Two passes of a moving sum make a triangular blur. The second always takes in the next bins, so
-// that a wide bin which holds just the foot of a peak gets noticed.
+// Two moving sums of the same length make a triangular blur. Most other shapes turn some ripples
+// upside down, and the grid would then make those larger in each round.
 fn blurred(values: [F64], radius: Int) -> List<F64> {
-  moving_sums(moving_sums(values, radius), max(radius, 1))
+  padding = List.filled(radius, 0.0)
+  moving_sums(moving_sums(padding + values + padding, radius + 1), radius + 1)
 }
 
-fn moving_sums(values: [F64], radius: Int) -> List<F64> {
+// The sum of each run of `length` values.
+fn moving_sums(values: [F64], length: Int) -> List<F64> {
   var below: List<F64> = [0.0]
   for at, value in values { below.push(below[at] + value) }
-  List.filled_by(values.size, at => {
-    below[min(at + radius + 1, values.size)] - below[max(at - radius, 0)]
-  })
+  List.filled_by(below.size - length, at => below[at + length] - below[at])
 }
 
 // The share of the next round's points that each of an axis's bins should get.

@@ -51,3 +51,27 @@ test "the order of the values doesn't matter, although the unit grows" {
     }
   }
 }
+
+expect blurred([0.0, 0.0, 1.0, 0.0, 0.0], 1) == [0.0, 1.0, 2.0, 1.0, 0.0]
+expect blurred([1.0, 0.0, 0.0, 0.0, 10.0], 2) == [3.0, 2.0, 11.0, 20.0, 30.0]
+
+test "a ripple in the grid dies away" {
+  period = each(2, 3, 5)
+  var grid = line(60).recut([List.filled_by(60, bin => if bin % period == 0 { 1.1 } else { 1.0 })])
+  start = roughness(grid)
+  for _ in 0..10 {
+    var survey = Survey.new(grid)
+    for point in 0..1_200 {
+      survey.add([point % 60], Wide.of(grid.axes[0].bin_width(point % 60)), 1.0)
+    }
+
+    grid = survey.improve(grid)
+  }
+
+  expect roughness(grid) <= start
+}
+
+fn roughness(grid: Grid) -> F64 {
+  widths = List.filled_by(60, bin => grid.axes[0].bin_width(bin))
+  math.sum_of(widths, width => (width - 1.0 / 60.0).powi(2))
+}
