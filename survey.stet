@@ -21,6 +21,10 @@ const even_share = 0.01
 // And this share stays as the last grid had it, which keeps the grid from swinging between rounds.
 const kept_share = 0.1
 
+// Values are flattened until this many points matter, and one more for each dimension. With fewer,
+// one of two equal peaks is sometimes dropped by chance.
+const least_effective_points = 10.0
+
 // How many effective points, in each dimension, it takes to trust one detail of an axis's shape.
 // Noise in the axes multiplies, which is why more dimensions need more points.
 const points_per_detail = 5.0
@@ -76,9 +80,10 @@ fn Survey.rescale(edit self, shift: Int) {
 // How many equal values would carry as much information as the ones at this level.
 fn Survey.effective_points(self, level: Int) -> F64 { @sums[level].powi(2) / @squares[level] }
 
-// The least flattening that leaves a point for each dimension, or else half of all that it could.
+// The least flattening that makes enough points matter, or else half as many as can.
 fn Survey.level_to_use(self) -> Int {
-  wanted = min(F64(@axes.size), @effective_points(levels - 1) / 2.0)
+  enough = least_effective_points + F64(@axes.size)
+  wanted = min(enough, @effective_points(levels - 1) / 2.0)
   for level in 0..levels - 1 {
     if @effective_points(level) >= wanted { return level }
   }
