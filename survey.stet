@@ -19,7 +19,10 @@ const levels = 8
 const even_share = 0.01
 
 // And this share stays as the last grid had it, which keeps the grid from swinging between rounds.
-const kept_share = 0.1
+const kept_share = 0.2
+
+// At most this share goes to splitting bins that are much wider than the ones beside them.
+const grading_share = 0.02
 
 // Values are flattened until this many points matter, and one more for each dimension. With fewer,
 // one of two equal peaks is sometimes dropped by chance.
@@ -134,10 +137,22 @@ fn moving_sums(values: [F64], length: Int) -> List<F64> {
 // The share of the next round's points that each of an axis's bins should get.
 fn bin_weights(axis: Axis, importances: [F64]) -> List<F64> {
   total = math.sum(importances)
+  splits = List.filled_by(axis.bins(), bin => splits_needed(axis, bin))
+  per_split = min(1.0 / F64(axis.bins()), grading_share / math.sum(splits))
+  learned_share = 1.0 - even_share - kept_share - per_split * math.sum(splits)
   List.filled_by(axis.bins(), bin => {
     even = axis.bin_width(bin) / (axis.high() - axis.low())
     kept = 1.0 / F64(axis.bins())
     learned = importances[bin] / total
-    even_share * even + kept_share * kept + (1.0 - even_share - kept_share) * learned
+    even_share * even + kept_share * kept + per_split * splits[bin] + learned_share * learned
   })
+}
+
+// How many extra bins a bin should get for being much wider than a neighbor. The foot of a peak
+// often reaches just inside such a bin, where few points would find it, and the error would be
+// understated. Splitting it in each round makes the widths grow by steps.
+fn splits_needed(axis: Axis, bin: Int) -> F64 {
+  width = axis.bin_width(bin)
+  neighbor = min(axis.bin_width(max(bin - 1, 0)), axis.bin_width(min(bin + 1, axis.bins() - 1)))
+  if width <= 2.0 * neighbor { 0.0 } else { min(width / neighbor - 2.0, 3.0) }
 }

@@ -75,3 +75,11 @@ fn roughness(grid: Grid) -> F64 {
   widths = List.filled_by(60, bin => grid.axes[0].bin_width(bin))
   math.sum_of(widths, width => (width - 1.0 / 60.0).powi(2))
 }
+
+test "a bin that's much wider than its neighbor is split, although nothing was seen in it" {
+  axis = Axis.from_edges([0.0, 0.01, 0.02, 0.51, 1.0]) else panic("bad edges")
+  expect List.filled_by(4, bin => splits_needed(axis, bin)) == [0.0, 0.0, 3.0, 0.0]
+
+  weights = bin_weights(axis, [1.0, 1.0, 0.0, 0.0])
+  expect math.sum(weights).is_near(1.0, 1e-12) and (weights[2] - weights[3]).is_near(0.02, 1e-12)
+}
