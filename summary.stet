@@ -3,9 +3,9 @@
 import math
 import ./tally { Round }
 
-// With `only_zeros`, every round came to exactly 0. That's all that can be seen of a peak that no
-// point landed on, so it isn't called agreement.
-pub type Verdict = agree | disagree | only_zeros
+// With `too_few_hits`, the estimate rests on a handful of points, or on none. Such rounds tend to
+// agree, since their errors are huge, while all of them miss most of the integral.
+pub type Verdict = agree | disagree | too_few_hits
 
 pub data Summary { integral: F64, standard_error: F64, consistency: F64, verdict: Verdict }
 
@@ -19,6 +19,9 @@ pub Overflow is Shown {
 // Rounds with honest errors score less than this in one run out of a hundred.
 const least_consistency = 0.01
 
+// An error of this share of the integral of |f| is what a hundred equal hits would give.
+const most_relative_error = 0.1
+
 pub fn summarize(rounds: [Round]) -> Summary fails Overflow {
   require rounds.size >= 2
 
@@ -29,13 +32,14 @@ pub fn summarize(rounds: [Round]) -> Summary fails Overflow {
 
   if not largest.is_finite() { fail Overflow {} }
   if largest == 0.0 {
-    return Summary { integral: 0.0, standard_error: 0.0, consistency: 1.0, verdict: :only_zeros }
+    return Summary { integral: 0.0, standard_error: 0.0, consistency: 1.0, verdict: :too_few_hits }
   }
 
   // Scaling keeps the squares below in range.
   scaled = rounds.map(round => Round {
     integral: round.integral / largest,
     standard_error: round.standard_error / largest,
+    magnitude: round.magnitude / largest,
   })
 
   // The rounds count equally. Weighting them by their errors would be biased, since a round that
@@ -46,14 +50,21 @@ pub fn summarize(rounds: [Round]) -> Summary fails Overflow {
   // A cell whose few points all miss a jump reports no variance, but the rounds still scatter.
   reported = math.sum_of(scaled, round => round.standard_error.powi(2)) / count
   scatter = math.sum_of(scaled, round => (round.integral - mean).powi(2)) / (count - 1.0)
+  error = (max(reported, scatter) / count).sqrt()
 
+  magnitude = math.sum_of(scaled, round => round.magnitude) / count
   consistency = chi_squared_tail(chi_squared(scaled), rounds.size - 1)
   Summary {
     integral: mean * largest,
-    standard_error: (max(reported, scatter) / count).sqrt() * largest,
+    standard_error: error * largest,
     consistency,
-    verdict: if consistency >= least_consistency { :agree } else { :disagree },
+    verdict: verdict_for(consistency, error / magnitude),
   }
+}
+
+fn verdict_for(consistency: F64, relative_error: F64) -> Verdict {
+  if consistency < least_consistency { return :disagree }
+  if relative_error <= most_relative_error { :agree } else { :too_few_hits }
 }
 
 // How far the rounds are from the value that fits them best, each by its own error. Their numbers

@@ -1,5 +1,10 @@
-fn summary_of(rounds: [(F64, F64)]) -> Summary {
-  summarize(rounds.map(((integral, standard_error)) => Round { integral, standard_error }))
+// The rounds are of a function whose parts mostly cancel, unless a magnitude is given.
+fn summary_of(rounds: [(F64, F64)], magnitude: F64 = F64.max_value()) -> Summary {
+  summarize(rounds.map(((integral, standard_error)) => Round {
+    integral,
+    standard_error,
+    magnitude,
+  }))
 }
 
 test "the tail of chi-squared matches the published critical values" {
@@ -20,7 +25,7 @@ test "the tail of chi-squared matches the published critical values" {
 
 test "rounds count equally, whatever their errors and their scale" {
   scale = each(1.0, 1e-300, 1e307)
-  found = summary_of([(10.0 * scale, 3.0 * scale), (15.0 * scale, 4.0 * scale)])
+  found = summary_of([(10.0 * scale, 3.0 * scale), (15.0 * scale, 4.0 * scale)], 30.0 * scale)
   expect (found.integral / scale).is_near(12.5, 1e-12)
   expect (found.standard_error / scale).is_near(2.5, 1e-12)
 
@@ -39,7 +44,12 @@ test "the line between agreeing and disagreeing is at one in a hundred" {
   expect summary_of([(0.0, 3.0), (2.58 * 5.0, 4.0)]).verdict == :disagree
 }
 
-expect summary_of([(0.0, 0.0), (0.0, 0.0)]).verdict == :only_zeros
+test "rounds that agree on an error of over a tenth of the magnitude had too few hits" {
+  expect summary_of([(24.0, 3.0), (24.0, 4.0)], 24.0).verdict == :too_few_hits
+  expect summary_of([(26.0, 3.0), (26.0, 4.0)], 26.0).verdict == :agree
+}
+
+expect summary_of([(0.0, 0.0), (0.0, 0.0)], 0.0).verdict == :too_few_hits
 expect summary_of([(0.0, 1.0), (0.0, 1.0)]).verdict == :agree
 
 test "any rounds give finite numbers, unless one isn't finite" (

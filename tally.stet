@@ -5,7 +5,13 @@ import math
 import ./wide { Unit, Wide }
 
 // What one round found.
-pub data Round { integral: F64, standard_error: F64 }
+pub data Round {
+  integral: F64,
+  standard_error: F64,
+
+  // The integral of |f|, which tells a small integral from a large one that cancels out.
+  magnitude: F64,
+}
 
 pub type Tally {
   unit: Unit = Unit.new(),
@@ -17,10 +23,14 @@ pub type Tally {
   // The sum of the variances of the cells' means.
   total_variance: F64 = 0.0,
 
+  // The sum of the cells' mean absolute values.
+  total_magnitude: F64 = 0.0,
+
   // The open cell's running moments, by Welford's method.
   count: Int = 0,
   mean: F64 = 0.0,
   squared_deviations: F64 = 0.0,
+  absolute_sum: F64 = 0.0,
 }
 
 // No error is reported as less than this share of what was added up. Where a function is flat, its
@@ -37,13 +47,16 @@ pub fn Tally.add(edit self, number: Wide) {
   @count += 1
   @mean += deviation / F64(@count)
   @squared_deviations += deviation * (value - @mean)
+  @absolute_sum += value.abs()
 }
 
 fn Tally.rescale(edit self, shift: Int) {
   for edit mean in @means { mean = mean.ldexp(shift) }
   for edit variance in @variances { variance = variance.ldexp(2 * shift) }
   @total_variance = @total_variance.ldexp(2 * shift)
+  @total_magnitude = @total_magnitude.ldexp(shift)
   @mean = @mean.ldexp(shift)
+  @absolute_sum = @absolute_sum.ldexp(shift)
   @squared_deviations = @squared_deviations.ldexp(2 * shift)
 }
 
@@ -54,15 +67,17 @@ pub fn Tally.finish_cell(edit self) {
   @means.push(@mean)
   @variances.push(variance)
   @total_variance += variance / F64(@count)
-  (@count, @mean, @squared_deviations) = (0, 0.0, 0.0)
+  @total_magnitude += @absolute_sum / F64(@count)
+  (@count, @mean, @squared_deviations, @absolute_sum) = (0, 0.0, 0.0, 0.0)
 }
 
 // The round's numbers are infinite if they're too large for an F64.
 pub fn Tally.round(self) -> Round {
   cells = F64(@means.size)
-  rounding = rounding_error * math.sum_of(@means, mean => mean.abs())
+  rounding = rounding_error * @total_magnitude
   Round {
     integral: @unit.to_float(math.exact_sum(@means) / cells),
     standard_error: @unit.to_float(max(@total_variance.sqrt(), rounding) / cells),
+    magnitude: @unit.to_float(@total_magnitude / cells),
   }
 }

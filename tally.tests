@@ -3,16 +3,17 @@ type Cells = List<Cell> where 1 <= it.size <= 5
 
 // The textbook's formulas for a stratified sample.
 fn plain_round(cells: [List<F64>]) -> Round {
-  var integral = 0.0, variance = 0.0
+  var integral = 0.0, variance = 0.0, magnitude = 0.0
   for values in cells {
     n = F64(values.size)
     mean = math.sum(values) / n
     integral += mean / F64(cells.size)
+    magnitude += math.sum_of(values, value => value.abs()) / n / F64(cells.size)
     squares = math.sum_of(values, value => (value - mean).powi(2))
     variance += squares / (n - 1.0) / n / F64(cells.size).powi(2)
   }
 
-  Round { integral, standard_error: variance.sqrt() }
+  Round { integral, standard_error: variance.sqrt(), magnitude }
 }
 
 fn tallied(cells: [List<F64>], scale: F64) -> Round {
@@ -32,6 +33,7 @@ test "a tally agrees with the textbook at any scale" (drawn: Cells) {
     found = tallied(cells, scale)
     expect (found.integral / scale).is_near(expected.integral, 1e-9)
     expect (found.standard_error / scale).is_near(expected.standard_error, 1e-9)
+    expect (found.magnitude / scale).is_near(expected.magnitude, 1e-9)
   }
 }
 
@@ -40,4 +42,5 @@ test "what was added before the unit grew still counts" {
   (found, expected) = (tallied(cells, 1.0), plain_round(cells))
   expect found.integral.is_near(expected.integral, 1e15)
   expect found.standard_error.is_near(expected.standard_error, 1e15)
+  expect found.magnitude.is_near(expected.magnitude, 1e15)
 }

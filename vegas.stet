@@ -41,7 +41,8 @@ pub data Estimate {
   consistency: F64,
 
   // This is :disagree if the consistency is under 0.01, and the error is then not to be trusted.
-  // It's :only_zeros if every round came to exactly 0, which may mean that a peak was missed.
+  // Otherwise it's :too_few_hits if the function was always 0, or if the error is over a tenth of
+  // the integral of |f|. Either may mean that most of a peak was missed.
   verdict: Verdict,
 
   // What each measuring round found. The integral is their mean.

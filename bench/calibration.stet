@@ -54,21 +54,22 @@ fn product(x: [F64], factor: fn(F64) -> F64) -> F64 {
 
 fn passes(problem: Problem) -> Bool {
   box = List.filled(problem.dimensions, (0.0, 1.0))
-  var squared_errors = 0.0, within_one = 0, within_two = 0, disagreed = 0
+  var squared_errors = 0.0, within_one = 0, within_two = 0, disagreed = 0, gave_up = 0
   for run in 0..runs {
     var rng = random.stream(Int(problem), run)
     found = vegas.integrate(x => problem.value(x), box, budget, edit rng)
     error = (found.integral - 1.0).abs()
-    squared_errors += error * error
+    if found.verdict != :too_few_hits { squared_errors += error * error }
     within_one += Int(error <= found.standard_error)
     within_two += Int(error <= 2.0 * found.standard_error)
-    disagreed += Int(found.verdict != :agree)
+    disagreed += Int(found.verdict == :disagree)
+    gave_up += Int(found.verdict == :too_few_hits)
   }
 
-  typical_error = (squared_errors / F64(runs)).sqrt()
+  typical_error = (squared_errors / F64(runs - gave_up)).sqrt()
   Console.print(
     "{problem.name.pad_end(17)} error {typical_error.to_fixed(6)}, "
-      + "{within_one} within one standard error, {within_two} within two, {disagreed} disagreed"
+      + "{within_one} within 1 sigma, {within_two} within 2, {disagreed} disagreed, {gave_up} had too few hits"
   )
 
   // Honest errors give about 68, 95 and 1, and the limits allow for chance. A round can miss a jump
@@ -77,6 +78,7 @@ fn passes(problem: Problem) -> Bool {
     and 55 <= within_one <= 85
     and within_two >= 88
     and (problem.has_jump or disagreed <= 6)
+    and gave_up <= 6
 }
 
 fn main() -> u8 {

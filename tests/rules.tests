@@ -1,5 +1,6 @@
 // The rules in NOTES.md, as a user of the package sees them.
 
+import math
 import random
 import vegas { BadBox, BudgetTooSmall, NotFinite, Options, Overflow, integrate }
 
@@ -84,7 +85,7 @@ test "a function that drifts from round to round is reported" {
 test "a peak that no point lands on isn't reported as agreement" {
   var rng = random.new(1)
   found = integrate(x => if x[0] < 1e-12 { 1e12 } else { 0.0 }, square, 1_000, edit rng)
-  expect found.verdict == :only_zeros and found.integral == 0.0
+  expect found.verdict == :too_few_hits and found.integral == 0.0
 }
 
 test "an integral that's too large for an F64 fails" {
@@ -125,4 +126,25 @@ test "a noisy part of the box gets extra points, and every cell gets some" {
   }, square, 4_000, edit rng, options)
 
   expect hits[2] > 3_000 and hits.all(count => count >= 9 * 20)
+}
+
+test "a peak that the grid didn't have time to reach isn't reported as agreement" {
+  var rng = random.new(each(0..5))
+  found = integrate(
+    x => {
+      (-math.sum_of(x, coordinate => (coordinate - 0.5).powi(2)) / 0.002).exp()
+    },
+    [(0.0, 1.0); 8],
+    2_000,
+    edit rng,
+    Options { learning_rounds: 1 },
+  )
+
+  expect found.verdict != :agree
+}
+
+test "an integral that cancels to 0 can still agree" {
+  var rng = random.new(1)
+  found = integrate(x => x[0] - x[1], square, 2_000, edit rng)
+  expect found.verdict == :agree and found.integral.is_near(0.0, 4.0 * found.standard_error)
 }
