@@ -11,12 +11,17 @@ pub type Axis {
   inner_low: F64,
   inner_high: F64,
 }
+  // The bins cover the whole axis, with no gap and no overlap.
+  claim @edges.size >= 2 and every i in 1..@edges.size { @edges[i - 1] <= @edges[i] }
+  claim @edges[0] < @inner_low <= @inner_high < @edges[@edges.size - 1]
 
 // Where a point fell along an axis.
 pub data Spot { coordinate: F64, bin: Int, bin_width: F64 }
 
 // Returns none unless the edges are in order, and span a finite width with a number inside it.
 pub fn Axis.from_edges(take edges: List<F64>) -> Axis? {
+  claim if result is some(axis) { identical(axis.edges, old edges) }
+
   low = try edges.first()
   high = try edges.last()
   inner_low = low.nextafter(high)
@@ -36,6 +41,8 @@ pub fn Axis.bin_width(self, bin: Int) -> F64 { @edges[bin + 1] - @edges[bin] }
 
 // Finds the spot that has this share of the axis's samples below it, where 0 <= share <= 1.
 pub inline fn Axis.locate(self, share: F64) -> Spot {
+  claim @low() < result.coordinate < @high()
+
   position = share * F64(@bins())
   bin = position.to_int_clamped(0, @bins() - 1)  // A share of 1 belongs to the last bin.
   bin_width = @bin_width(bin)
@@ -51,6 +58,8 @@ pub inline fn Axis.locate(self, share: F64) -> Spot {
 // amounts of it.
 pub fn Axis.recut(self, weights: [F64], bins: Int) -> Axis {
   require weights.size == @bins(), bins >= 1
+
+  claim result.low() == @low() and result.high() == @high() and result.bins() == bins
 
   weight_per_bin = math.sum(weights) / F64(bins)
   var edges: List<F64> = [@low()], source = 0, weight_below = 0.0

@@ -4,6 +4,7 @@ import ./axis { Axis }
 import ./wide { Wide }
 
 pub type Grid { internal readonly axes: List<Axis> }
+  claim @axes.size >= 1
 
 pub type BadBox = no_axes | bad_axis(Int)
 
@@ -18,11 +19,18 @@ pub BadBox is Shown {
 
 // Returns the grid that samples a box evenly. The box has a (low, high) pair for each axis.
 pub fn Grid.uniform(box: [(F64, F64)]) -> Grid fails BadBox {
+  claim if succeeds { result.spans(box) }
+
   Grid.from_edges(box.map(((low, high)) => [low, high]))
 }
 
 // Makes a grid from each axis's edges, which run in order from the box's low side to its high one.
 pub fn Grid.from_edges(edges: [List<F64>]) -> Grid fails BadBox {
+  claim if succeeds {
+    result.axes.size == edges.size
+      and every i, axis in result.axes { identical(axis.edges, edges[i]) }
+  }
+
   if edges.is_empty() { fail :no_axes }
 
   var axes = List<Axis>()
@@ -36,7 +44,11 @@ pub fn Grid.from_edges(edges: [List<F64>]) -> Grid fails BadBox {
 // The edges of each axis's bins. Each bin of an axis is sampled about equally often.
 pub fn Grid.edges(self) -> List<List<F64>> { @axes.map(axis => axis.edges) }
 
-pub fn Grid.box(self) -> List<(F64, F64)> { @axes.map(axis => (axis.low(), axis.high())) }
+pub fn Grid.box(self) -> List<(F64, F64)> {
+  claim @spans(result)
+
+  @axes.map(axis => (axis.low(), axis.high()))
+}
 
 // JSON and other formats hold a grid as its edges.
 pub Grid is StandIn {
@@ -55,6 +67,8 @@ pub fn Grid.dimensions(self) -> Size { @axes.size }
 internal fn Grid.recut(self, weights: [List<F64>]) -> Grid {
   require weights.size == @axes.size
 
+  claim result.has_box_of(self)
+
   axes =
     List.filled_by(@axes.size, index => { @axes[index].recut(weights[index], @axes[index].bins()) })
 
@@ -63,6 +77,8 @@ internal fn Grid.recut(self, weights: [List<F64>]) -> Grid {
 
 // Returns a grid that samples as this one does, with at least this many bins on each axis.
 internal fn Grid.with_bins(self, bins: Int) -> Grid {
+  claim result.has_box_of(self)
+
   axes = @axes.map(axis => {
     if axis.bins() >= bins { axis } else { axis.recut(List.filled(axis.bins(), 1.0), bins) }
   })
@@ -89,6 +105,10 @@ internal fn Mapping.blank_sample(self) -> Sample {
 // Moves the sample to the image of a point in the unit cube. Returns its weight, which is one over
 // the density of samples there.
 internal fn Mapping.place(self, unit_point: [F64], edit sample: Sample) -> Wide {
+  require sample.point.size == @grid.dimensions()
+
+  claim @grid.encloses(sample.point)
+
   var weight = @bin_combinations
   for index, axis in @grid.axes {
     spot = axis.locate(unit_point[index])
@@ -98,4 +118,21 @@ internal fn Mapping.place(self, unit_point: [F64], edit sample: Sample) -> Wide 
   }
 
   weight
+}
+
+// Whether each axis runs from the box's low side to its high one.
+pub spec fn Grid.spans(self, box: [(F64, F64)]) -> Bool {
+  box.size == @axes.size
+    and every i, axis in @axes { axis.low() == box[i].0 and axis.high() == box[i].1 }
+}
+
+pub spec fn Grid.has_box_of(self, other: Grid) -> Bool {
+  other.axes.size == @axes.size and every i, axis in @axes {
+    axis.low() == other.axes[i].low() and axis.high() == other.axes[i].high()
+  }
+}
+
+// Whether the point is strictly inside the grid's box.
+pub spec fn Grid.encloses(self, point: [F64]) -> Bool {
+  point.size == @axes.size and every i, axis in @axes { axis.low() < point[i] < axis.high() }
 }

@@ -14,6 +14,7 @@ pub type Strata {
 
   pub readonly round_size: Int,
 }
+  claim 1 <= @noise.size and least_points * @noise.size <= @round_size
 
 // It takes two points to estimate a cell's variance.
 pub const least_points = 2
@@ -25,6 +26,8 @@ const even_share = 0.2
 // Makes as many cells as it can, while leaving about half of a round's points to spare.
 pub fn Strata.new(dimensions: Size, round_size: Int, max_cells: Size) -> Strata {
   require dimensions >= 1, round_size >= least_points
+
+  claim result.round_size == round_size
 
   limit = min(round_size / (2 * least_points), max_cells)
   var slices = List.filled(dimensions, 1), cells = 1, axis = 0
@@ -59,6 +62,9 @@ pub fn Strata.record(edit self, variances: [F64]) {
 
 // Returns how many points each cell gets in the next round.
 pub fn Strata.allocate(self) -> List<Int> {
+  claim result.size == @noise.size and result.sum() == @round_size
+  claim every count in result { count >= 2 }
+
   // The best share is in proportion to the standard deviation, but a few points only give a rough
   // idea of that, so this takes it to the power 3/4.
   needs = @noise.map(variance => {
@@ -79,10 +85,20 @@ pub fn Strata.allocate(self) -> List<Int> {
 // Gives each cell the least that it needs, and then the spare points in proportion to its weight.
 // Each fraction of a point is carried on to the next cell, so none is lost.
 fn share_out(points: Int, weights: [Int]) -> List<Int> {
+  proved require weights.size >= 1 and points >= least_points * weights.size
+  proved require every weight in weights { weight >= 1 }
+
+  claim result.size == weights.size and result.sum() == points
+  claim every count in result { count >= least_points }
+
   spare = points - least_points * weights.size
   whole = weights.sum()
   var counts = List<Int>(), carry: i128 = 0
-  for weight in weights {
+  for at, weight in weights {
+    invariant 0 <= carry < whole and counts.size == at
+    invariant (counts.sum() - least_points * at) * whole + carry == spare * weights[..at].sum()
+    invariant every count in counts { count >= least_points }
+
     due = i128(spare) * weight + carry
     counts.push(least_points + Int(due / whole))
     carry = due % whole

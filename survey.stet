@@ -96,6 +96,8 @@ fn Survey.level_to_use(self) -> Int {
 
 // Returns the grid for the next round, given the one that was surveyed.
 pub fn Survey.improve(self, grid: Grid) -> Grid {
+  claim result.has_box_of(grid)
+
   if @sums[0] == 0.0 { return grid }  // Zeros say nothing about where to look.
 
   level = @level_to_use()
