@@ -13,7 +13,7 @@ pub NotFinite is Shown {
   fn text(self) -> Text { "the function gave {@value} at {@point}" }
 }
 
-fn evaluate<E>(f: fn([F64]) -> F64 fails E, point: [F64]) -> F64 fails NotFinite | E {
+pub fn evaluate<E>(f: fn([F64]) -> F64 fails E, point: [F64]) -> F64 fails NotFinite | E {
   value = f(point)
   if not value.is_finite() { fail NotFinite { point, value } }
   value
@@ -28,15 +28,24 @@ pub fn sample_round<E>(
   edit rng: Rng,
   observe: fn([Int], Wide, F64),
 ) -> Round fails NotFinite | E {
+  claim strata.round_size == old strata.round_size
+  claim evaluate.calls.size <= old strata.round_size except [f, observe]
+  claim if succeeds { evaluate.calls.size == strata.round_size } except [f, observe]
+
   mapping = grid.mapping()
   slice_widths = strata.slices.map(slices => 1.0 / F64(slices))
   var tally = Tally.new(), sample = mapping.blank_sample()
   var cell = List.filled(grid.dimensions(), 0), unit_point = List.filled(grid.dimensions(), 0.0)
 
   counts = strata.allocate()
-  for count in counts {
+  for at, count in counts {
+    invariant evaluate.calls.size == counts[..at].sum()
+
+    prove counts[..at].sum() + count <= counts.sum()
     share = 1.0 / F64(count)
-    for _ in 0..count {
+    for done in 0..count {
+      invariant evaluate.calls.size == counts[..at].sum() + done
+
       for axis, edit position in unit_point {
         position = (F64(cell[axis]) + rng.float()) * slice_widths[axis]
       }

@@ -71,6 +71,10 @@ pub fn integrate<E>(
   edit rng: Rng,
   options: Options = Options {},
 ) -> Estimate fails BadBox | BudgetTooSmall | NotFinite | Overflow | E {
+  claim sampling.evaluate.calls.size <= max(budget, 0) except [f]
+  claim if succeeds { sampling.evaluate.calls.size == result.evaluations } except [f]
+  claim if succeeds { result.grid.spans(box) }
+
   integrate_from(f, Grid.uniform(box), budget, edit rng, options)
 }
 
@@ -83,6 +87,29 @@ pub fn integrate_from<E>(
   edit rng: Rng,
   options: Options = Options {},
 ) -> Estimate fails BudgetTooSmall | NotFinite | Overflow | E {
+  claim sampling.evaluate.calls.size <= max(budget, 0) except [f]
+  claim if succeeds { sampling.evaluate.calls.size == result.evaluations } except [f]
+  claim if succeeds {
+    result.grid.has_box_of(start) and result.rounds.size == options.measuring_rounds
+  }
+
+  // The estimate comes from the rounds after the learning ones, and from nothing else.
+  claim if succeeds {
+    identical(
+      result.rounds.map(round => some(round)),
+      sample_round.calls[options.learning_rounds..].map(call => call.result),
+    )
+  } except [f]
+
+  claim if succeeds {
+    identical(summarize(result.rounds), Summary {
+      integral: result.integral,
+      standard_error: result.standard_error,
+      consistency: result.consistency,
+      verdict: result.verdict,
+    })
+  }
+
   round_count = options.learning_rounds + options.measuring_rounds
   needed = least_points * round_count
   if budget < needed { fail BudgetTooSmall { needed } }
@@ -91,7 +118,10 @@ pub fn integrate_from<E>(
   var cells = Strata.new(start.dimensions(), round_size, options.max_cells)
   learned = learn(f, start, options.learning_rounds, edit cells, edit rng)
   var rounds = List<Round>()
-  for _ in 0..options.measuring_rounds {
+  for done in 0..options.measuring_rounds {
+    invariant cells.round_size == round_size
+    invariant sampling.evaluate.calls.size == (options.learning_rounds + done) * round_size
+
     rounds.push(sample_round(f, learned, edit cells, edit rng, (_, _, _) => {}))
   }
 
@@ -111,10 +141,18 @@ fn learn<E>(
   edit cells: Strata,
   edit rng: Rng,
 ) -> Grid fails NotFinite | E {
+  claim cells.round_size == old cells.round_size
+  claim sampling.evaluate.calls.size <= rounds * old cells.round_size except [f]
+  claim if succeeds { sampling.evaluate.calls.size == rounds * cells.round_size } except [f]
+  claim if succeeds { result.has_box_of(start) }
+
   if rounds == 0 { return start }
 
   var current = start.with_bins(bins_for(cells.round_size))
-  for _ in 0..rounds {
+  for done in 0..rounds {
+    invariant cells.round_size == old cells.round_size and current.has_box_of(start)
+    invariant sampling.evaluate.calls.size == done * cells.round_size
+
     var survey = Survey.new(current)
     _ = sample_round(f, current, edit cells, edit rng, (bins, value, share) => {
       survey.add(bins, value, share)

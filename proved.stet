@@ -1,0 +1,73 @@
+// The package's promises, stated for a caller who watches the function from outside. This file is
+// only here for its proofs, and the package's users can't import it.
+
+import random { Rng }
+import ./sampling { NotFinite }
+import ./vegas { BudgetTooSmall, Options, integrate }
+
+// Stands for any function at all. It may give any float, whatever it gave before.
+pub port Integrand {
+  value(point: [F64]) -> F64
+}
+
+pub data Job { box: List<(F64, F64)>, budget: Int, options: Options }
+
+fn run(job: Job, edit rng: Rng) {
+  _ = integrate(point => Integrand.value(point), job.box, job.budget, edit rng, job.options)
+}
+
+// The claims about the budget count the calls of `evaluate`, so no call may go round it.
+pub fn every_call_is_counted(job: Job, edit rng: Rng) {
+  claim before Integrand.value(_) { Integrand.value.calls.size == sampling.evaluate.calls.size }
+  claim Integrand.value.calls.size == sampling.evaluate.calls.size
+
+  run(job, edit rng)
+}
+
+// The budget's claims would also hold of a package that refused every job, or spent next to
+// nothing.
+pub fn the_budget_is_used(job: Job, edit rng: Rng) {
+  spec rounds = job.options.learning_rounds + job.options.measuring_rounds
+
+  claim if fails BudgetTooSmall(_) { job.budget < 2 * rounds }
+  claim if succeeds { sampling.evaluate.calls.size > job.budget - rounds }
+
+  run(job, edit rng)
+}
+
+pub fn every_point_is_inside(job: Job, edit rng: Rng) {
+  claim before Integrand.value(point) {
+    point.size == job.box.size and every i, side in job.box { side.0 < point[i] < side.1 }
+  }
+
+  run(job, edit rng)
+}
+
+spec fn all_were_finite() -> Bool {
+  every Integrand.value(_) returned value { value.is_finite() }
+}
+
+pub fn a_bad_value_stops_the_run(job: Job, edit rng: Rng) {
+  claim before Integrand.value(_) { all_were_finite() }
+  claim if fails NotFinite(report) {
+    last Integrand.value(point) returned value
+      and not value.is_finite()
+      and identical(report.point, point)
+      and identical(report.value, value)
+  }
+
+  run(job, edit rng)
+}
+
+// These two cover the run's very last value as well, which no other call follows.
+pub fn a_bad_value_is_a_failure(point: [F64]) {
+  claim (fails NotFinite(_)) == not all_were_finite()
+
+  _ = sampling.evaluate(at => Integrand.value(at), point)
+}
+
+pub fn a_failure_gives_no_estimate(job: Job, edit rng: Rng) {
+  claim if succeeds { sampling.evaluate never failed }
+
+  run(job, edit rng)
+}
