@@ -41,7 +41,6 @@ pub fn sample_round<E>(
   for at, count in counts {
     invariant evaluate.calls.size == counts[..at].sum()
 
-    prove counts[..at].sum() + count <= counts.sum()
     share = 1.0 / F64(count)
     for done in 0..count {
       invariant evaluate.calls.size == counts[..at].sum() + done

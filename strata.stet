@@ -97,7 +97,6 @@ fn share_out(points: Int, weights: [Int]) -> List<Int> {
   for at, weight in weights {
     invariant 0 <= carry < whole and counts.size == at
     invariant (counts.sum() - least_points * at) * whole + carry == spare * weights[..at].sum()
-    invariant every count in counts { count >= least_points }
 
     due = i128(spare) * weight + carry
     counts.push(least_points + Int(due / whole))

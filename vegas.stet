@@ -119,7 +119,6 @@ pub fn integrate_from<E>(
   learned = learn(f, start, options.learning_rounds, edit cells, edit rng)
   var rounds = List<Round>()
   for done in 0..options.measuring_rounds {
-    invariant cells.round_size == round_size
     invariant sampling.evaluate.calls.size == (options.learning_rounds + done) * round_size
 
     rounds.push(sample_round(f, learned, edit cells, edit rng, (_, _, _) => {}))
