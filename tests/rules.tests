@@ -148,3 +148,45 @@ test "an integral that cancels to 0 can still agree" {
   found = integrate(x => x[0] - x[1], square, 2_000, edit rng)
   expect found.verdict == :agree and found.integral.is_near(0.0, 4.0 * found.standard_error)
 }
+
+type Finite = F64 where it.is_finite()
+type Values = List<Finite> where 1 <= it.size <= 20
+type Sides = List<(Finite, Finite)> where 1 <= it.size <= 3
+type FewRounds = Int where 0 <= it <= 4
+
+test "any finite values over any box give a finite answer, or overflow" (
+  values: Values,
+  sides: Sides,
+  learning_rounds: FewRounds,
+  spare_budget: u8,
+  seed: Int,
+) {
+  box = sides.map(((a, b)) => (min(a, b), max(a, b)))
+  options = Options { learning_rounds, measuring_rounds: 2 }
+  var rng = random.new(seed), calls = 0
+  found = integrate(
+    _ => {
+      calls += 1
+      values[calls % values.size]
+    },
+    box,
+    12 + Int(spare_budget),
+    edit rng,
+    options,
+  ) catch e {
+    expect e is BadBox(_) | Overflow(_)
+    return
+  }
+
+  expect found.integral.is_finite() and found.standard_error.is_finite()
+  expect 0.0 <= found.consistency <= 1.0 and found.standard_error >= 0.0
+}
+
+test "the smallest budget is two points for each round" {
+  var rng = random.new(1)
+  expect integrate(x => x[0], square, 39, edit rng) fails BudgetTooSmall { needed: 40 }
+  expect integrate(x => x[0], square, 40, edit rng).evaluations == 40
+  expect integrate(x => x[0], [], 39, edit rng) fails BadBox.no_axes
+}
+
+expect "{BudgetTooSmall { needed: 40 }}" == "the budget has to be at least 40 evaluations"
