@@ -18,3 +18,8 @@
 - The box is checked before the budget, and both before the function is first called.
 - What's left of the budget after it's split evenly among the rounds isn't spent.
 - A round's standard error is never less than 64 epsilons of the size of what it added up, which allows for rounding.
+- Learning gives each axis one bin for every ten points in a round, from 8 to 1,000. A grid that's passed in keeps its bins if it has more.
+- A learning round that sees only zeros leaves the grid as it was.
+- Only the grid carries over to `integrate_from`. Which cells are noisy is learned again in each run.
+- A grid's edges may repeat. A bin of no width adds nothing to the integral.
+- An integral that's too small for an F64 comes out as 0, with the verdict `:too_few_hits`.
