@@ -28,10 +28,14 @@ pub fn Strata.new(dimensions: Size, round_size: Int, max_cells: Size) -> Strata 
   require dimensions >= 1, round_size >= least_points
 
   claim result.round_size == round_size
+  claim terminates
 
   limit = min(round_size / (2 * least_points), max_cells)
   var slices = List.filled(dimensions, 1), cells = 1, axis = 0
   loop {
+    invariant every count in slices { 1 <= count <= cells }
+    decreases max(limit - cells, 0)
+
     more_cells = cells + cells / slices[axis]
     if more_cells > limit { break }
     cells = more_cells
