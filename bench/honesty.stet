@@ -1,0 +1,141 @@
+// Integrates correlated peaks and steep edges, where much of the integral lies in places that are
+// seldom sampled. A run is misleading if its verdict is :agree, and it's over five of its standard
+// errors from the exact answer. This exits with 1 if too many are, or too many easy runs are
+// refused.
+
+import math { tau }
+import random { Rng }
+import vegas { Estimate }
+
+const runs = 100
+const usual_budget = 100_000
+const most_misleading = 5
+
+// Each has its dimensions first. A peak is the normal density with variances 1 and this correlation
+// between every two axes, from -6 to 6. An edge is x to minus this power, over the unit cube.
+type Shape = peak(Size, F64) | edge(Size, F64)
+
+fn Shape.box(self) -> List<(F64, F64)> {
+  match self {
+    :peak(dimensions, _) => List.filled(dimensions, (-6.0, 6.0))
+    :edge(dimensions, _) => List.filled(dimensions, (0.0, 1.0))
+  }
+}
+
+fn Shape.value(self, x: [F64]) -> F64 {
+  match self {
+    :peak(_, r) => {
+      along = 1.0 + F64(x.size - 1) * r
+      exponent = (math.sum_of(x, t => t * t) - r * math.sum(x).powi(2) / along) / (2.0 * (1.0 - r))
+      (-exponent).exp() / (tau.powi(x.size) * (1.0 - r).powi(x.size - 1) * along).sqrt()
+    }
+    :edge(_, power) => x[0].pow(-power)
+  }
+}
+
+fn Shape.exact(self) -> F64 {
+  match self {
+    :peak(_, _) => 1.0
+    :edge(_, power) => 1.0 / (1.0 - power)
+  }
+}
+
+type Score { agreed: Int = 0, misleading: Int = 0, squared_errors: F64 = 0.0 }
+
+fn Score.add(edit self, found: Estimate, exact: F64) {
+  error = (found.integral - exact).abs()
+  @squared_errors += (error / exact).powi(2)
+  if found.verdict == :agree {
+    @agreed += 1
+    @misleading += Int(error > 5.0 * found.standard_error)
+  }
+}
+
+// The root mean square of every run's relative error, whatever its verdict.
+fn Score.typical_error(self) -> F64 { (@squared_errors / F64(runs)).sqrt() }
+
+fn Score.print(self, title: Str) {
+  error = @typical_error().to_fixed(4)
+  Console.print("{title.pad_end(30)} error {error}, {@agreed} agreed, {@misleading} misleading")
+}
+
+fn score_seeds(shape: Shape, budget: Int) -> Score {
+  var score = Score {}
+  for seed in 1..=runs {
+    var rng = random.new(seed)
+    score.add(vegas.integrate(x => shape.value(x), shape.box(), budget, edit rng), shape.exact())
+  }
+
+  score.print("{shape} at {budget.with_commas()}")
+  score
+}
+
+fn seldom_misleads(shape: Shape, budget: Int = usual_budget) -> Bool {
+  score_seeds(shape, budget).misleading <= most_misleading
+}
+
+// Refusing every run would mislead nobody, so the easy shapes have to keep their verdicts.
+fn is_trusted(shape: Shape, least_agreed: Int, allowed_error: F64) -> Bool {
+  score = score_seeds(shape, usual_budget)
+  score.agreed >= least_agreed and score.misleading == 0 and score.typical_error() < allowed_error
+}
+
+// Each run draws its own shape and budget. It mirrors some of the axes, which makes correlations
+// negative and moves an edge to the box's high side, and scales the function by any size and sign.
+fn kind_seldom_misleads(title: Str, draw: fn(edit Rng) -> Shape) -> Bool {
+  var score = Score {}
+  for run in 0..runs {
+    var rng = random.stream(0, run)
+    shape = draw(edit rng)
+    budget = 30_000 + rng.below(270_000)
+    scale = any_sign(edit rng) * 10.0.powi(rng.below(401) - 200)
+    signs = shape.box().map(_ => any_sign(edit rng))
+
+    var box = shape.box(), mirrored = List.filled(signs.size, 0.0)
+    for axis, edit side in box {
+      if signs[axis] < 0.0 { side = (-side.1, -side.0) }
+    }
+
+    found = vegas.integrate(x => {
+      for axis, edit t in mirrored { t = signs[axis] * x[axis] }
+      scale * shape.value(mirrored)
+    }, box, budget, edit rng)
+
+    score.add(found, scale * shape.exact())
+  }
+
+  score.print(title)
+  score.misleading <= most_misleading
+}
+
+fn any_sign(edit rng: Rng) -> F64 {
+  if rng.below(2) == 0 { -1.0 } else { 1.0 }
+}
+
+// Its correlation is from 0.5 to 0.995.
+fn any_peak(edit rng: Rng) -> Shape { :peak(2 + rng.below(9), 1.0 - 0.5 * 0.01.pow(rng.float())) }
+
+fn any_edge(edit rng: Rng) -> Shape { :edge(1 + rng.below(8), 0.7 + 0.28 * rng.float()) }
+
+fn main() -> u8 {
+  passed = [
+    is_trusted(:peak(8, 0.0), 94, 0.002),
+    is_trusted(:peak(2, 0.9), 85, 0.003),
+    seldom_misleads(:peak(4, 0.5)),
+    seldom_misleads(:peak(4, 0.8)),
+    seldom_misleads(:peak(3, 0.99)),
+    seldom_misleads(:peak(6, 0.8)),
+    seldom_misleads(:peak(4, 0.99)),
+    seldom_misleads(:peak(8, 0.9)),
+    seldom_misleads(:peak(8, 0.9), 1_000_000),
+    seldom_misleads(:edge(2, 0.9)),
+    kind_seldom_misleads("any correlated peak", any_peak),
+    kind_seldom_misleads("any steep edge", any_edge),
+  ]
+
+  for at, has_passed in passed {
+    if not has_passed { Log.line("line {at + 1} is outside its limits") }
+  }
+
+  if passed.has(false) { 1 } else { 0 }
+}
