@@ -31,6 +31,7 @@ pub fn sample_round<E>(
   claim strata.round_size == old strata.round_size
   claim evaluate.calls.size <= old strata.round_size except [f, observe]
   claim if succeeds { evaluate.calls.size == strata.round_size } except [f, observe]
+  claim if succeeds { evaluate never failed } except [f, observe]
 
   mapping = grid.mapping()
   slice_widths = strata.slices.map(slices => 1.0 / F64(slices))

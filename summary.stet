@@ -1,10 +1,11 @@
 // Combines the rounds that count, and judges whether they agree.
 
 import math
+import ./tail { Tail }
 import ./tally { Round }
 
-// With `too_few_hits`, the estimate rests on a handful of points, or on none. Such rounds tend to
-// agree, since their errors are huge, while all of them miss most of the integral.
+// With `too_few_hits`, a part of the integral rests on a handful of points, or on none. Such rounds
+// tend to agree, since their errors are huge or since all of them miss the same part.
 pub type Verdict = agree | disagree | too_few_hits
 
 pub data Summary { integral: F64, standard_error: F64, consistency: F64, verdict: Verdict }
@@ -22,7 +23,19 @@ const least_consistency = 0.01
 // An error of this share of the integral of |f| is what a hundred equal hits would give.
 const most_relative_error = 0.1
 
-pub fn summarize(rounds: [Round]) -> Summary fails Overflow {
+// A tail index of 1/2, as 1 / sqrt(x) has, still gives an honest error. This allows for chance in
+// measuring it.
+const most_tail_index = 0.63
+
+// A run is noisy if one point's error is over this many times the integral of |f|. The grid then
+// fits badly, and may have shrunk to the middle of a ridge, where the tail looks lighter than it
+// is. So a noisy run has a lower limit. bench/honesty.stet and bench/calibration.stet check all
+// three.
+const most_quiet_error = 2.0
+const most_noisy_tail_index = 0.45
+
+// The tail has the values of the same rounds.
+pub fn summarize(rounds: [Round], tail: Tail) -> Summary fails Overflow {
   require rounds.size >= 2
 
   var largest = 0.0
@@ -58,13 +71,16 @@ pub fn summarize(rounds: [Round]) -> Summary fails Overflow {
     integral: mean * largest,
     standard_error: error * largest,
     consistency,
-    verdict: verdict_for(consistency, error / magnitude),
+    verdict: verdict_for(consistency, error / magnitude, tail),
   }
 }
 
-fn verdict_for(consistency: F64, relative_error: F64) -> Verdict {
+fn verdict_for(consistency: F64, relative_error: F64, tail: Tail) -> Verdict {
   if consistency < least_consistency { return :disagree }
-  if relative_error <= most_relative_error { :agree } else { :too_few_hits }
+
+  is_noisy = relative_error * F64(tail.points).sqrt() > most_quiet_error
+  has_light_tail = tail.index() <= if is_noisy { most_noisy_tail_index } else { most_tail_index }
+  if relative_error <= most_relative_error and has_light_tail { :agree } else { :too_few_hits }
 }
 
 // How far the rounds are from the value that fits them best, each by its own error. Their numbers

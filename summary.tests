@@ -1,10 +1,25 @@
+import ./wide { Wide }
+
+// 900 points, whose 30 largest give this index.
+fn tail_with(index: F64) -> Tail {
+  var tail = Tail.new()
+  for at in 0..900 {
+    tail.add(Wide.of(if at < 30 { index.exp() } else { 1.0 }))
+  }
+
+  tail
+}
+
 // The rounds are of a function whose parts mostly cancel, unless a magnitude is given.
-fn summary_of(rounds: [(F64, F64)], magnitude: F64 = F64.max_value()) -> Summary {
-  summarize(rounds.map(((integral, standard_error)) => Round {
-    integral,
-    standard_error,
-    magnitude,
-  }))
+fn summary_of(
+  rounds: [(F64, F64)],
+  magnitude: F64 = F64.max_value(),
+  tail_index: F64 = 0.0,
+) -> Summary {
+  summarize(
+    rounds.map(((integral, standard_error)) => Round { integral, standard_error, magnitude }),
+    tail_with(tail_index),
+  )
 }
 
 test "the tail of chi-squared matches the published critical values" {
@@ -47,6 +62,19 @@ test "the line between agreeing and disagreeing is at one in a hundred" {
 test "rounds that agree on an error of over a tenth of the magnitude had too few hits" {
   expect summary_of([(24.0, 3.0), (24.0, 4.0)], 24.0).verdict == :too_few_hits
   expect summary_of([(26.0, 3.0), (26.0, 4.0)], 26.0).verdict == :agree
+}
+
+test "rounds that agree had too few hits if their tail is heavy, and sooner if they're noisy" {
+  // The error is 2.5, so one point's is 75, and a magnitude under 37.5 makes the run noisy.
+  (magnitude, limit) = each((38.0, 0.63), (37.0, 0.45))
+  rounds = [(10.0, 3.0), (10.0, 4.0)]
+  light = summary_of(rounds, magnitude, limit - 0.01)
+  expect light.verdict == :agree
+  expect summary_of(rounds, magnitude, limit + 0.01) == Summary { ..light, verdict: :too_few_hits }
+}
+
+test "disagreeing comes before a heavy tail" {
+  expect summary_of([(1.0, 0.01), (3.0, 0.01)], tail_index: 0.9).verdict == :disagree
 }
 
 expect summary_of([(0.0, 0.0), (0.0, 0.0)], 0.0).verdict == :too_few_hits

@@ -8,6 +8,7 @@ import ./sampling { sample_round }
 import ./strata { Strata, least_points }
 import ./summary { Summary, summarize }
 import ./survey { Survey }
+import ./tail { Tail }
 import ./tally
 
 pub type Grid = grid.Grid
@@ -41,8 +42,9 @@ pub data Estimate {
   consistency: F64,
 
   // This is :disagree if the consistency is under 0.01, and the error is then not to be trusted.
-  // Otherwise it's :too_few_hits if the function was always 0, or if the error is over a tenth of
-  // the integral of |f|. Either may mean that most of a peak was missed.
+  // Otherwise it's :too_few_hits if the function was always 0, if the error is over a tenth of the
+  // integral of |f|, or if the largest weighted values show a heavy tail (see README.md). Each may
+  // mean that more of the integral was missed than the error says.
   verdict: Verdict,
 
   // What each measuring round found. The integral is their mean.
@@ -89,6 +91,7 @@ pub fn integrate_from<E>(
 ) -> Estimate fails BudgetTooSmall | NotFinite | Overflow | E {
   claim sampling.evaluate.calls.size <= max(budget, 0) except [f]
   claim if succeeds { sampling.evaluate.calls.size == result.evaluations } except [f]
+  claim if succeeds { sampling.evaluate never failed } except [f]
   claim if succeeds {
     result.grid.has_box_of(start) and result.rounds.size == options.measuring_rounds
   }
@@ -101,14 +104,16 @@ pub fn integrate_from<E>(
     )
   } except [f]
 
+  // The verdict also looks at the tail, which is given no value until the learning is over.
+  claim before Tail.add(_, _) { learn returned _ } except [f]
   claim if succeeds {
-    identical(summarize(result.rounds), Summary {
+    last summarize(_, seen) returned _ and identical(summarize(result.rounds, seen), Summary {
       integral: result.integral,
       standard_error: result.standard_error,
       consistency: result.consistency,
       verdict: result.verdict,
     })
-  }
+  } except [f]
 
   round_count = options.learning_rounds + options.measuring_rounds
   needed = least_points * round_count
@@ -117,14 +122,14 @@ pub fn integrate_from<E>(
 
   var cells = Strata.new(start.dimensions(), round_size, options.max_cells)
   learned = learn(f, start, options.learning_rounds, edit cells, edit rng)
-  var rounds = List<Round>()
+  var rounds = List<Round>(), tail = Tail.new()
   for done in 0..options.measuring_rounds {
     invariant sampling.evaluate.calls.size == (options.learning_rounds + done) * round_size
 
-    rounds.push(sample_round(f, learned, edit cells, edit rng, (_, _, _) => {}))
+    rounds.push(sample_round(f, learned, edit cells, edit rng, (_, value, _) => tail.add(value)))
   }
 
-  Summary { integral, standard_error, consistency, verdict } = summarize(rounds)
+  Summary { integral, standard_error, consistency, verdict } = summarize(rounds, tail)
   evaluations = round_size * round_count
   Estimate { integral, standard_error, consistency, verdict, rounds, evaluations, grid: learned }
 }
@@ -143,6 +148,7 @@ fn learn<E>(
   claim cells.round_size == old cells.round_size
   claim sampling.evaluate.calls.size <= rounds * old cells.round_size except [f]
   claim if succeeds { sampling.evaluate.calls.size == rounds * cells.round_size } except [f]
+  claim if succeeds { sampling.evaluate never failed } except [f]
   claim if succeeds { result.has_box_of(start) }
 
   if rounds == 0 { return start }

@@ -3,7 +3,7 @@
 
 import math { tau }
 import random
-import vegas { Estimate, integrate }
+import vegas { Estimate, Options, integrate, integrate_from }
 
 fn is_misleading(found: Estimate, exact: F64) -> Bool {
   found.verdict == :agree and not found.integral.is_near(exact, 5.0 * found.standard_error)
@@ -23,4 +23,26 @@ test "a correlated peak doesn't mislead" {
 test "a steep edge doesn't mislead" {
   var rng = random.new(2)
   expect not is_misleading(integrate(x => x[0].pow(-0.9), [(0.0, 1.0); 2], 100_000, edit rng), 10.0)
+}
+
+test "a run that's refused for its tail still has its numbers and its grid" {
+  var rng = random.new(each(1, 2, 3))
+  found = integrate(x => x[0].pow(-0.9), [(0.0, 1.0)], 20_000, edit rng)
+  expect found.verdict == :too_few_hits and found.rounds.size == 10
+  expect found.integral.is_near(math.sum_of(found.rounds, round => round.integral) / 10.0, 1e-12)
+  expect found.standard_error > 0.0 and found.grid.edges()[0][1] < 1e-6
+
+  options = Options { learning_rounds: 0 }
+  again = integrate_from(x => x[0].pow(-0.9), found.grid, 10_000, edit rng, options)
+  expect again.verdict == if again.consistency < 0.01 { :disagree } else { :too_few_hits }
+}
+
+test "a heavy tail in the learning rounds doesn't count against the verdict" {
+  var rng = random.new(1), calls = 0
+  found = integrate(x => {
+    calls += 1
+    if calls <= 1_000 { 1e9 * x[0].pow(-0.9) } else { 7.0 }
+  }, [(0.0, 1.0); 2], 20_000, edit rng)
+
+  expect found.verdict == :agree and not is_misleading(found, 7.0)
 }

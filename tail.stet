@@ -1,0 +1,54 @@
+// Keeps a run's largest weighted values, to judge how much lies beyond them.
+//
+// The grid can't follow a ridge that runs across the axes, or the last sliver of a steep edge.
+// Points seldom fall there, so every round may miss the same part of the integral and still agree.
+// What gives that away is that the largest values are far apart, with no sign of leveling off.
+
+import math
+import ./wide { Unit, Wide }
+
+// With fewer, the index is too noisy. With more, it takes in values from beyond a steep edge.
+const most_values = 100
+
+pub type Tail {
+  // How many values were added, zeros included.
+  pub readonly points: Size = 0,
+
+  unit: Unit = Unit.new(),
+
+  // The largest sizes, with one more than `most_values` for the others to be measured against.
+  largest: Heap<F64> = Heap(),
+}
+
+pub fn Tail.new() -> Tail { Tail {} }
+
+fn is_smaller(a: F64, b: F64) -> Bool { a < b }
+
+pub fn Tail.add(edit self, number: Wide) {
+  if @unit.grow_for(number) is some(shift) { @rescale(shift) }
+
+  @points += 1
+  size = @unit.measure(number).abs()
+  if @largest.size <= most_values {
+    @largest.push(size, is_smaller)
+  } else if @largest.peek() is some(least) and size > least {
+    @largest.replace_first(size, is_smaller)
+  }
+}
+
+fn Tail.rescale(edit self, shift: Int) {
+  @largest = Heap.of(@largest.unordered().map(size => size.ldexp(shift)), is_smaller)
+}
+
+// Hill's estimate of the tail index: the mean logarithm of the largest sizes over the next one.
+// With an index of k, a value that's n times as rare is n^k times as large. So the variance is
+// infinite from 1/2 up, and the mean from 1 up. It's infinite if there aren't two values to
+// compare.
+pub fn Tail.index(self) -> F64 {
+  // Only a few of a short run's values are in its tail.
+  sizes = @largest.unordered().filter(size => size > 0.0).sorted()
+  top = sizes.last_items(@points.isqrt() + 1)
+  if top.size < 2 { return F64.infinity() }
+
+  math.sum_of(top[1..], size => (size / top[0]).ln()) / F64(top.size - 1)
+}
