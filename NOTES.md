@@ -12,12 +12,13 @@
 3. What was seen while the grid was being learned never counts in my answer.
 4. If my function gives NaN or an infinity, it isn't called again, and I'm told the point.
 5. My function is only called inside my box.
-6. The standard error is honest, and I'm told when the rounds disagree.
+6. I'm told when the rounds disagree, and when the verdict is `:agree` the standard error is honest, as far as a sample can show. On correlated peaks and steep edges, at most five runs in a hundred agree while over five errors from the truth. This stops at what the points didn't show: a peak that they never came near, a lost one of several separate peaks, and a tail that too few of them reached or that a large background hides. README.md has the figures.
 
 ## Other rules
 - The box is checked before the budget, and both before the function is first called.
 - What's left of the budget after it's split evenly among the rounds isn't spent.
 - A round's standard error is never less than 64 epsilons of the size of what it added up, which allows for rounding.
+- With under 10,000 measuring points, the tail index uses only as many of the largest values as the square root of their number. Zeros are never among them, and a run with fewer than two values that aren't zero can't agree.
 - Learning gives each axis one bin for every ten points in a round, from 8 to 1,000. A grid that's passed in keeps its bins if it has more.
 - A learning round that sees only zeros leaves the grid as it was.
 - Only the grid carries over to `integrate_from`. Which cells are noisy is learned again in each run.
