@@ -1,11 +1,5 @@
 # Notes
 
-## Open questions about the spec
-- **What form do the "random numbers" take?** We take a `random.Rng`, which the run advances. A seed then repeats a run exactly, and the numbers can't be out of range.
-- **What is the "consistency score"?** We give the chance, from 0 to 1, that rounds with honest errors would differ as much as these did (the tail of chi-squared).
-- **May the grid change in the rounds that count?** We take it that it may not, since they would then be learning it. The sharing of points among cells does go on adapting.
-- **Is a box with a flat, reversed or infinite side allowed?** We refuse it, since no point can be drawn evenly from inside it.
-
 ## Rules that must always hold
 1. My function is never called more often than my budget allows.
 2. No part of my box is ever given up on: it always has some chance of being sampled.
@@ -15,6 +9,10 @@
 6. I'm told when the rounds disagree, and when the verdict is `:agree` the standard error is honest, as far as a sample can show. On correlated peaks and steep edges, at most five runs in a hundred agree while over five errors from the truth. This stops at what the points didn't show: a peak that they never came near, a lost one of several separate peaks, and a tail that too few of them reached or that a large background hides. README.md has the figures.
 
 ## Other rules
+- The random numbers come from a `random.Rng`, which the run advances. A seed repeats a run exactly.
+- The consistency score is the chance, from 0 to 1, that rounds with honest errors would differ as much as these did (the tail of chi-squared).
+- The grid doesn't change in the rounds that count. The sharing of points among cells does go on adapting.
+- A box with a flat, reversed or infinite side is refused.
 - The box is checked before the budget, and both before the function is first called.
 - What's left of the budget after it's split evenly among the rounds isn't spent.
 - A round's standard error is never less than 64 epsilons of the size of what it added up, which allows for rounding.
