@@ -3,17 +3,38 @@
 
 import random { Rng }
 import ./sampling { NotFinite }
-import ./vegas { BudgetTooSmall, Options, integrate }
+import ./vegas { BudgetTooSmall, Grid, Options, integrate, integrate_from }
 
 // Stands for any function at all. It may give any float, whatever it gave before.
 pub port Integrand {
   value(point: [F64]) -> F64
 }
 
-pub data Job { box: List<(F64, F64)>, budget: Int, options: Options }
+// There are two ways in: `integrate` with any box, and `integrate_from` with any grid.
+pub type Start = box(List<(F64, F64)>) | grid(Grid)
+
+pub data Job { start: Start, budget: Int, options: Options }
 
 fn run(job: Job, edit rng: Rng) {
-  _ = integrate(point => Integrand.value(point), job.box, job.budget, edit rng, job.options)
+  match job.start {
+    :box(box) => run_on_box(box, job, edit rng)
+    :grid(grid) => run_on_grid(grid, job, edit rng)
+  }
+}
+
+// The calls are counted for each way in by itself, since one proof of both is too slow.
+fn run_on_box(box: [(F64, F64)], job: Job, edit rng: Rng) {
+  claim before Integrand.value(_) { Integrand.value.calls.size == sampling.evaluate.calls.size }
+  claim Integrand.value.calls.size == sampling.evaluate.calls.size
+
+  _ = integrate(point => Integrand.value(point), box, job.budget, edit rng, job.options)
+}
+
+fn run_on_grid(grid: Grid, job: Job, edit rng: Rng) {
+  claim before Integrand.value(_) { Integrand.value.calls.size == sampling.evaluate.calls.size }
+  claim Integrand.value.calls.size == sampling.evaluate.calls.size
+
+  _ = integrate_from(point => Integrand.value(point), grid, job.budget, edit rng, job.options)
 }
 
 // The claims about the budget count the calls of `evaluate`, so no call may go round it.
@@ -35,9 +56,16 @@ pub fn the_budget_is_used(job: Job, edit rng: Rng) {
   run(job, edit rng)
 }
 
+spec fn is_inside(point: [F64], box: [(F64, F64)]) -> Bool {
+  point.size == box.size and every i, side in box { side.0 < point[i] < side.1 }
+}
+
 pub fn every_point_is_inside(job: Job, edit rng: Rng) {
   claim before Integrand.value(point) {
-    point.size == job.box.size and every i, side in job.box { side.0 < point[i] < side.1 }
+    match job.start {
+      :box(box) => is_inside(point, box)
+      :grid(grid) => is_inside(point, grid.box())
+    }
   }
 
   run(job, edit rng)
