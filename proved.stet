@@ -5,9 +5,11 @@ import random { Rng }
 import ./sampling { NotFinite }
 import ./vegas { BudgetTooSmall, Grid, Options, integrate, integrate_from }
 
-// Stands for any function at all. It may give any float, whatever it gave before.
+pub data Canceled { reason: Int }
+
+// Stands for any function at all. It may give any float or fail, whatever it did before.
 pub port Integrand {
-  value(point: [F64]) -> F64
+  value(point: [F64]) -> F64 fails Canceled
 }
 
 // There are two ways in: `integrate` with any box, and `integrate_from` with any grid.
@@ -87,9 +89,19 @@ pub fn a_bad_value_stops_the_run(job: Job, edit rng: Rng) {
   run(job, edit rng)
 }
 
-// These two cover the run's very last value as well, which no other call follows.
+pub fn its_own_failure_stops_the_run(job: Job, edit rng: Rng) {
+  claim before Integrand.value(_) { Integrand.value never failed }
+  claim if fails Canceled(passed_on) {
+    any Integrand.value(_) failed own { own == passed_on }
+  }
+
+  run(job, edit rng)
+}
+
+// These two cover the run's very last call as well, which no other follows.
 pub fn a_bad_value_is_a_failure(point: [F64]) {
   claim (fails NotFinite(_)) == not all_were_finite()
+  claim (fails Canceled(_)) == (Integrand.value failed _)
 
   _ = sampling.evaluate(at => Integrand.value(at), point)
 }
