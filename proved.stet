@@ -18,33 +18,28 @@ pub type Start = box(List<(F64, F64)>) | grid(Grid)
 pub data Job { start: Start, budget: Int, options: Options }
 
 fn run(job: Job, edit rng: Rng) {
-  match job.start {
-    :box(box) => run_on_box(box, job, edit rng)
-    :grid(grid) => run_on_grid(grid, job, edit rng)
+  Job { start, budget, options } = job
+  _ = match start {
+    :box(box) => integrate(point => Integrand.value(point), box, budget, edit rng, options)
+    :grid(grid) => integrate_from(point => Integrand.value(point), grid, budget, edit rng, options)
   }
 }
 
-// The calls are counted for each way in by itself, since one proof of both is too slow.
-fn run_on_box(box: [(F64, F64)], job: Job, edit rng: Rng) {
+// The claims about the budget count the calls of `evaluate`, so no call may go round it. The extra
+// call at the end has the counts compared once more, however the run ended. That's much quicker to
+// prove than a claim about the end, and so is taking each way in by itself.
+pub fn every_call_is_counted(box: [(F64, F64)], budget: Int, edit rng: Rng, options: Options) {
   claim before Integrand.value(_) { Integrand.value.calls.size == sampling.evaluate.calls.size }
-  claim Integrand.value.calls.size == sampling.evaluate.calls.size
 
-  _ = integrate(point => Integrand.value(point), box, job.budget, edit rng, job.options)
+  _ = integrate(point => Integrand.value(point), box, budget, edit rng, options) catch _ {}
+  _ = Integrand.value([])
 }
 
-fn run_on_grid(grid: Grid, job: Job, edit rng: Rng) {
+pub fn every_call_from_a_grid_is_counted(grid: Grid, budget: Int, edit rng: Rng, options: Options) {
   claim before Integrand.value(_) { Integrand.value.calls.size == sampling.evaluate.calls.size }
-  claim Integrand.value.calls.size == sampling.evaluate.calls.size
 
-  _ = integrate_from(point => Integrand.value(point), grid, job.budget, edit rng, job.options)
-}
-
-// The claims about the budget count the calls of `evaluate`, so no call may go round it.
-pub fn every_call_is_counted(job: Job, edit rng: Rng) {
-  claim before Integrand.value(_) { Integrand.value.calls.size == sampling.evaluate.calls.size }
-  claim Integrand.value.calls.size == sampling.evaluate.calls.size
-
-  run(job, edit rng)
+  _ = integrate_from(point => Integrand.value(point), grid, budget, edit rng, options) catch _ {}
+  _ = Integrand.value([])
 }
 
 // The budget's claims would also hold of a package that refused every job, or spent next to
