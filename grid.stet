@@ -90,7 +90,7 @@ internal fn Grid.with_bins(self, bins: Int) -> Grid {
 internal data Sample { point: List<F64>, bins: List<Int> }
 
 // Turns points of the unit cube into points of the box.
-internal type Mapping { grid: read Grid, bin_combinations: Wide }
+internal type Mapping { internal readonly grid: read Grid, bin_combinations: Wide }
 
 internal fn Grid.mapping(self) -> Mapping {
   var bin_combinations = Wide.of(1.0)

@@ -1,7 +1,7 @@
 // Runs one round. This is the only module that calls the user's function.
 
 import random { Rng }
-import ./grid { Grid }
+import ./grid { Grid, Mapping }
 import ./strata { Strata }
 import ./tally { Round, Tally }
 import ./wide { Wide }
@@ -32,6 +32,13 @@ pub fn sample_round<E>(
   claim evaluate.calls.size <= old strata.round_size except [f, observe]
   claim if succeeds { evaluate.calls.size == strata.round_size } except [f, observe]
   claim if succeeds { evaluate never failed } except [f, observe]
+
+  // The function is given the point that this grid has just placed.
+  claim before evaluate(_, point) {
+    last Mapping.place(placer, _, placed) returned _
+      and identical(placer.grid, grid)
+      and identical(placed.point, point)
+  } except [f, observe]
 
   mapping = grid.mapping()
   slice_widths = strata.slices.map(slices => 1.0 / F64(slices))

@@ -104,6 +104,19 @@ pub fn integrate_from<E>(
     )
   } except [f]
 
+  // Each of those rounds sampled by the grid that's returned.
+  claim learn.calls.size <= 1 except [f]
+  claim before sample_round(_, used) {
+    sample_round.calls.size < options.learning_rounds
+      or (last learn returned learned_grid and identical(used, learned_grid))
+  } except [f]
+
+  claim if succeeds {
+    last learn returned learned_grid and identical(result.grid, learned_grid)
+  } except [f]
+
+  claim if succeeds and options.learning_rounds == 0 { identical(result.grid, start) }
+
   // The verdict also looks at the tail, which is given no value until the learning is over.
   claim before Tail.add(_, _) { learn returned _ } except [f]
   claim if succeeds {
