@@ -25,6 +25,8 @@ pub fn Tail.new() -> Tail { Tail {} }
 fn is_smaller(a: F64, b: F64) -> Bool { a < b }
 
 pub fn Tail.add(edit self, number: Wide) {
+  claim @points == old @points + 1
+
   if @unit.grow_for(number) is some(shift) { @rescale(shift) }
 
   @points += 1

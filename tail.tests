@@ -1,3 +1,5 @@
+import random
+
 fn index_of(values: [F64], scale: F64 = 1.0) -> F64 {
   var tail = Tail.new()
   for value in values { tail.add(Wide.of(value).times(scale)) }
@@ -35,4 +37,31 @@ test "what was added before the unit grew still counts" {
 test "zeros aren't part of the tail" {
   expect index_of([0.0, 5.0, 0.0, 5.0]) == 0.0
   expect index_of([0.0, each(0.0, 5.0), 0.0, 0.0]) == F64.infinity()
+}
+
+// The index as README.md defines it, from all the values at once.
+fn plain_index(values: [F64]) -> F64 {
+  sizes = values.map(value => value.abs()).filter(size => size != 0.0).sorted().reversed()
+  count = min(min(100, values.size.isqrt()), sizes.size - 1)
+  if count < 1 { return F64.infinity() }
+  math.sum_of(sizes[..count], size => size.ln() - sizes[count].ln()) / F64(count)
+}
+
+type Count = Int where 0 <= it <= 12_000
+type Decades = Int where 0 <= it <= 100
+
+test "the index is that of a plain sort of all the values" (
+  count: Count,
+  decades: Decades,
+  zeros_in_256: u8,
+  seed: Int,
+) {
+  var rng = random.new(seed), values = List<F64>()
+  for _ in 0..count {
+    value = (rng.float() - 0.5) * 10.0.powi(rng.below(decades + 1))
+    values.push(if rng.below(256) < zeros_in_256 { 0.0 } else { value })
+  }
+
+  (found, expected) = (index_of(values), plain_index(values))
+  expect found == expected or found.is_near(expected, 1e-10)
 }

@@ -9,7 +9,7 @@ import ./strata { Strata, least_points }
 import ./summary { Summary, summarize }
 import ./survey { Survey }
 import ./tail { Tail }
-import ./tally
+import ./tally { Tally }
 
 pub type Grid = grid.Grid
 pub type BadBox = grid.BadBox
@@ -119,6 +119,15 @@ pub fn integrate_from<E>(
 
   // The verdict also looks at the tail, which is given no value until the learning is over.
   claim before Tail.add(_, _) { learn returned _ } except [f]
+
+  // And by the end, it has had every value of the measuring rounds.
+  spec per_round = budget / (options.learning_rounds + options.measuring_rounds)
+
+  claim if succeeds {
+    last summarize(_, seen) returned _ and seen.points == options.measuring_rounds * per_round
+  } except [f]
+
+  // The result's numbers and its verdict are those of these rounds and this tail.
   claim if succeeds {
     last summarize(_, seen) returned _ and identical(summarize(result.rounds, seen), Summary {
       integral: result.integral,
@@ -138,8 +147,10 @@ pub fn integrate_from<E>(
   var rounds = List<Round>(), tail = Tail.new()
   for done in 0..options.measuring_rounds {
     invariant sampling.evaluate.calls.size == (options.learning_rounds + done) * round_size
+    invariant sample_round.calls.size == options.learning_rounds + done
+    invariant tail.points == done * round_size
 
-    rounds.push(sample_round(f, learned, edit cells, edit rng, (_, value, _) => tail.add(value)))
+    rounds.push(measure(f, learned, edit cells, edit rng, edit tail))
   }
 
   Summary { integral, standard_error, consistency, verdict } = summarize(rounds, tail)
@@ -162,6 +173,7 @@ fn learn<E>(
   claim sampling.evaluate.calls.size <= rounds * old cells.round_size except [f]
   claim if succeeds { sampling.evaluate.calls.size == rounds * cells.round_size } except [f]
   claim if succeeds { sampling.evaluate never failed } except [f]
+  claim if succeeds { sample_round.calls.size == rounds } except [f]
   claim if succeeds { result.has_box_of(start) }
 
   if rounds == 0 { return start }
@@ -180,4 +192,25 @@ fn learn<E>(
   }
 
   current
+}
+
+// Runs a round that counts.
+fn measure<E>(
+  f: fn([F64]) -> F64 fails E,
+  fixed: Grid,
+  edit cells: Strata,
+  edit rng: Rng,
+  edit tail: Tail,
+) -> Round fails NotFinite | E {
+  claim cells.round_size == old cells.round_size
+
+  // The tail is given each value that the round adds up, once.
+  claim before Tail.add(_, _) { Tail.add.calls.size + 1 == sampling.evaluate.calls.size } except [f]
+  claim before Tail.add(_, given) {
+    last Tally.add(_, counted) returned _ and identical(given, counted)
+  } except [f]
+
+  claim if succeeds { tail.points == old tail.points + cells.round_size }
+
+  sample_round(f, fixed, edit cells, edit rng, (_, value, _) => tail.add(value))
 }

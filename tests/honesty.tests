@@ -3,7 +3,7 @@
 
 import math { tau }
 import random
-import vegas { Estimate, Options, integrate, integrate_from }
+import vegas { Estimate, Options, Verdict, integrate, integrate_from }
 
 fn is_misleading(found: Estimate, exact: F64) -> Bool {
   found.verdict == :agree and not found.integral.is_near(exact, 5.0 * found.standard_error)
@@ -45,4 +45,26 @@ test "a heavy tail in the learning rounds doesn't count against the verdict" {
   }, [(0.0, 1.0); 2], 20_000, edit rng)
 
   expect found.verdict == :agree and not is_misleading(found, 7.0)
+}
+
+test "every measured value counts toward the tail, whichever round it's in" {
+  // 100 calls in a row give this size, and the rest give 1, so the index is its logarithm. With
+  // even one of them left out, the index would be under 0.63 for both.
+  (size, verdict) = each((1.88, Verdict.too_few_hits), (1.87, Verdict.agree))
+  first = each(0, 4_950, 9_900)
+  learning_rounds = each(0, 2)
+  var rng = random.new(1), call = -1_000 * learning_rounds - 1
+  found = integrate(
+    _ => {
+      call += 1
+      sign = if call < 0 { 0.0 } else if call % 2 == 0 { 1.0 } else { -1.0 }
+      sign * if first <= call < first + 100 { size } else { 1.0 }
+    },
+    [(0.0, 1.0)],
+    10_000 + 1_000 * learning_rounds,
+    edit rng,
+    Options { learning_rounds, max_cells: 1 },
+  )
+
+  expect found.verdict == verdict
 }
