@@ -37,7 +37,9 @@ pub fn Axis.from_edges(take edges: List<F64>) -> Axis? {
 pub fn Axis.low(self) -> F64 { @edges[0] }
 pub fn Axis.high(self) -> F64 { @edges[@edges.size - 1] }
 pub fn Axis.bins(self) -> Int { @edges.size - 1 }
-pub fn Axis.bin_width(self, bin: Int) -> F64 { @edges[bin + 1] - @edges[bin] }
+
+// A bin from 0 to -0 would have a width of -0, and dividing by that gives minus infinity.
+pub fn Axis.bin_width(self, bin: Int) -> F64 { (@edges[bin + 1] - @edges[bin]).abs() }
 
 // Finds the spot that has this share of the axis's samples below it, where 0 <= share <= 1.
 pub inline fn Axis.locate(self, share: F64) -> Spot {

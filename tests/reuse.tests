@@ -57,3 +57,16 @@ test "any edges that make a grid can be learned from" (drawn: Edges, seed: Int) 
   expect found.grid.box() == grid.box() and found.integral >= 0.0
   expect Grid.from_edges(found.grid.edges()) succeeds
 }
+
+test "a bin from 0 to -0 is like any other of no width" {
+  grids = [-0.0, 0.0].map(zero => {
+    // This has enough bins to keep them, and the bin of no width is in the middle.
+    edges = List.filled_by(42, at => if at == 21 { zero } else { F64(at - 20 - Int(at > 21)) })
+    var rng = random.new(1)
+    integrate_from(_ => 1.0, Grid.from_edges([edges]), 4_000, edit rng, Options {
+      learning_rounds: 1,
+    }).grid.edges()
+  })
+
+  expect grids[0] == grids[1]
+}
