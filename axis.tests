@@ -34,3 +34,26 @@ test "edges that don't span a finite width in order are refused" {
 expect axis_of([0.0, 8.0]).recut([1.0], 4).edges == [0.0, 2.0, 4.0, 6.0, 8.0]
 expect axis_of([0.0, 6.0, 8.0]).recut([3.0, 1.0], 4).edges == [0.0, 2.0, 4.0, 6.0, 8.0]
 expect axis_of([0.0, 4.0, 10.0]).recut([1.0, 3.0], 2).edges == [0.0, 6.0, 10.0]
+
+type Bins = List<(u8, u8)> where 1 <= it.size <= 12
+type BinCount = Int where 1 <= it <= 40
+type Exponent = Int where -1_000 <= it <= 1_000
+
+test "each new bin holds the same weight, at any scale" (
+  drawn: Bins,
+  bins: BinCount,
+  exponent: Exponent,
+) {
+  var edges: List<F64> = [(-100.0).ldexp(exponent)]
+  for at, (width, _) in drawn { edges.push(edges[at] + (F64(width) + 1.0).ldexp(exponent)) }
+  weights = drawn.map(((_, weight)) => F64(weight) + 1.0)
+
+  for at, edge in axis_of(edges).recut(weights, bins).edges {
+    var below = 0.0
+    for bin, weight in weights {
+      below += weight * ((edge - edges[bin]) / (edges[bin + 1] - edges[bin])).clamp(0.0, 1.0)
+    }
+
+    expect (below / math.sum(weights)).is_near(F64(at) / F64(bins), 1e-10)
+  }
+}

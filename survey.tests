@@ -83,3 +83,21 @@ test "a bin that's much wider than its neighbor is split, although nothing was s
   weights = bin_weights(axis, [1.0, 1.0, 0.0, 0.0])
   expect math.sum(weights).is_near(1.0, 1e-12) and (weights[2] - weights[3]).is_near(0.02, 1e-12)
 }
+
+type Finite = F64 where it.is_finite()
+type Edges = List<Finite> where 2 <= it.size <= 12
+
+test "any axis gives each bin a hundredth of its even share, whatever was seen" (
+  edges: Edges,
+  seen: [u8; 11],
+) {
+  axis = Axis.from_edges(edges.sorted()) else return
+  importances = seen[..axis.bins()].map(amount => F64(amount))
+  if importances.all(amount => amount == 0.0) { return }  // `improve` stops before this.
+
+  weights = bin_weights(axis, importances)
+  expect math.sum(weights).is_near(1.0, 1e-12)
+  for bin, weight in weights {
+    expect weight >= 0.01 * (axis.bin_width(bin) / (axis.high() - axis.low()))
+  }
+}
