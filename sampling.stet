@@ -2,7 +2,7 @@
 
 import random { Rng }
 import ./grid { Grid, Mapping }
-import ./strata { Strata }
+import ./strata { Strata, cell_count, cell_number, first_cell, is_cell }
 import ./tally { Round, Tally }
 import ./wide { Wide }
 
@@ -28,6 +28,8 @@ pub fn sample_round<E>(
   edit rng: Rng,
   observe: fn([Int], Wide, F64),
 ) -> Round fails NotFinite | E {
+  require strata.slices.size == grid.dimensions()
+
   claim strata.round_size == old strata.round_size
   claim evaluate.calls.size <= old strata.round_size except [f, observe]
   claim if succeeds { evaluate.calls.size == strata.round_size } except [f, observe]
@@ -40,14 +42,25 @@ pub fn sample_round<E>(
       and identical(placed.point, point)
   } except [f, observe]
 
+  // It goes through all the cells, each in its turn.
+  claim before Strata.next_cell(_, left) {
+    is_cell(left, old strata.slices)
+      and cell_number(left, old strata.slices) == Strata.next_cell.calls.size
+  } except [f, observe]
+
+  claim if succeeds { Strata.next_cell.calls.size == cell_count(strata.slices) } except [f, observe]
+
   mapping = grid.mapping()
   slice_widths = strata.slices.map(slices => 1.0 / F64(slices))
   var tally = Tally.new(), sample = mapping.blank_sample()
   var cell = List.filled(grid.dimensions(), 0), unit_point = List.filled(grid.dimensions(), 0.0)
 
   counts = strata.allocate()
+  proof first_cell(cell, strata.slices)
   for at, count in counts {
-    invariant evaluate.calls.size == counts[..at].sum()
+    invariant evaluate.calls.size == counts[..at].sum() and Strata.next_cell.calls.size == at
+    invariant is_cell(cell, strata.slices)
+    invariant at == counts.size or cell_number(cell, strata.slices) == at
 
     share = 1.0 / F64(count)
     for done in 0..count {

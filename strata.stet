@@ -3,6 +3,8 @@
 // The grid can only follow what shows along the axes. Two peaks on a diagonal look to it like 2^d
 // peaks, and it's the cells that tell the real ones from the rest.
 
+part proofs/strata
+
 import math
 
 pub type Strata {
@@ -15,6 +17,27 @@ pub type Strata {
   pub readonly round_size: Int,
 }
   claim 1 <= @noise.size and least_points * @noise.size <= @round_size
+  claim @noise.size == cell_count(@slices) and every count in @slices { count >= 1 }
+
+pub spec fn cell_count(slices: [Int]) -> Int {
+  opaque
+
+  if slices.is_empty() { 1 } else { slices[0] * cell_count(slices[1..]) }
+}
+
+// Whether this has one of the slices of each axis.
+pub spec fn is_cell(cell: [Int], slices: [Int]) -> Bool {
+  opaque
+
+  cell.size == slices.size and every axis, slice in cell { 0 <= slice < slices[axis] }
+}
+
+pub spec fn cell_number(cell: [Int], slices: [Int]) -> Int {
+  opaque
+
+  if cell.is_empty() or slices.is_empty() { return 0 }
+  cell[0] + slices[0] * cell_number(cell[1..], slices[1..])
+}
 
 // It takes two points to estimate a cell's variance.
 pub const least_points = 2
@@ -32,14 +55,18 @@ pub fn Strata.new(dimensions: Size, round_size: Int, max_cells: Size) -> Strata 
 
   limit = min(round_size / (2 * least_points), max_cells)
   var slices = List.filled(dimensions, 1), cells = 1, axis = 0
+  proof one_slice_each(slices)
   loop {
     invariant every count in slices { 1 <= count <= cells }
+    invariant cells == cell_count(slices)
     decreases max(limit - cells, 0)
 
     more_cells = cells + cells / slices[axis]
     if more_cells > limit { break }
     cells = more_cells
+    spec before = slices
     slices[axis] += 1
+    proof one_more_slice(before, slices, axis)
     axis = (axis + 1) % dimensions
   }
 
@@ -48,11 +75,27 @@ pub fn Strata.new(dimensions: Size, round_size: Int, max_cells: Size) -> Strata 
 
 // Steps a cell's slice on each axis to those of the next cell.
 pub fn Strata.next_cell(self, edit cell: [Int]) {
-  for axis, edit slice in cell {
-    slice += 1
-    if slice < @slices[axis] { return }
-    slice = 0
+  proved require is_cell(cell, @slices)
+
+  claim is_cell(cell, @slices)
+  claim cell_number(cell, @slices) == cell_number(old cell, @slices) + 1
+    or cell_number(old cell, @slices) == cell_count(@slices) - 1
+
+  for axis in 0..cell.size {
+    invariant cell.size == @slices.size
+    invariant every i in 0..axis { cell[i] == 0 and (old cell)[i] == @slices[i] - 1 }
+    invariant every i in axis..cell.size { cell[i] == (old cell)[i] }
+
+    cell[axis] += 1
+    if cell[axis] < @slices[axis] {
+      proof carrying_adds_one(old cell, cell, @slices, axis)
+      return
+    }
+
+    cell[axis] = 0
   }
+
+  proof last_cell(old cell, @slices)
 }
 
 // Takes in each cell's variance in the latest round, in any unit.
@@ -66,7 +109,7 @@ pub fn Strata.record(edit self, variances: [F64]) {
 
 // Returns how many points each cell gets in the next round.
 pub fn Strata.allocate(self) -> List<Int> {
-  claim result.size == @noise.size and result.sum() == @round_size
+  claim result.size == cell_count(@slices) and result.sum() == @round_size
   claim every count in result { count >= 2 }
 
   // The best share is in proportion to the standard deviation, but a few points only give a rough

@@ -173,6 +173,7 @@ fn learn<E>(
   claim sampling.evaluate.calls.size <= rounds * old cells.round_size except [f]
   claim if succeeds { sampling.evaluate.calls.size == rounds * cells.round_size } except [f]
   claim if succeeds { sampling.evaluate never failed } except [f]
+  claim before sample_round(_, _) { sample_round.calls.size < rounds } except [f]
   claim if succeeds { sample_round.calls.size == rounds } except [f]
   claim if succeeds { result.has_box_of(start) }
 
@@ -182,6 +183,7 @@ fn learn<E>(
   for done in 0..rounds {
     invariant cells.round_size == old cells.round_size and current.has_box_of(start)
     invariant sampling.evaluate.calls.size == done * cells.round_size
+    invariant sample_round.calls.size == done
 
     var survey = Survey.new(current)
     _ = sample_round(f, current, edit cells, edit rng, (bins, value, share) => {
@@ -210,7 +212,11 @@ fn measure<E>(
     last Tally.add(_, counted) returned _ and identical(given, counted)
   } except [f]
 
-  claim if succeeds { tail.points == old tail.points + cells.round_size }
+  claim if succeeds {
+    tail.points == old tail.points + sampling.evaluate.calls.size
+  } except [f]
+
+  claim if succeeds { sampling.evaluate.calls.size == cells.round_size } except [f]
 
   sample_round(f, fixed, edit cells, edit rng, (_, value, _) => tail.add(value))
 }
