@@ -15,11 +15,26 @@ pub type Axis {
   claim @edges.size >= 2 and every i in 1..@edges.size { @edges[i - 1] <= @edges[i] }
   claim @edges[0] < @inner_low <= @inner_high < @edges[@edges.size - 1]
 
+  // So any axis, however it was recut, can be made again from its edges.
+  claim can_span(@edges[0], @edges[@edges.size - 1])
+
+// Whether the width is finite, with a number strictly inside it.
+pub spec fn can_span(low: F64, high: F64) -> Bool {
+  (high - low).is_finite() and low < low.nextafter(high) <= high.nextafter(low) < high
+}
+
+pub spec fn are_edges(edges: [F64]) -> Bool {
+  edges.size >= 1
+    and can_span(edges[0], edges[edges.size - 1])
+    and every i in 1..edges.size { edges[i - 1] <= edges[i] }
+}
+
 // Where a point fell along an axis.
 pub data Spot { coordinate: F64, bin: Int, bin_width: F64 }
 
 // Returns none unless the edges are in order, and span a finite width with a number inside it.
 pub fn Axis.from_edges(take edges: List<F64>) -> Axis? {
+  claim (result is not none) == are_edges(old edges)
   claim if result is some(axis) { identical(axis.edges, old edges) }
 
   low = try edges.first()

@@ -1,6 +1,6 @@
 // The box, with each of its axes cut into bins.
 
-import ./axis { Axis }
+import ./axis { Axis, are_edges, can_span }
 import ./wide { Wide }
 
 pub type Grid { internal readonly axes: List<Axis> }
@@ -19,6 +19,7 @@ pub BadBox is Shown {
 
 // Returns the grid that samples a box evenly. The box has a (low, high) pair for each axis.
 pub fn Grid.uniform(box: [(F64, F64)]) -> Grid fails BadBox {
+  claim succeeds == (box.size >= 1 and every side in box { can_span(side.0, side.1) })
   claim if succeeds { result.spans(box) }
 
   Grid.from_edges(box.map(((low, high)) => [low, high]))
@@ -26,6 +27,7 @@ pub fn Grid.uniform(box: [(F64, F64)]) -> Grid fails BadBox {
 
 // Makes a grid from each axis's edges, which run in order from the box's low side to its high one.
 pub fn Grid.from_edges(edges: [List<F64>]) -> Grid fails BadBox {
+  claim succeeds == (edges.size >= 1 and every list in edges { are_edges(list) })
   claim if succeeds {
     result.axes.size == edges.size
       and every i, axis in result.axes { identical(axis.edges, edges[i]) }

@@ -2,8 +2,9 @@
 // only here for its proofs, and the package's users can't import it.
 
 import random { Rng }
+import ./axis { can_span }
 import ./sampling { NotFinite }
-import ./vegas { BudgetTooSmall, Grid, Options, integrate, integrate_from }
+import ./vegas { BadBox, BudgetTooSmall, Grid, Options, integrate, integrate_from }
 
 pub data Canceled { reason: Int }
 
@@ -49,6 +50,15 @@ pub fn the_budget_is_used(job: Job, edit rng: Rng) {
 
   claim if fails BudgetTooSmall(_) { job.budget < 2 * rounds }
   claim if succeeds { sampling.evaluate.calls.size > job.budget - rounds }
+
+  run(job, edit rng)
+}
+
+pub fn only_a_bad_box_is_refused(job: Job, edit rng: Rng) {
+  claim (fails BadBox(_))
+    == (job.start is :box(box)
+      and (box.is_empty() or any side in box { not can_span(side.0, side.1) }))
+  claim if fails BadBox(_) or fails BudgetTooSmall(_) { Integrand.value never called }
 
   run(job, edit rng)
 }
@@ -105,4 +115,13 @@ pub fn a_failure_gives_no_estimate(job: Job, edit rng: Rng) {
   claim if succeeds { sampling.evaluate never failed }
 
   run(job, edit rng)
+}
+
+// Formats save a grid as its edges, so none may be learned whose edges would be refused.
+pub fn any_grid_is_made_again_from_its_edges(grid: Grid) -> Grid {
+  claim succeeds
+    and result.axes.size == grid.axes.size
+    and every i, axis in result.axes { identical(axis.edges, grid.axes[i].edges) }
+
+  Grid.from_edges(grid.edges())
 }

@@ -1,3 +1,4 @@
+import bytes { Bytes }
 import json { Json }
 import math { tau }
 import random
@@ -33,11 +34,20 @@ test "a grid that was learned for one function can learn another" {
   expect found.integral.is_near(90.0, 4.0 * found.standard_error) and found.standard_error < 0.2
 }
 
-data Saved is Json { grid: Grid }
+data Saved is Json, Bytes { grid: Grid }
 
-test "a grid that's read back from JSON gives the same run" {
+type Format = json | bytes
+
+fn saved_and_read(grid: Grid, format: Format) -> Grid {
+  match format {
+    :json => json.decode<Saved>(json.encode(Saved { grid })).grid
+    :bytes => (bytes.try_decode<Saved>(bytes.encode(Saved { grid })) else panic("unreadable")).grid
+  }
+}
+
+test "a grid that's read back from JSON or bytes gives the same run" {
   grid = learned_grid()
-  loaded = json.decode<Saved>(json.encode(Saved { grid })).grid
+  loaded = saved_and_read(grid, each(Format.all))
   var first = random.new(4), second = random.new(4)
   expect integrate_from(x => bell(x, 0.05), loaded, 1_000, edit first).rounds
     == integrate_from(x => bell(x, 0.05), grid, 1_000, edit second).rounds
@@ -48,7 +58,33 @@ test "a damaged grid isn't read" {
   expect json.try_decode<Saved>(each(`{"grid":[]}`, `{"grid":[[0,2,1]]}`, `{"grid":[[]]}`)) is none
 }
 
+data Unchecked is Bytes { grid: List<List<F64>> }
+
+fn is_read_from_bytes(take edges: List<List<F64>>) -> Bool {
+  bytes.try_decode<Saved>(bytes.encode(Unchecked { grid: edges })) is not none
+}
+
+test "a damaged grid isn't read from bytes either" {
+  expect is_read_from_bytes([[0.0, 0.25, 1.0]])
+  expect not is_read_from_bytes([]) and not is_read_from_bytes([[]])
+  expect not is_read_from_bytes([[0.0, each(2.0, F64.nan()), 1.0]])
+  expect not is_read_from_bytes([[0.0, F64.infinity()]])
+
+  whole = bytes.encode(Saved { grid: Grid.uniform(box) })
+  for size in 0..whole.size { expect bytes.try_decode<Saved>(whole[..size]) is none }
+}
+
 type Edges = List<F64> where 2 <= it.size <= 8
+
+test "any grid is read back bit for bit" (drawn: Edges, format: Format) {
+  extremes: List<F64> = [-F64.max_value(), -0.1, -0.0, 0.0, 5e-324]
+  grid = Grid.from_edges([drawn.sorted(), extremes]) catch _ { return }
+  read_back = saved_and_read(grid, format).edges()
+  expect read_back.size == 2
+  for axis, edges in grid.edges() {
+    expect read_back[axis].map(edge => edge.bits()) == edges.map(edge => edge.bits())
+  }
+}
 
 test "any edges that make a grid can be learned from" (drawn: Edges, seed: Int) {
   grid = Grid.from_edges([drawn.sorted(), [0.0, 0.0, 1.0, 1.0]]) catch _ { return }
