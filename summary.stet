@@ -34,6 +34,10 @@ const most_tail_index = 0.63
 const most_quiet_error = 2.0
 const most_noisy_tail_index = 0.45
 
+// The smallest F64 above 0. An integral near that is rounded coarsely, and its error would be
+// rounded to 0.
+const least_error = 5e-324
+
 // The tail has the values of the same rounds.
 pub fn summarize(rounds: [Round], tail: Tail) -> Summary fails Overflow {
   require rounds.size >= 2
@@ -63,7 +67,7 @@ pub fn summarize(rounds: [Round], tail: Tail) -> Summary fails Overflow {
   // A cell whose few points all miss a jump reports no variance, but the rounds still scatter.
   reported = math.sum_of(scaled, round => round.standard_error.powi(2)) / count
   scatter = math.sum_of(scaled, round => (round.integral - mean).powi(2)) / (count - 1.0)
-  error = (max(reported, scatter) / count).sqrt()
+  error = max((max(reported, scatter) / count).sqrt(), least_error / largest)
 
   magnitude = math.sum_of(scaled, round => round.magnitude) / count
   consistency = chi_squared_tail(chi_squared(scaled), rounds.size - 1)

@@ -68,3 +68,19 @@ test "every measured value counts toward the tail, whichever round it's in" {
 
   expect found.verdict == verdict
 }
+
+test "an integral near the smallest F64 doesn't agree with an error of 0" {
+  // The integral is 1.3 times this power of two, which an F64 has only a few bits for.
+  exponent = each(-1_060, -1_065, -1_070, -1_074)
+  var rng = random.new(each(1, 2, 3))
+  box = [(0.0, 1.0), (0.0, 1.0.ldexp(-500))]
+  found = integrate(x => (1.3 * (x[0] + 0.5)).ldexp(exponent + 500), box, 20_000, edit rng)
+  error = found.standard_error.ldexp(-exponent)
+  expect error > 0.0 and found.integral.ldexp(-exponent).is_near(1.3, 5.0 * error)
+}
+
+test "an integral that's too small for an F64 is 0, with too few hits" {
+  var rng = random.new(1)
+  found = integrate(_ => 1e-200, [(0.0, 1e-200)], 2_000, edit rng)
+  expect found.integral == 0.0 and found.verdict == :too_few_hits
+}
