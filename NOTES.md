@@ -22,3 +22,4 @@
 - Only the grid carries over to `integrate_from`. Which cells are noisy is learned again in each run.
 - A grid's edges may repeat. A bin of no width adds nothing to the integral.
 - An integral that's too small for an F64 comes out as 0, with the verdict `:too_few_hits`. Any other has a standard error of at least 5e-324, the smallest F64 above 0.
+- Where the integral of |f| is too large for an F64, the verdict takes it to be the largest F64, which can only refuse more runs.

@@ -52,11 +52,12 @@ pub fn summarize(rounds: [Round], tail: Tail) -> Summary fails Overflow {
     return Summary { integral: 0.0, standard_error: 0.0, consistency: 1.0, verdict: :too_few_hits }
   }
 
-  // Scaling keeps the squares below in range.
+  // Scaling keeps the squares below in range. A magnitude can overflow where its parts cancel, and
+  // any error would look small beside infinity.
   scaled = rounds.map(round => Round {
     integral: round.integral / largest,
     standard_error: round.standard_error / largest,
-    magnitude: round.magnitude / largest,
+    magnitude: min(round.magnitude, F64.max_value()) / largest,
   })
 
   // The rounds count equally. Weighting them by their errors would be biased, since a round that

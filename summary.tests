@@ -39,13 +39,16 @@ test "the tail of chi-squared matches the published critical values" {
 }
 
 test "rounds count equally, whatever their errors and their scale" {
-  scale = each(1.0, 1e-300, 1e307)
+  scale = each(1.0, 1e-300, 5e306, 1e307)
   found = summary_of([(10.0 * scale, 3.0 * scale), (15.0 * scale, 4.0 * scale)], 30.0 * scale)
   expect (found.integral / scale).is_near(12.5, 1e-12)
   expect (found.standard_error / scale).is_near(2.5, 1e-12)
 
   // They're one standard deviation apart.
-  expect found.consistency.is_near(0.3173, 1e-4) and found.verdict == :agree
+  expect found.consistency.is_near(0.3173, 1e-4)
+
+  // At the largest scale the magnitude overflows, and the error is over a tenth of any F64.
+  expect found.verdict == if scale < 1e307 { :agree } else { :too_few_hits }
 }
 
 test "rounds that are far apart disagree, and their scatter sets the error" {

@@ -84,3 +84,22 @@ test "an integral that's too small for an F64 is 0, with too few hits" {
   found = integrate(_ => 1e-200, [(0.0, 1e-200)], 2_000, edit rng)
   expect found.integral == 0.0 and found.verdict == :too_few_hits
 }
+
+test "a run with too few hits doesn't agree because the integral of |f| overflows" {
+  // About 80 points land in the two strips. At the larger scale each strip's integral is over half
+  // of the largest F64, but they cancel.
+  scale = each(1.0, F64.max_value())
+  var rng = random.new(each(1, 2, 3))
+  options = Options { learning_rounds: 0, measuring_rounds: 2, max_cells: 1 }
+  found = integrate(
+    x => {
+      if x[0] < 0.02 { scale } else if x[0] > 0.98 { -scale } else { 0.0 }
+    },
+    [(0.0, 1.0), (0.0, 40.0)],
+    2_000,
+    edit rng,
+    options,
+  )
+
+  expect found.verdict == :too_few_hits
+}
