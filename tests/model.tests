@@ -1,0 +1,83 @@
+// Works a run's answer out again by the textbook, from just the calls that the function saw and the
+// grid that was returned.
+
+import math
+import random
+import vegas { Grid, Options, Round, integrate_from }
+
+data Call { point: List<F64>, value: F64 }
+
+// A round's estimate, given that each axis of the unit cube was cut into this many slices.
+fn plain_round(calls: [Call], grid: Grid, slices: Int) -> Round {
+  all_edges = grid.edges()
+  var cells = Map<List<Int>, List<F64>>()
+  for call in calls {
+    var cell = List<Int>(), weighted = call.value
+    for axis, edges in all_edges {
+      bins = F64(edges.size - 1)
+      bin = edges.count(edge => edge <= call.point[axis]) - 1
+      width = edges[bin + 1] - edges[bin]
+      share_below = (F64(bin) + (call.point[axis] - edges[bin]) / width) / bins
+      cell.push((share_below * F64(slices)).to_int() else panic("the point is outside the box"))
+      weighted *= bins * width
+    }
+
+    cells.get_or_insert(cell, []).push(weighted)
+  }
+
+  expect cells.size == slices.pow(all_edges.size)
+
+  volume = 1.0 / F64(cells.size)
+  var integral = 0.0, variance = 0.0, magnitude = 0.0
+  for _, values in cells {
+    n = F64(values.size)
+    mean = math.sum(values) / n
+    integral += volume * mean
+    variance += volume.powi(2) * math.sum_of(values, value => (value - mean).powi(2)) / (n - 1.0)
+      / n
+    magnitude += volume * math.sum_of(values, value => value.abs()) / n
+  }
+
+  Round { integral, standard_error: variance.sqrt(), magnitude }
+}
+
+type Few = Int where 1 <= it <= 3
+type LearningRounds = Int where 0 <= it <= 3
+
+test "the answer follows from the measured values and the returned grid" (
+  dimensions: Few,
+  slices: Few,
+  learning_rounds: LearningRounds,
+  more_rounds: Few,
+  spare_budget: u8,
+  seed: Int,
+) {
+  all_edges: List<List<F64>> = [[-1.0, 0.5, 2.0], [0.0, 0.1, 0.2, 3.0], [-0.25, 0.25]]
+  start = Grid.from_edges(all_edges[..dimensions])
+  measuring_rounds = 1 + more_rounds
+  options = Options { learning_rounds, measuring_rounds, max_cells: slices.pow(dimensions) }
+  budget = 120 * (learning_rounds + measuring_rounds) + Int(spare_budget)
+  var rng = random.new(seed), calls = List<Call>()
+  found = integrate_from(x => {
+    value = (-3.0 * math.sum_of(x, t => t * t)).exp() - 0.1
+    calls.push(Call { point: x, value })
+    value
+  }, start, budget, edit rng, options)
+
+  round_size = budget / (learning_rounds + measuring_rounds)
+  measured = calls[learning_rounds * round_size..]
+  rounds = measured.chunks(round_size).map(chunk => plain_round(chunk, found.grid, slices))
+  expect found.rounds.size == measuring_rounds and rounds.size == measuring_rounds
+  for at, round in rounds {
+    expect found.rounds[at].integral.is_near(round.integral, 1e-12)
+    expect found.rounds[at].standard_error.is_near(round.standard_error, 1e-12)
+    expect found.rounds[at].magnitude.is_near(round.magnitude, 1e-12)
+  }
+
+  n = F64(measuring_rounds)
+  mean = math.sum_of(rounds, round => round.integral) / n
+  from_errors = math.sum_of(rounds, round => round.standard_error.powi(2)).sqrt() / n
+  squares = math.sum_of(rounds, round => (round.integral - mean).powi(2))
+  expect found.integral.is_near(mean, 1e-12)
+  expect found.standard_error.is_near(max(from_errors, (squares / (n - 1.0) / n).sqrt()), 1e-12)
+}
