@@ -106,3 +106,18 @@ test "a bin from 0 to -0 is like any other of no width" {
 
   expect grids[0] == grids[1]
 }
+
+test "an axis that has more bins than learning would give it keeps them" {
+  grid = Grid.from_edges([List.filled_by(51, at => F64(at)), [0.0, 1.0]])
+  var rng = random.new(1)
+  found = integrate_from(x => x[0], grid, 4_000, edit rng)
+  expect found.grid.edges().map(edges => edges.size - 1) == [50, 20]
+}
+
+test "a bin of no width adds nothing to the integral" {
+  grid = Grid.from_edges([[0.0, 0.5, 0.5, 0.5, 1.0]])
+  var rng = random.new(1)
+  options = Options { learning_rounds: 0, max_cells: 4 }
+  found = integrate_from(x => if x[0] == 0.5 { 1e300 } else { 3.0 }, grid, 400, edit rng, options)
+  expect found.integral.is_near(3.0, 1e-14)
+}

@@ -190,3 +190,27 @@ test "the smallest budget is two points for each round" {
 }
 
 expect "{BudgetTooSmall { needed: 40 }}" == "the budget has to be at least 40 evaluations"
+
+test "a seed repeats a run exactly, and the run advances the generator" (seed: Int) {
+  var rng = random.new(seed), same = random.new(seed)
+  first = integrate(x => x[0] * x[1], square, 400, edit rng)
+  repeated = integrate(x => x[0] * x[1], square, 400, edit same)
+  expect repeated.rounds == first.rounds and repeated.grid.edges() == first.grid.edges()
+  expect integrate(x => x[0] * x[1], square, 400, edit rng).rounds != first.rounds
+}
+
+test "learning makes a bin for every ten points in a round, from 8 to 1,000" {
+  (round_size, bins) = each((2, 8), (89, 8), (90, 9), (9_999, 999), (10_010, 1_000))
+  var rng = random.new(1)
+  options = Options { learning_rounds: 1, measuring_rounds: 2 }
+  found = integrate(x => x[0], square, 3 * round_size, edit rng, options)
+  expect found.grid.edges().map(edges => edges.size - 1) == [bins, bins]
+}
+
+test "a round's error is at least 64 epsilons of what it added up" {
+  var rng = random.new(1)
+  found = integrate(_ => -4.0, square, 400, edit rng, Options { learning_rounds: 0 })
+  for round in found.rounds { expect round.standard_error == 64.0 * F64.epsilon() * 4.0 }
+}
+
+expect "{Overflow {}}" == "the integral or its error is too large for an F64"
