@@ -11,3 +11,8 @@ test "a bad box is refused, with the axis that's at fault" {
   expect Grid.uniform([(0.0, 1.0), (2.0, 2.0)]) fails :bad_axis(1)
   expect "{BadBox.bad_axis(1)}" == "axis 1 has to run from low to high, over a finite width"
 }
+
+test "more bins keep a grid's shape" {
+  grid = Grid.from_edges([[0.0, 1.0, 9.0]])
+  expect grid.with_bins(4).edges() == [[0.0, 0.5, 1.0, 5.0, 9.0]]
+}

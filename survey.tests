@@ -80,6 +80,9 @@ test "a bin that's much wider than its neighbor is split, although nothing was s
   axis = Axis.from_edges([0.0, 0.01, 0.02, 0.51, 1.0]) else panic("bad edges")
   expect List.filled_by(4, bin => splits_needed(axis, bin)) == [0.0, 0.0, 3.0, 0.0]
 
+  mirrored = Axis.from_edges(axis.edges.reversed().map(edge => -edge)) else panic("bad edges")
+  expect List.filled_by(4, bin => splits_needed(mirrored, bin)) == [0.0, 3.0, 0.0, 0.0]
+
   weights = bin_weights(axis, [1.0, 1.0, 0.0, 0.0])
   expect math.sum(weights).is_near(1.0, 1e-12) and (weights[2] - weights[3]).is_near(0.02, 1e-12)
 }
@@ -91,8 +94,11 @@ test "any axis gives each bin a hundredth of its even share, whatever was seen" 
   edges: Edges,
   seen: [u8; 11],
 ) {
-  axis = Axis.from_edges(edges.sorted()) else return
-  importances = seen[..axis.bins()].map(amount => F64(amount))
+  // With few bins, the share that each one keeps is over the floor by itself.
+  padding = each(0, 5_000)
+  sorted = edges.sorted()
+  axis = Axis.from_edges(List.filled(padding, sorted[0]) + sorted) else return
+  importances = List.filled(padding, 0.0) + seen[..edges.size - 1].map(amount => F64(amount))
   if importances.all(amount => amount == 0.0) { return }  // `improve` stops before this.
 
   weights = bin_weights(axis, importances)

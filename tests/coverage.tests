@@ -83,6 +83,27 @@ test "points fall evenly over every combination of bins, however uneven those ar
   for _, count in hits { expect 320 <= count <= 480 }
 }
 
+test "the points leave no gap in a side, even at the rim of a cell" {
+  max_cells = each(1, 6)
+  var rng = random.new(1), sides: List<List<F64>> = [[0.0, 1.0], [0.0, 1.0], [0.0, 1.0]]
+  _ = integrate(
+    x => {
+      for axis, edit side in sides { side.push(x[axis]) }
+      0.0
+    },
+    [(0.0, 1.0); 3],
+    100_000,
+    edit rng,
+    Options { learning_rounds: 0, max_cells },
+  )
+
+  // Chance leaves a gap of 25 times the mean in under one side in 100,000.
+  for edit side in sides {
+    side.sort()
+    for at in 1..side.size { expect side[at] - side[at - 1] < 25.0 / 100_000.0 }
+  }
+}
+
 test "learning from nothing but zeros leaves the grid as it was" {
   grid = Grid.from_edges([List.filled_by(21, at => F64(at * at))])
   var rng = random.new(1)
