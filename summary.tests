@@ -57,6 +57,25 @@ test "rounds that are far apart disagree, and their scatter sets the error" {
   expect summary_of([(0.0, 0.0), (3.0, 0.0)]).verdict == :disagree
 }
 
+test "any one round that's far from the others makes them disagree" {
+  stray = each(0..10)
+  rounds = List.filled_by(10, at => (if at == stray { 1.05 } else { 1.0 }, 0.01))
+  found = summary_of(rounds)
+
+  // Chi-squared is 22.5, with nine degrees of freedom.
+  expect found.verdict == :disagree and found.consistency.is_near(0.00742, 1e-5)
+}
+
+test "the error is judged against the mean of the rounds' magnitudes" {
+  (first, second, verdict) = each((10.0, 42.0, Verdict.agree), (38.0, 10.0, Verdict.too_few_hits))
+  rounds = [
+    Round { integral: 5.0, standard_error: 3.0, magnitude: first },
+    Round { integral: 5.0, standard_error: 4.0, magnitude: second },
+  ]
+
+  expect summarize(rounds, tail_with(0.0)).verdict == verdict
+}
+
 test "the line between agreeing and disagreeing is at one in a hundred" {
   expect summary_of([(0.0, 3.0), (2.57 * 5.0, 4.0)]).verdict == :agree
   expect summary_of([(0.0, 3.0), (2.58 * 5.0, 4.0)]).verdict == :disagree

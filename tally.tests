@@ -44,3 +44,14 @@ test "what was added before the unit grew still counts" {
   expect found.standard_error.is_near(expected.standard_error, 1e15)
   expect found.magnitude.is_near(expected.magnitude, 1e15)
 }
+
+test "the cells' variances are those of one point, and stay in one unit as it grows" {
+  cells: List<List<F64>> = [[1.0, 2e29], [1e30, 3e30, 5e30]]
+  var tally = Tally.new()
+  for values in cells {
+    for value in values { tally.add(Wide.of(value)) }
+    tally.finish_cell()
+  }
+
+  expect (tally.variances[1] / tally.variances[0]).is_near(4e60 / 2e58, 1e-9)
+}
