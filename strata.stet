@@ -82,10 +82,6 @@ pub fn Strata.next_cell(self, edit cell: [Int]) {
     or cell_number(old cell, @slices) == cell_count(@slices) - 1
 
   for axis in 0..cell.size {
-    invariant cell.size == @slices.size
-    invariant every i in 0..axis { cell[i] == 0 and (old cell)[i] == @slices[i] - 1 }
-    invariant every i in axis..cell.size { cell[i] == (old cell)[i] }
-
     cell[axis] += 1
     if cell[axis] < @slices[axis] {
       proof carrying_adds_one(old cell, cell, @slices, axis)

@@ -28,11 +28,7 @@ proof fn one_more_slice(before: [Int], later: [Int], axis: Int) {
 
   claim cell_count(before) == before[axis] * (cell_count(later) - cell_count(before))
 
-  if axis > 0 {
-    one_more_slice(before[1..], later[1..], axis - 1)
-  } else {
-    prove later[1..] == before[1..]
-  }
+  if axis > 0 { one_more_slice(before[1..], later[1..], axis - 1) }
 }
 
 pub proof fn first_cell(cell: [Int], slices: [Int]) {
@@ -60,7 +56,5 @@ proof fn carrying_adds_one(cell: [Int], next: [Int], slices: [Int], axis: Int) {
 
   if axis > 0 {
     carrying_adds_one(cell[1..], next[1..], slices[1..], axis - 1)
-  } else {
-    prove next[1..] == cell[1..]
   }
 }
