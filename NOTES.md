@@ -1,5 +1,8 @@
 # Notes
 
+## Open question
+- Should a side that holds only a few floats, such as 1e15 to 1e15 + 1, be refused, or be kept from `:agree`? Today it's accepted, and its run can agree on the integral of the function as seen at those floats, which may be many errors from the exact one. README.md warns of it.
+
 ## Rules that must always hold
 1. My function is never called more often than my budget allows.
 2. No part of my box is ever given up on: it always has some chance of being sampled.
