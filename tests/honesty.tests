@@ -25,6 +25,23 @@ test "a steep edge doesn't mislead" {
   expect not is_misleading(integrate(x => x[0].pow(-0.9), [(0.0, 1.0); 2], 100_000, edit rng), 10.0)
 }
 
+test "a steep edge at 1 doesn't mislead, although the floats run out there" {
+  var rng = random.new(23)
+  found = integrate(x => (1.0 - x[0]).pow(-0.9), [(0.0, 1.0)], 100_000, edit rng)
+  expect not is_misleading(found, 10.0)
+}
+
+test "an infinite integral doesn't agree because the floats run out" {
+  var rng = random.new(75)
+  expect integrate(x => 1.0 / (1.0 - x[0]), [(0.0, 1.0)], 100_000, edit rng).verdict != :agree
+}
+
+test "a side that holds only a few floats doesn't mislead" {
+  var rng = random.new(each(1, 2, 3))
+  found = integrate(x => (x[0] - 1e15).powi(8), [(1e15, 1e15 + 1.0)], 100_000, edit rng)
+  expect not is_misleading(found, 1.0 / 9.0)
+}
+
 test "a run that's refused for its tail still has its numbers and its grid" {
   var rng = random.new(each(1, 2, 3))
   found = integrate(x => x[0].pow(-0.9), [(0.0, 1.0)], 20_000, edit rng)
