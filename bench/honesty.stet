@@ -12,13 +12,15 @@ const usual_budget = 100_000
 const most_misleading = 5
 
 // Each has its dimensions first. A peak is the normal density with variances 1 and this correlation
-// between every two axes, from -6 to 6. An edge is x to minus this power, over the unit cube.
-type Shape = peak(Size, F64) | edge(Size, F64)
+// between every two axes, from -6 to 6. An edge is x to minus this power, over the unit cube. A
+// spike is an edge with its mirror image, from -1 to 1 on the first axis, and 0 where they meet.
+type Shape = peak(Size, F64) | edge(Size, F64) | spike(Size, F64)
 
 fn Shape.box(self) -> List<(F64, F64)> {
   match self {
     :peak(dimensions, _) => List.filled(dimensions, (-6.0, 6.0))
     :edge(dimensions, _) => List.filled(dimensions, (0.0, 1.0))
+    :spike(dimensions, _) => List.filled_by(dimensions, axis => (-F64(Int(axis == 0)), 1.0))
   }
 }
 
@@ -30,6 +32,7 @@ fn Shape.value(self, x: [F64]) -> F64 {
       (-exponent).exp() / (tau.powi(x.size) * (1.0 - r).powi(x.size - 1) * along).sqrt()
     }
     :edge(_, power) => x[0].pow(-power)
+    :spike(_, power) => if x[0] == 0.0 { 0.0 } else { x[0].abs().pow(-power) }
   }
 }
 
@@ -37,6 +40,7 @@ fn Shape.exact(self) -> F64 {
   match self {
     :peak(_, _) => 1.0
     :edge(_, power) => 1.0 / (1.0 - power)
+    :spike(_, power) => 2.0 / (1.0 - power)
   }
 }
 
@@ -80,13 +84,16 @@ fn is_trusted(shape: Shape, least_agreed: Int, allowed_error: F64) -> Bool {
   score.agreed >= least_agreed and score.misleading == 0 and score.typical_error() < allowed_error
 }
 
-// Each run draws its own shape and budget. It mirrors some of the axes, which makes correlations
+// The shift is added to every coordinate.
+type Trial { shape: Shape, shift: F64 = 0.0 }
+
+// Each run draws its own trial and budget. It mirrors some of the axes, which makes correlations
 // negative and moves an edge to the box's high side, and scales the function by any size and sign.
-fn kind_seldom_misleads(title: Str, draw: fn(edit Rng) -> Shape) -> Bool {
+fn kind_seldom_misleads(title: Str, draw: fn(edit Rng) -> Trial) -> Bool {
   var score = Score {}
   for run in 0..runs {
     var rng = random.stream(0, run)
-    shape = draw(edit rng)
+    Trial { shape, shift } = draw(edit rng)
     budget = 30_000 + rng.below(270_000)
     scale = any_sign(edit rng) * 10.0.powi(rng.below(401) - 200)
     signs = shape.box().map(_ => any_sign(edit rng))
@@ -94,10 +101,11 @@ fn kind_seldom_misleads(title: Str, draw: fn(edit Rng) -> Shape) -> Bool {
     var box = shape.box(), mirrored = List.filled(signs.size, 0.0)
     for axis, edit side in box {
       if signs[axis] < 0.0 { side = (-side.1, -side.0) }
+      side = (side.0 + shift, side.1 + shift)
     }
 
     found = vegas.integrate(x => {
-      for axis, edit t in mirrored { t = signs[axis] * x[axis] }
+      for axis, edit t in mirrored { t = signs[axis] * (x[axis] - shift) }
       scale * shape.value(mirrored)
     }, box, budget, edit rng)
 
@@ -113,9 +121,26 @@ fn any_sign(edit rng: Rng) -> F64 {
 }
 
 // Its correlation is from 0.5 to 0.995.
-fn any_peak(edit rng: Rng) -> Shape { :peak(2 + rng.below(9), 1.0 - 0.5 * 0.01.pow(rng.float())) }
+fn any_peak(edit rng: Rng) -> Trial {
+  Trial { shape: :peak(2 + rng.below(9), 1.0 - 0.5 * 0.01.pow(rng.float())) }
+}
 
-fn any_edge(edit rng: Rng) -> Shape { :edge(1 + rng.below(8), 0.7 + 0.28 * rng.float()) }
+fn any_power(edit rng: Rng) -> F64 { 0.7 + 0.28 * rng.float() }
+
+fn any_edge(edit rng: Rng) -> Trial {
+  Trial { shape: :edge(1 + rng.below(8), any_power(edit rng)) }
+}
+
+// A stretch of width 1 holds from 2^52 floats there down to 8.
+fn any_shift(edit rng: Rng) -> F64 { any_sign(edit rng) * 10.0.powi(rng.below(16)) }
+
+fn any_shifted_edge(edit rng: Rng) -> Trial {
+  Trial { ..any_edge(edit rng), shift: any_shift(edit rng) }
+}
+
+fn any_shifted_spike(edit rng: Rng) -> Trial {
+  Trial { shape: :spike(1 + rng.below(8), any_power(edit rng)), shift: any_shift(edit rng) }
+}
 
 fn main() -> u8 {
   passed = [
@@ -131,6 +156,8 @@ fn main() -> u8 {
     seldom_misleads(:edge(2, 0.9)),
     kind_seldom_misleads("any correlated peak", any_peak),
     kind_seldom_misleads("any steep edge", any_edge),
+    kind_seldom_misleads("any steep edge, away from 0", any_shifted_edge),
+    kind_seldom_misleads("any spike, away from 0", any_shifted_spike),
   ]
 
   for at, has_passed in passed {
