@@ -1,7 +1,7 @@
 # Notes
 
 ## Open question
-- Should a side that holds only a few floats, such as 1e15 to 1e15 + 1, be refused, or be kept from `:agree`? Today it's accepted, and its run can agree on the integral of the function as seen at those floats, which may be many errors from the exact one. README.md warns of it.
+- A run whose grid runs out of floats can't agree. That also refuses a smooth function on a side with fewer floats than measuring points, such as one second at 1.8e9 with a budget of ten million, whose answer is usually right. Is that too strict?
 
 ## Rules that must always hold
 1. My function is never called more often than my budget allows.

@@ -56,6 +56,19 @@ pub fn Axis.bins(self) -> Int { @edges.size - 1 }
 // A bin from 0 to -0 would have a width of -0, and dividing by that gives minus infinity.
 pub fn Axis.bin_width(self, bin: Int) -> F64 { (@edges[bin + 1] - @edges[bin]).abs() }
 
+// Whether some bin's share of this many points is more than the floats that it holds. A bin of no
+// width doesn't count, since it adds nothing to the integral.
+pub fn Axis.runs_out_of_floats(self, points: Size) -> Bool {
+  points_per_bin = F64(points) / F64(@bins())
+  for bin in 0..@bins() {
+    farthest = max(@edges[bin].abs(), @edges[bin + 1].abs())
+    spacing = farthest - farthest.nextafter(0.0)
+    if @bin_width(bin) > 0.0 and @bin_width(bin) / spacing < points_per_bin { return true }
+  }
+
+  false
+}
+
 // Finds the spot that has this share of the axis's samples below it, where 0 <= share <= 1.
 pub inline fn Axis.locate(self, share: F64) -> Spot {
   claim @low() < result.coordinate < @high()

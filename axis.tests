@@ -31,6 +31,15 @@ test "edges that don't span a finite width in order are refused" {
   for edges in refused { expect Axis.from_edges(edges) is none }
 }
 
+test "an axis runs out of floats when its narrowest bin gets more points than it holds" {
+  // Each has three bins, and one of them is ten floats wide.
+  ten = 10.0 * F64.epsilon()
+  edges = each([0.0, 1.0, 1.0 + ten, 2.0], [-1.0 - ten, -1.0, 0.0, 1.0], [-2.0, -1.0, 0.0, 5e-323])
+  expect not axis_of(edges).runs_out_of_floats(30) and axis_of(edges).runs_out_of_floats(31)
+}
+
+expect not axis_of([-1.0, 0.0, 0.0, 0.5, 0.5, 1.0]).runs_out_of_floats(1 << 50)
+
 expect axis_of([0.0, 8.0]).recut([1.0], 4).edges == [0.0, 2.0, 4.0, 6.0, 8.0]
 expect axis_of([0.0, 6.0, 8.0]).recut([3.0, 1.0], 4).edges == [0.0, 2.0, 4.0, 6.0, 8.0]
 expect axis_of([0.0, 4.0, 10.0]).recut([1.0, 3.0], 2).edges == [0.0, 6.0, 10.0]

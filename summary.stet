@@ -1,6 +1,7 @@
 // Combines the rounds that count, and judges whether they agree.
 
 import math
+import ./grid { Grid }
 import ./tail { Tail }
 import ./tally { Round }
 
@@ -38,8 +39,8 @@ const most_noisy_tail_index = 0.45
 // rounded to 0.
 const least_error = 5e-324
 
-// The tail has the values of the same rounds.
-pub fn summarize(rounds: [Round], tail: Tail) -> Summary fails Overflow {
+// The tail has the values of the same rounds, and the grid placed their points.
+pub fn summarize(rounds: [Round], tail: Tail, grid: Grid) -> Summary fails Overflow {
   require rounds.size >= 2
 
   var largest = 0.0
@@ -72,16 +73,22 @@ pub fn summarize(rounds: [Round], tail: Tail) -> Summary fails Overflow {
 
   magnitude = math.sum_of(scaled, round => round.magnitude) / count
   consistency = chi_squared_tail(chi_squared(scaled), rounds.size - 1)
+
+  // Points that share a float see nothing of what lies between floats. Their values tie as well,
+  // which makes even the heaviest tail look light.
+  has_blind_spot = grid.axes.any(axis => axis.runs_out_of_floats(tail.points))
+
   Summary {
     integral: mean * largest,
     standard_error: error * largest,
     consistency,
-    verdict: verdict_for(consistency, error / magnitude, tail),
+    verdict: verdict_for(consistency, error / magnitude, tail, has_blind_spot),
   }
 }
 
-fn verdict_for(consistency: F64, relative_error: F64, tail: Tail) -> Verdict {
+fn verdict_for(consistency: F64, relative_error: F64, tail: Tail, has_blind_spot: Bool) -> Verdict {
   if consistency < least_consistency { return :disagree }
+  if has_blind_spot { return :too_few_hits }
 
   is_noisy = relative_error * F64(tail.points).sqrt() > most_quiet_error
   has_light_tail = tail.index() <= if is_noisy { most_noisy_tail_index } else { most_tail_index }

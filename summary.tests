@@ -10,6 +10,10 @@ fn tail_with(index: F64) -> Tail {
   tail
 }
 
+fn plain_grid() -> Grid {
+  Grid.uniform([(0.0, 1.0)]) catch _ { panic("bad box") }
+}
+
 // The rounds are of a function whose parts mostly cancel, unless a magnitude is given.
 fn summary_of(
   rounds: [(F64, F64)],
@@ -19,6 +23,7 @@ fn summary_of(
   summarize(
     rounds.map(((integral, standard_error)) => Round { integral, standard_error, magnitude }),
     tail_with(tail_index),
+    plain_grid(),
   )
 }
 
@@ -73,7 +78,7 @@ test "the error is judged against the mean of the rounds' magnitudes" {
     Round { integral: 5.0, standard_error: 4.0, magnitude: second },
   ]
 
-  expect summarize(rounds, tail_with(0.0)).verdict == verdict
+  expect summarize(rounds, tail_with(0.0), plain_grid()).verdict == verdict
 }
 
 test "the line between agreeing and disagreeing is at one in a hundred" {
@@ -97,6 +102,18 @@ test "rounds that agree had too few hits if their tail is heavy, and sooner if t
 
 test "disagreeing comes before a heavy tail" {
   expect summary_of([(1.0, 0.01), (3.0, 0.01)], tail_index: 0.9).verdict == :disagree
+}
+
+test "rounds that agree had too few hits if any axis has fewer floats than points" {
+  (floats, second, verdict) = each(
+    (900.0, 1.0, Verdict.agree),
+    (899.0, 1.0, Verdict.too_few_hits),
+    (899.0, 3.0, Verdict.disagree),
+  )
+  var box = [(0.0, 1.0); 2]
+  box[each(0, 1)] = (1.0, 1.0 + floats * F64.epsilon())
+  rounds = [1.0, second].map(integral => Round { integral, standard_error: 0.01, magnitude: 3.0 })
+  expect summarize(rounds, tail_with(0.0), Grid.uniform(box)).verdict == verdict
 }
 
 expect summary_of([(0.0, 0.0), (0.0, 0.0)], 0.0).verdict == :too_few_hits

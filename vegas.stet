@@ -43,8 +43,9 @@ pub data Estimate {
 
   // This is :disagree if the consistency is under 0.01, and the error is then not to be trusted.
   // Otherwise it's :too_few_hits if the function was always 0, if the error is over a tenth of the
-  // integral of |f|, or if the largest weighted values show a heavy tail (see README.md). Each may
-  // mean that more of the integral was missed than the error says.
+  // integral of |f|, if the largest weighted values show a heavy tail, or if a bin had more points
+  // than floats (see README.md). Each may mean that more of the integral was missed than the error
+  // says.
   verdict: Verdict,
 
   // What each measuring round found. The integral is their mean.
@@ -124,17 +125,18 @@ pub fn integrate_from<E>(
   spec per_round = budget / (options.learning_rounds + options.measuring_rounds)
 
   claim if succeeds {
-    last summarize(_, seen) returned _ and seen.points == options.measuring_rounds * per_round
+    last summarize(_, seen, _) returned _ and seen.points == options.measuring_rounds * per_round
   } except [f]
 
-  // The result's numbers and its verdict are those of these rounds and this tail.
+  // The result's numbers and its verdict are those of these rounds, this tail and this grid.
   claim if succeeds {
-    last summarize(_, seen) returned _ and identical(summarize(result.rounds, seen), Summary {
-      integral: result.integral,
-      standard_error: result.standard_error,
-      consistency: result.consistency,
-      verdict: result.verdict,
-    })
+    last summarize(_, seen, _) returned _
+      and identical(summarize(result.rounds, seen, result.grid), Summary {
+        integral: result.integral,
+        standard_error: result.standard_error,
+        consistency: result.consistency,
+        verdict: result.verdict,
+      })
   } except [f]
 
   round_count = options.learning_rounds + options.measuring_rounds
@@ -153,7 +155,7 @@ pub fn integrate_from<E>(
     rounds.push(measure(f, learned, edit cells, edit rng, edit tail))
   }
 
-  Summary { integral, standard_error, consistency, verdict } = summarize(rounds, tail)
+  Summary { integral, standard_error, consistency, verdict } = summarize(rounds, tail, learned)
   evaluations = round_size * round_count
   Estimate { integral, standard_error, consistency, verdict, rounds, evaluations, grid: learned }
 }

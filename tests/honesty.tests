@@ -42,6 +42,12 @@ test "a side that holds only a few floats doesn't mislead" {
   expect not is_misleading(found, 1.0 / 9.0)
 }
 
+test "a side that's far from 0 agrees while it has floats enough" {
+  var rng = random.new(1)
+  found = integrate(x => (x[0] - 1.8e9).powi(2), [(1.8e9, 1.8e9 + 1.0)], 100_000, edit rng)
+  expect found.verdict == :agree and not is_misleading(found, 1.0 / 3.0)
+}
+
 test "a run that's refused for its tail still has its numbers and its grid" {
   var rng = random.new(each(1, 2, 3))
   found = integrate(x => x[0].pow(-0.9), [(0.0, 1.0)], 20_000, edit rng)
