@@ -25,10 +25,23 @@ test "a steep edge doesn't mislead" {
   expect not is_misleading(integrate(x => x[0].pow(-0.9), [(0.0, 1.0); 2], 100_000, edit rng), 10.0)
 }
 
+test "a steep edge doesn't mislead once the grid has had the time to follow it" {
+  var rng = random.new(56)
+  options = Options { learning_rounds: 30 }
+  found = integrate(x => x[0].pow(-0.9), [(0.0, 1.0); 2], 100_000, edit rng, options)
+  expect not is_misleading(found, 10.0)
+}
+
 test "a steep edge at 1 doesn't mislead, although the floats run out there" {
   var rng = random.new(23)
   found = integrate(x => (1.0 - x[0]).pow(-0.9), [(0.0, 1.0)], 100_000, edit rng)
   expect not is_misleading(found, 10.0)
+}
+
+test "nor does one whose points crowd onto the last float of a bin that has plenty" {
+  var rng = random.new(7)
+  found = integrate(x => (1.0 - x[0]).pow(-0.8), [(0.0, 1.0)], 1_000_000, edit rng)
+  expect not is_misleading(found, 5.0)
 }
 
 test "an infinite integral doesn't agree because the floats run out" {
