@@ -5,7 +5,7 @@
 
 import math { tau }
 import random { Rng }
-import vegas { Estimate }
+import vegas { Estimate, Options }
 
 const runs = 100
 const usual_budget = 100_000
@@ -60,7 +60,7 @@ fn Score.typical_error(self) -> F64 { (@squared_errors / F64(runs)).sqrt() }
 
 fn Score.print(self, title: Str) {
   error = @typical_error().to_fixed(4)
-  Console.print("{title.pad_end(30)} error {error}, {@agreed} agreed, {@misleading} misleading")
+  Console.print("{title.pad_end(31)} error {error}, {@agreed} agreed, {@misleading} misleading")
 }
 
 fn score_seeds(shape: Shape, budget: Int) -> Score {
@@ -85,7 +85,7 @@ fn is_trusted(shape: Shape, least_agreed: Int, allowed_error: F64) -> Bool {
 }
 
 // The shift is added to every coordinate.
-type Trial { shape: Shape, shift: F64 = 0.0 }
+type Trial { shape: Shape, shift: F64 = 0.0, options: Options = Options {} }
 
 // Each run draws its own trial and budget. It mirrors some of the axes, which makes correlations
 // negative and moves an edge to the box's high side, and scales the function by any size and sign.
@@ -93,7 +93,7 @@ fn kind_seldom_misleads(title: Str, draw: fn(edit Rng) -> Trial) -> Bool {
   var score = Score {}
   for run in 0..runs {
     var rng = random.stream(0, run)
-    Trial { shape, shift } = draw(edit rng)
+    Trial { shape, shift, options } = draw(edit rng)
     budget = 30_000 + rng.below(270_000)
     scale = any_sign(edit rng) * 10.0.powi(rng.below(401) - 200)
     signs = shape.box().map(_ => any_sign(edit rng))
@@ -107,7 +107,7 @@ fn kind_seldom_misleads(title: Str, draw: fn(edit Rng) -> Trial) -> Bool {
     found = vegas.integrate(x => {
       for axis, edit t in mirrored { t = signs[axis] * (x[axis] - shift) }
       scale * shape.value(mirrored)
-    }, box, budget, edit rng)
+    }, box, budget, edit rng, options)
 
     score.add(found, scale * shape.exact())
   }
@@ -142,6 +142,11 @@ fn any_shifted_spike(edit rng: Rng) -> Trial {
   Trial { shape: :spike(1 + rng.below(8), any_power(edit rng)), shift: any_shift(edit rng) }
 }
 
+fn any_edge_with_any_rounds(edit rng: Rng) -> Trial {
+  options = Options { learning_rounds: 10 + rng.below(41), measuring_rounds: 2 + rng.below(11) }
+  Trial { ..any_edge(edit rng), options }
+}
+
 fn main() -> u8 {
   passed = [
     is_trusted(:peak(8, 0.0), 94, 0.002),
@@ -158,6 +163,7 @@ fn main() -> u8 {
     kind_seldom_misleads("any steep edge", any_edge),
     kind_seldom_misleads("any steep edge, away from 0", any_shifted_edge),
     kind_seldom_misleads("any spike, away from 0", any_shifted_spike),
+    kind_seldom_misleads("any steep edge, learned longer", any_edge_with_any_rounds),
   ]
 
   for at, has_passed in passed {
