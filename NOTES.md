@@ -20,6 +20,7 @@
 - What's left of the budget after it's split evenly among the rounds isn't spent.
 - A round's standard error is never less than 64 epsilons of the size of what it added up, which allows for rounding.
 - With under 10,000 measuring points, the tail index uses only as many of the largest values as the square root of their number. Zeros are never among them, and a run with fewer than two values that aren't zero can't agree.
+- With under 1,000 measuring points, the fit beside a face uses only the nearest tenth of them. A face where over half of those gave 0 is passed over. If nearly all lie on one float, the edge is taken to be as steep as x^-0.99, and no edge is taken to be steeper.
 - Learning gives each axis one bin for every ten points in a round, from 8 to 1,000. A grid that's passed in keeps its bins if it has more.
 - A learning round that sees only zeros leaves the grid as it was.
 - Only the grid carries over to `integrate_from`. Which cells are noisy is learned again in each run.

@@ -1,7 +1,7 @@
 // Runs one round. This is the only module that calls the user's function.
 
 import random { Rng }
-import ./grid { Grid, Mapping }
+import ./grid { Grid, Mapping, Sample }
 import ./strata { Strata, cell_count, cell_number, first_cell, is_cell }
 import ./tally { Round, Tally }
 import ./wide { Wide }
@@ -19,14 +19,14 @@ pub fn evaluate<E>(f: fn([F64]) -> F64 fails E, point: [F64]) -> F64 fails NotFi
   value
 }
 
-// Samples every cell, and tells the strata how noisy each was. `observe` is passed each point's
-// bins, its weighted value and its share of its cell.
+// Samples every cell, and tells the strata how noisy each was. `observe` is passed each point with
+// its bins, its weighted value and its share of its cell.
 pub fn sample_round<E>(
   f: fn([F64]) -> F64 fails E,
   grid: Grid,
   edit strata: Strata,
   edit rng: Rng,
-  observe: fn([Int], Wide, F64),
+  observe: fn(Sample, Wide, F64),
 ) -> Round fails NotFinite | E {
   require strata.slices.size == grid.dimensions()
 
@@ -73,7 +73,7 @@ pub fn sample_round<E>(
       weight = mapping.place(unit_point, edit sample)
       value = weight.times(evaluate(f, sample.point))
       tally.add(value)
-      observe(sample.bins, value, share)
+      observe(sample, value, share)
     }
 
     tally.finish_cell()

@@ -1,6 +1,7 @@
 // Combines the rounds that count, and judges whether they agree.
 
 import math
+import ./faces { Faces }
 import ./grid { Grid }
 import ./tail { Tail }
 import ./tally { Round }
@@ -35,12 +36,16 @@ const most_tail_index = 0.63
 const most_quiet_error = 2.0
 const most_noisy_tail_index = 0.45
 
+// How many standard errors may have been missed beside the faces. It's half of what would mislead,
+// since the estimate of that is rough.
+const most_missed_errors = 2.5
+
 // The smallest F64 above 0. An integral near that is rounded coarsely, and its error would be
 // rounded to 0.
 const least_error = 5e-324
 
-// The tail has the values of the same rounds, and the grid placed their points.
-pub fn summarize(rounds: [Round], tail: Tail, grid: Grid) -> Summary fails Overflow {
+// The tail and the faces have the values of the same rounds, and the grid placed their points.
+pub fn summarize(rounds: [Round], tail: Tail, faces: Faces, grid: Grid) -> Summary fails Overflow {
   require rounds.size >= 2
 
   var largest = 0.0
@@ -77,6 +82,7 @@ pub fn summarize(rounds: [Round], tail: Tail, grid: Grid) -> Summary fails Overf
   // Points that share a float see nothing of what lies between floats. Their values tie as well,
   // which makes even the heaviest tail look light.
   has_blind_spot = grid.axes.any(axis => axis.runs_out_of_floats(tail.points))
+    or faces.missed() / largest > most_missed_errors * error
 
   Summary {
     integral: mean * largest,

@@ -23,6 +23,7 @@ fn summary_of(
   summarize(
     rounds.map(((integral, standard_error)) => Round { integral, standard_error, magnitude }),
     tail_with(tail_index),
+    Faces.new(1),
     plain_grid(),
   )
 }
@@ -78,7 +79,7 @@ test "the error is judged against the mean of the rounds' magnitudes" {
     Round { integral: 5.0, standard_error: 4.0, magnitude: second },
   ]
 
-  expect summarize(rounds, tail_with(0.0), plain_grid()).verdict == verdict
+  expect summarize(rounds, tail_with(0.0), Faces.new(1), plain_grid()).verdict == verdict
 }
 
 test "the line between agreeing and disagreeing is at one in a hundred" {
@@ -113,7 +114,22 @@ test "rounds that agree had too few hits if any axis has fewer floats than point
   var box = [(0.0, 1.0); 2]
   box[each(0, 1)] = (1.0, 1.0 + floats * F64.epsilon())
   rounds = [1.0, second].map(integral => Round { integral, standard_error: 0.01, magnitude: 3.0 })
-  expect summarize(rounds, tail_with(0.0), Grid.uniform(box)).verdict == verdict
+  expect summarize(rounds, tail_with(0.0), Faces.new(1), Grid.uniform(box)).verdict == verdict
+}
+
+test "rounds that agree had too few hits if over 2.5 errors were missed beside a face" {
+  (errors, verdict) = each((2.49, Verdict.agree), (2.51, Verdict.too_few_hits))
+  grid = plain_grid()
+  mapping = grid.mapping()
+  var faces = Faces.new(1), sample = mapping.blank_sample()
+  for at in 1..900 {
+    weight = mapping.place([F64(at) / 900.0], edit sample)
+    faces.add(grid, sample, weight.times(sample.point[0].pow(-0.9)))
+  }
+
+  standard_error = faces.missed() / errors * 2.0
+  rounds = [Round { integral: 1e3, standard_error, magnitude: 1e3 }; 4]
+  expect summarize(rounds, tail_with(0.0), faces, grid).verdict == verdict
 }
 
 expect summary_of([(0.0, 0.0), (0.0, 0.0)], 0.0).verdict == :too_few_hits

@@ -3,6 +3,7 @@
 pub module
 
 import random { Rng }
+import ./faces { Faces }
 import ./grid
 import ./sampling { sample_round }
 import ./strata { Strata, least_points }
@@ -43,9 +44,9 @@ pub data Estimate {
 
   // This is :disagree if the consistency is under 0.01, and the error is then not to be trusted.
   // Otherwise it's :too_few_hits if the function was always 0, if the error is over a tenth of the
-  // integral of |f|, if the largest weighted values show a heavy tail, or if a bin had more points
-  // than floats (see README.md). Each may mean that more of the integral was missed than the error
-  // says.
+  // integral of |f|, if the largest weighted values show a heavy tail, if a bin had more points
+  // than floats, or if too much lies beside a face of the box (see README.md). Each may mean that
+  // more of the integral was missed than the error says.
   verdict: Verdict,
 
   // What each measuring round found. The integral is their mean.
@@ -118,20 +119,23 @@ pub fn integrate_from<E>(
 
   claim if succeeds and options.learning_rounds == 0 { identical(result.grid, start) }
 
-  // The verdict also looks at the tail, which is given no value until the learning is over.
+  // The verdict also looks at the tail and the faces, which are given no value during learning.
   claim before Tail.add(_, _) { learn returned _ } except [f]
+  claim before Faces.add(_, _, _, _) { learn returned _ } except [f]
 
-  // And by the end, it has had every value of the measuring rounds.
+  // And by the end, each has had every value of the measuring rounds.
   spec per_round = budget / (options.learning_rounds + options.measuring_rounds)
 
   claim if succeeds {
-    last summarize(_, seen, _) returned _ and seen.points == options.measuring_rounds * per_round
+    last summarize(_, seen, near, _) returned _
+      and seen.points == options.measuring_rounds * per_round
+      and near.points == seen.points
   } except [f]
 
-  // The result's numbers and its verdict are those of these rounds, this tail and this grid.
+  // The result's numbers and its verdict are those of these rounds, with this tail, faces and grid.
   claim if succeeds {
-    last summarize(_, seen, _) returned _
-      and identical(summarize(result.rounds, seen, result.grid), Summary {
+    last summarize(_, seen, near, _) returned _
+      and identical(summarize(result.rounds, seen, near, result.grid), Summary {
         integral: result.integral,
         standard_error: result.standard_error,
         consistency: result.consistency,
@@ -146,16 +150,17 @@ pub fn integrate_from<E>(
 
   var cells = Strata.new(start.dimensions(), round_size, options.max_cells)
   learned = learn(f, start, options.learning_rounds, edit cells, edit rng)
-  var rounds = List<Round>(), tail = Tail.new()
+  var rounds = List<Round>(), tail = Tail.new(), faces = Faces.new(start.dimensions())
   for done in 0..options.measuring_rounds {
     invariant sampling.evaluate.calls.size == (options.learning_rounds + done) * round_size
     invariant sample_round.calls.size == options.learning_rounds + done
-    invariant tail.points == done * round_size
+    invariant tail.points == done * round_size and faces.points == tail.points
 
-    rounds.push(measure(f, learned, edit cells, edit rng, edit tail))
+    rounds.push(measure(f, learned, edit cells, edit rng, edit tail, edit faces))
   }
 
-  Summary { integral, standard_error, consistency, verdict } = summarize(rounds, tail, learned)
+  Summary { integral, standard_error, consistency, verdict } =
+    summarize(rounds, tail, faces, learned)
   evaluations = round_size * round_count
   Estimate { integral, standard_error, consistency, verdict, rounds, evaluations, grid: learned }
 }
@@ -188,8 +193,8 @@ fn learn<E>(
     invariant sample_round.calls.size == done
 
     var survey = Survey.new(current)
-    _ = sample_round(f, current, edit cells, edit rng, (bins, value, share) => {
-      survey.add(bins, value, share)
+    _ = sample_round(f, current, edit cells, edit rng, (sample, value, share) => {
+      survey.add(sample.bins, value, share)
     })
 
     current = survey.improve(current)
@@ -205,6 +210,7 @@ fn measure<E>(
   edit cells: Strata,
   edit rng: Rng,
   edit tail: Tail,
+  edit faces: Faces,
 ) -> Round fails NotFinite | E {
   claim cells.round_size == old cells.round_size
 
@@ -218,7 +224,19 @@ fn measure<E>(
     tail.points == old tail.points + sampling.evaluate.calls.size
   } except [f]
 
+  // So are the faces.
+  claim before Faces.add(_, _, _, given) {
+    last Tally.add(_, counted) returned _ and identical(given, counted)
+  } except [f]
+
+  claim if succeeds {
+    faces.points == old faces.points + sampling.evaluate.calls.size
+  } except [f]
+
   claim if succeeds { sampling.evaluate.calls.size == cells.round_size } except [f]
 
-  sample_round(f, fixed, edit cells, edit rng, (_, value, _) => tail.add(value))
+  sample_round(f, fixed, edit cells, edit rng, (sample, value, _) => {
+    tail.add(value)
+    faces.add(fixed, sample, value)
+  })
 }

@@ -18,6 +18,9 @@ pub inline fn Wide.times(self, factor: F64) -> Wide {
   Wide { fraction: left * right, exponent: @exponent + left_exponent + right_exponent }
 }
 
+// The natural logarithm of the number's size, which is minus infinity for 0.
+pub fn Wide.log_size(self) -> F64 { @fraction.abs().ln() + F64(@exponent) * 2.0.ln() }
+
 // A power of two in which a run of Wide numbers is added up as plain floats. It starts below any
 // number, and grows so that the largest one so far can safely be squared and summed.
 pub type Unit { exponent: Int = -(1 << 48) }

@@ -61,6 +61,12 @@ test "a side that's far from 0 agrees while it has floats enough" {
   expect found.verdict == :agree and not is_misleading(found, 1.0 / 3.0)
 }
 
+test "a function that only decays from a face isn't taken for a steep edge" {
+  var rng = random.new(each(1, 2, 3))
+  found = integrate(x => 500.0 * (-500.0 * x[0]).exp(), [(0.0, 1.0); 12], 20_000, edit rng)
+  expect found.verdict == :agree and not is_misleading(found, 1.0)
+}
+
 test "a run that's refused for its tail still has its numbers and its grid" {
   var rng = random.new(each(1, 2, 3))
   found = integrate(x => x[0].pow(-0.9), [(0.0, 1.0)], 20_000, edit rng)

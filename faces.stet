@@ -1,0 +1,129 @@
+// Keeps the points that came nearest to each face of the box, to judge how much of the integral
+// lies between them and the face.
+//
+// Once the grid has followed a steep edge, too few values stand out from the rest to make the tail
+// heavy. But the points' distances from the face are known, so even those few show how steep it is.
+
+import ./grid { Grid, Sample }
+import ./wide { Wide }
+
+// With fewer, the power is too noisy. With more, it takes in points from beyond a steep edge.
+const most_probes = 100
+
+// Up to this power of the distance, the standard error allows for what wasn't sampled.
+const mild_power = 0.5
+
+// From a power of 1 the integral would be infinite, even beside a face where f is negligible.
+const steepest_power = 0.99
+
+// A fall in height counts if it's this many times the scatter over the root of the number of
+// probes, which is three of its standard errors.
+const least_fall = 14.0
+
+// A point's height estimates the integral of |f| over the other axes, at its distance from a face.
+type Probe { distance: F64, log_height: F64 }
+
+fn is_farther(a: Probe, b: Probe) -> Bool { a.distance > b.distance }
+
+type Face {
+  nearest: Heap<Probe> = Heap(),
+
+  // A point has to be nearer than this to be kept.
+  reach: F64 = F64.infinity(),
+}
+
+pub type Faces {
+  // How many points were added.
+  pub readonly points: Size = 0,
+
+  // The low and the high face of each axis.
+  pairs: List<[Face; 2]>,
+}
+
+pub fn Faces.new(dimensions: Size) -> Faces {
+  Faces { pairs: List.filled(dimensions, [Face {}, Face {}]) }
+}
+
+// Records a point that the grid placed, and its weighted value.
+pub fn Faces.add(edit self, grid: Grid, sample: Sample, value: Wide) {
+  claim @points == old @points + 1
+
+  @points += 1
+  for index, axis in grid.axes {
+    coordinate = sample.point[index]
+    for end, distance in [coordinate - axis.low(), axis.high() - coordinate] {
+      edit face = @pairs[index][end]
+      if distance >= face.reach { continue }
+
+      // A bin of no width gives every value a weight of 0, which says nothing of the height.
+      width = axis.bin_width(sample.bins[index])
+      if width == 0.0 { continue }
+
+      log_weight = width.ln() + F64(axis.bins()).ln()
+      face.add(Probe { distance, log_height: value.log_size() - log_weight })
+    }
+  }
+}
+
+fn Face.add(edit self, probe: Probe) {
+  @nearest.push(probe, is_farther)
+  if @nearest.size > most_probes and @nearest.pop(is_farther) is some(dropped) {
+    @reach = dropped.distance
+  }
+}
+
+// Estimates how much of the integral of |f| was missed beside the faces.
+pub fn Faces.missed(self) -> F64 {
+  var total = 0.0
+  for pair in @pairs {
+    for face in pair {
+      // Only a few of a short run's points are near a face.
+      probes = face.nearest.unordered().sorted_by(probe => probe.distance)
+      total += missed_beyond(probes.first_items(@points / 10))
+    }
+  }
+
+  total
+}
+
+// Fits a power of the distance to the heights, and follows it from the nearest point to the face.
+// Returns what that adds to a level height. The probes are in order, with the nearest first.
+fn missed_beyond(probes: [Probe]) -> F64 {
+  hits = probes.filter(probe => probe.log_height.is_finite())
+  if hits.size < max(3, probes.size / 2) { return 0.0 }
+
+  power = min(power_of(hits), steepest_power)
+  if power <= mild_power { return 0.0 }
+
+  log_scale = median(hits, probe => probe.log_scale(power))
+  (log_scale + (1.0 - power) * hits[0].distance.ln()).exp() * power / (1.0 - power)
+}
+
+// The power of the distance by which the heights fall, or 0 if their fall could be chance. This is
+// Tukey's resistant line. Least squares would be thrown by the few points that lie far down a peak
+// on another axis.
+fn power_of(hits: [Probe]) -> F64 {
+  (near, far) = (hits.first_items(hits.size / 3), hits.last_items(hits.size / 3))
+  span = median(far, probe => probe.distance.ln()) - median(near, probe => probe.distance.ln())
+
+  // If the points crowd onto one float, nothing shows how steep f is beyond it.
+  if span == 0.0 { return steepest_power }
+
+  // The second pass fits what the first one left.
+  var power = 0.0
+  for _ in 0..2 {
+    near_scale = median(near, probe => probe.log_scale(power))
+    power += (near_scale - median(far, probe => probe.log_scale(power))) / span
+  }
+
+  log_scale = median(hits, probe => probe.log_scale(power))
+  scatter = median(hits, probe => (probe.log_scale(power) - log_scale).abs())
+  if power * span >= least_fall * scatter / F64(hits.size).sqrt() { power } else { 0.0 }
+}
+
+// The logarithm of c, if the height is c over this power of the distance.
+fn Probe.log_scale(self, power: F64) -> F64 { @log_height + power * @distance.ln() }
+
+fn median(probes: [Probe], measure: fn(Probe) -> F64) -> F64 {
+  probes.map(measure).sorted()[probes.size / 2]
+}

@@ -1,0 +1,71 @@
+import random
+
+const count = 2_000
+
+// Spreads points evenly over the bins of one axis, in a mixed order.
+fn missed_of(take edges: List<F64>, f: fn(F64) -> F64) -> F64 {
+  grid = Grid.from_edges([edges])
+  mapping = grid.mapping()
+  var faces = Faces.new(1), sample = mapping.blank_sample()
+  for at in 0..count {
+    weight = mapping.place([(F64(at * 7_919 % count) + 0.5) / F64(count)], edit sample)
+    faces.add(grid, sample, weight.times(f(sample.point[0])))
+  }
+
+  faces.missed()
+}
+
+test "a power of the distance is followed to either face, on any bins and at any scale" {
+  power = each(0.51, 0.9, 0.98)
+  scale = each(1.0, -1e-290, 1e290)
+  edges: List<F64> = [2.0, 2.01, 2.5, 4.0]
+  (face, bin_width) = each((2.0, 0.01), (4.0, 1.5))
+  nearest = bin_width * 3.0 * 0.5 / F64(count)
+  beyond = nearest.pow(1.0 - power) / (1.0 - power)
+  level = nearest * nearest.pow(-power)
+  missed = missed_of(edges, x => scale * (x - face).abs().pow(-power))
+  expect (missed / scale.abs() / (beyond - level)).is_near(1.0, 1e-6)
+}
+
+test "what the two faces miss is added up" {
+  one = missed_of([0.0, 1.0], x => x.pow(-0.9))
+  expect missed_of([0.0, 1.0], x => min(x, 1.0 - x).pow(-0.9)).is_near(2.0 * one, 1e-9)
+}
+
+test "nothing is missed beside a mild edge, a level one or a stretch of zeros" {
+  power = each(-2.0, 0.0, 0.49)
+  expect missed_of([0.0, 1.0], x => x.pow(-power)) == 0.0
+  expect missed_of([0.0, 1.0], x => if x < 0.04 { 0.0 } else { x.pow(-3.0) }) == 0.0
+}
+
+test "an edge with no integral is followed as x^-0.99, from the middle probe" {
+  // That one is 99 times as far from the face as the nearest.
+  expect missed_of([0.0, 1.0], x => 1.0 / x).is_near(99.0 * 99.0.pow(-0.01), 1e-9)
+}
+
+test "noise in the heights isn't taken for a steep edge" {
+  var rng = random.new(1), fooled = 0
+  for _ in 0..100 {
+    fooled += Int(missed_of([0.0, 1.0], _ => (20.0 * rng.float()).exp()) > 0.0)
+  }
+
+  expect fooled <= 3
+}
+
+test "a few values that are far lower, or 0, don't hide a steep edge" {
+  factor = each(0.0, 1e-200)
+  var calls = 0
+  missed = missed_of([0.0, 1.0], x => {
+    calls += 1
+    x.pow(-0.9) * if calls % 16 == 0 { factor } else { 1.0 }
+  })
+
+  expect (missed / missed_of([0.0, 1.0], x => x.pow(-0.9))).is_near(1.0, 0.3)
+}
+
+test "points that crowd onto the last float are taken to hide the steepest edge" {
+  // The points in the bin of no width are left out.
+  gap = F64.epsilon() / 2.0
+  missed = missed_of([0.0, 1.0 - gap, 1.0, 1.0], _ => 3.0)
+  expect (missed / (3.0 * gap)).is_near(99.0, 1e-9)
+}
