@@ -67,6 +67,14 @@ test "a function that only decays from a face isn't taken for a steep edge" {
   expect found.verdict == :agree and not is_misleading(found, 1.0)
 }
 
+test "a jump that lies just inside a cell doesn't mislead" {
+  (jump, seed, learning_rounds) = each((0.3137, 66, 10), (0.50001, 1, 0))
+  var rng = random.new(seed)
+  options = Options { learning_rounds }
+  found = integrate(x => F64(Int(x[0] < jump)), [(0.0, 1.0)], 100_000, edit rng, options)
+  expect not is_misleading(found, jump)
+}
+
 test "a run that's refused for its tail still has its numbers and its grid" {
   var rng = random.new(each(1, 2, 3))
   found = integrate(x => x[0].pow(-0.9), [(0.0, 1.0)], 20_000, edit rng)
