@@ -1,7 +1,7 @@
-// Integrates correlated peaks and steep edges, where much of the integral lies in places that are
-// seldom sampled. A run is misleading if its verdict is :agree, and it's over five of its standard
-// errors from the exact answer. This exits with 1 if too many are, or too many easy runs are
-// refused.
+// Integrates correlated peaks, steep edges and jumps, where a part of the integral lies in places
+// that are seldom sampled. A run is misleading if its verdict is :agree, and it's over five of its
+// standard errors from the exact answer. This exits with 1 if too many are, or too many easy runs
+// are refused.
 
 import math { tau }
 import random { Rng }
@@ -14,12 +14,13 @@ const most_misleading = 5
 // Each has its dimensions first. A peak is the normal density with variances 1 and this correlation
 // between every two axes, from -6 to 6. An edge is x to minus this power, over the unit cube. A
 // spike is an edge with its mirror image, from -1 to 1 on the first axis, and 0 where they meet.
-type Shape = peak(Size, F64) | edge(Size, F64) | spike(Size, F64)
+// A step is 1 up to this place on the first axis of the unit cube, and 0 beyond it.
+type Shape = peak(Size, F64) | edge(Size, F64) | spike(Size, F64) | step(Size, F64)
 
 fn Shape.box(self) -> List<(F64, F64)> {
   match self {
     :peak(dimensions, _) => List.filled(dimensions, (-6.0, 6.0))
-    :edge(dimensions, _) => List.filled(dimensions, (0.0, 1.0))
+    :edge(dimensions, _) | :step(dimensions, _) => List.filled(dimensions, (0.0, 1.0))
     :spike(dimensions, _) => List.filled_by(dimensions, axis => (-F64(Int(axis == 0)), 1.0))
   }
 }
@@ -33,6 +34,7 @@ fn Shape.value(self, x: [F64]) -> F64 {
     }
     :edge(_, power) => x[0].pow(-power)
     :spike(_, power) => if x[0] == 0.0 { 0.0 } else { x[0].abs().pow(-power) }
+    :step(_, jump) => if x[0] < jump { 1.0 } else { 0.0 }
   }
 }
 
@@ -41,6 +43,7 @@ fn Shape.exact(self) -> F64 {
     :peak(_, _) => 1.0
     :edge(_, power) => 1.0 / (1.0 - power)
     :spike(_, power) => 2.0 / (1.0 - power)
+    :step(_, jump) => jump
   }
 }
 
@@ -147,6 +150,12 @@ fn any_edge_with_any_rounds(edit rng: Rng) -> Trial {
   Trial { ..any_edge(edit rng), options }
 }
 
+// A jump hides most easily in one dimension, where it crosses just one cell, and in few rounds.
+fn any_step(edit rng: Rng) -> Trial {
+  options = Options { learning_rounds: rng.below(11), measuring_rounds: 2 + rng.below(5) }
+  Trial { shape: :step(1, 0.01 + 0.98 * rng.float()), options }
+}
+
 fn main() -> u8 {
   passed = [
     is_trusted(:peak(8, 0.0), 94, 0.002),
@@ -164,6 +173,7 @@ fn main() -> u8 {
     kind_seldom_misleads("any steep edge, away from 0", any_shifted_edge),
     kind_seldom_misleads("any spike, away from 0", any_shifted_spike),
     kind_seldom_misleads("any steep edge, learned longer", any_edge_with_any_rounds),
+    kind_seldom_misleads("any step", any_step),
   ]
 
   for at, has_passed in passed {
