@@ -19,6 +19,7 @@
 - The box is checked before the budget, and both before the function is first called.
 - What's left of the budget after it's split evenly among the rounds isn't spent.
 - A round's standard error is never less than 64 epsilons of the size of what it added up, which allows for rounding.
+- A round's error also allows for a jump between two cells in a row. Their gap is how far apart their means are, less the root of twice their summed squared deviations. The largest gap for each point of the two cells, times a cell's volume, is added in quadrature.
 - With under 10,000 measuring points, the tail index uses only as many of the largest values as the square root of their number. Zeros are never among them, and a run with fewer than two values that aren't zero can't agree.
 - With under 1,000 measuring points, the fit beside a face uses only the nearest tenth of them. A face where over half of those gave 0 is passed over. If nearly all lie on one float, the edge is taken to be as steep as x^-0.99, and no edge is taken to be steeper.
 - Learning gives each axis one bin for every ten points in a round, from 8 to 1,000. A grid that's passed in keeps its bins if it has more.

@@ -71,7 +71,7 @@ pub fn summarize(rounds: [Round], tail: Tail, faces: Faces, grid: Grid) -> Summa
   count = F64(rounds.size)
   mean = math.exact_sum(scaled.map(round => round.integral)) / count
 
-  // A cell whose few points all miss a jump reports no variance, but the rounds still scatter.
+  // A cell's few points can miss a jump and understate its variance, while the rounds scatter.
   reported = math.sum_of(scaled, round => round.standard_error.powi(2)) / count
   scatter = math.sum_of(scaled, round => (round.integral - mean).powi(2)) / (count - 1.0)
   error = max((max(reported, scatter) / count).sqrt(), least_error / largest)

@@ -26,6 +26,12 @@ pub type Tally {
   // The sum of the cells' mean absolute values.
   total_magnitude: F64 = 0.0,
 
+  // How many points the last finished cell had.
+  last_count: Int = 0,
+
+  // The largest error that a jump between two cells could hide.
+  hidden_error: F64 = 0.0,
+
   // The open cell's running moments, by Welford's method.
   count: Int = 0,
   mean: F64 = 0.0,
@@ -55,6 +61,7 @@ fn Tally.rescale(edit self, shift: Int) {
   for edit variance in @variances { variance = variance.ldexp(2 * shift) }
   @total_variance = @total_variance.ldexp(2 * shift)
   @total_magnitude = @total_magnitude.ldexp(shift)
+  @hidden_error = @hidden_error.ldexp(shift)
   @mean = @mean.ldexp(shift)
   @absolute_sum = @absolute_sum.ldexp(shift)
   @squared_deviations = @squared_deviations.ldexp(2 * shift)
@@ -62,6 +69,9 @@ fn Tally.rescale(edit self, shift: Int) {
 
 pub fn Tally.finish_cell(edit self) {
   require @count >= 2
+
+  @hidden_error = max(@hidden_error, @error_at_border())
+  @last_count = @count
 
   variance = @squared_deviations / F64(@count - 1)
   @means.push(@mean)
@@ -71,13 +81,26 @@ pub fn Tally.finish_cell(edit self) {
   (@count, @mean, @squared_deviations, @absolute_sum) = (0, 0.0, 0.0, 0.0)
 }
 
+// If two cells' means are farther apart than their values range, a jump may lie between their
+// points, where neither's variance shows it. Its place is only known to about one point's share of
+// the two cells. This is 0 or less if there's no such gap before the open cell.
+fn Tally.error_at_border(self) -> F64 {
+  last_mean = @means.last() else return 0.0
+  last_deviations = @variances[@means.size - 1] * F64(@last_count - 1)
+  widest_range = (2.0 * (last_deviations + @squared_deviations)).sqrt()
+  ((@mean - last_mean).abs() - widest_range) / F64(@last_count + @count)
+}
+
 // The round's numbers are infinite if they're too large for an F64.
 pub fn Tally.round(self) -> Round {
   cells = F64(@means.size)
+
+  // Only the largest gap counts, since a smooth function has a small one at most borders.
+  error = (@total_variance + @hidden_error.powi(2)).sqrt()
   rounding = rounding_error * @total_magnitude
   Round {
     integral: @unit.to_float(math.exact_sum(@means) / cells),
-    standard_error: @unit.to_float(max(@total_variance.sqrt(), rounding) / cells),
+    standard_error: @unit.to_float(max(error, rounding) / cells),
     magnitude: @unit.to_float(@total_magnitude / cells),
   }
 }

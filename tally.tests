@@ -1,19 +1,30 @@
 type Cell = List<i16> where 2 <= it.size <= 6
 type Cells = List<Cell> where 1 <= it.size <= 5
 
-// The textbook's formulas for a stratified sample.
+fn mean_of(values: [F64]) -> F64 { math.sum(values) / F64(values.size) }
+
+fn squares_of(values: [F64]) -> F64 {
+  math.sum_of(values, value => (value - mean_of(values)).powi(2))
+}
+
+// The textbook's formulas for a stratified sample, with the allowance for a jump in NOTES.md.
 fn plain_round(cells: [List<F64>]) -> Round {
   var integral = 0.0, variance = 0.0, magnitude = 0.0
   for values in cells {
     n = F64(values.size)
-    mean = math.sum(values) / n
-    integral += mean / F64(cells.size)
+    integral += mean_of(values) / F64(cells.size)
     magnitude += math.sum_of(values, value => value.abs()) / n / F64(cells.size)
-    squares = math.sum_of(values, value => (value - mean).powi(2))
-    variance += squares / (n - 1.0) / n / F64(cells.size).powi(2)
+    variance += squares_of(values) / (n - 1.0) / n / F64(cells.size).powi(2)
   }
 
-  Round { integral, standard_error: variance.sqrt(), magnitude }
+  var jump = 0.0
+  for at in 1..cells.size {
+    (a, b) = (cells[at - 1], cells[at])
+    gap = (mean_of(a) - mean_of(b)).abs() - (2.0 * (squares_of(a) + squares_of(b))).sqrt()
+    jump = max(jump, gap / F64(a.size + b.size) / F64(cells.size))
+  }
+
+  Round { integral, standard_error: (variance + jump * jump).sqrt(), magnitude }
 }
 
 fn tallied(cells: [List<F64>], scale: F64) -> Round {
@@ -43,6 +54,21 @@ test "what was added before the unit grew still counts" {
   expect found.integral.is_near(expected.integral, 1e15)
   expect found.standard_error.is_near(expected.standard_error, 1e15)
   expect found.magnitude.is_near(expected.magnitude, 1e15)
+}
+
+test "a jump between two cells adds one point's share of them to the error" {
+  cells: List<List<F64>> = [[1.0, 1.0], [0.0, 0.0], [8.0, 8.0], [8.0, 8.0]]
+  expect tallied(cells, 1.0).standard_error.is_near(8.0 / 4.0 / 4.0, 1e-12)
+}
+
+test "a jump that a cell's own points show adds nothing more" {
+  cells: List<List<F64>> = [[0.0, 0.0], [0.0, 8.0, 8.0, 8.0]]
+  expect tallied(cells, 1.0).standard_error.is_near(1.0, 1e-12)
+}
+
+test "a jump from before the unit grew still counts" {
+  cells: List<List<F64>> = [[1.0, 1.0], [1e30, 1e30], [1.9e30, 1.9e30], [2.8e30, 2.8e30]]
+  expect tallied(cells, 1.0).standard_error.is_near(1e30 / 4.0 / 4.0, 1e15)
 }
 
 test "the cells' variances are those of one point, and stay in one unit as it grows" {

@@ -7,7 +7,8 @@ import vegas { Grid, Options, Round, integrate_from }
 
 data Call { point: List<F64>, value: F64 }
 
-// A round's estimate, given that each axis of the unit cube was cut into this many slices.
+// A round's estimate, given that each axis of the unit cube was cut into this many slices. Its
+// error has the allowance for a jump that NOTES.md describes.
 fn plain_round(calls: [Call], grid: Grid, slices: Int) -> Round {
   all_edges = grid.edges()
   var cells = Map<List<Int>, List<F64>>()
@@ -29,16 +30,24 @@ fn plain_round(calls: [Call], grid: Grid, slices: Int) -> Round {
 
   volume = 1.0 / F64(cells.size)
   var integral = 0.0, variance = 0.0, magnitude = 0.0
+  var jump = 0.0, previous: (F64, F64, F64)? = none
   for _, values in cells {
     n = F64(values.size)
     mean = math.sum(values) / n
     integral += volume * mean
-    variance += volume.powi(2) * math.sum_of(values, value => (value - mean).powi(2)) / (n - 1.0)
-      / n
+    squares = math.sum_of(values, value => (value - mean).powi(2))
+    variance += volume.powi(2) * squares / (n - 1.0) / n
     magnitude += volume * math.sum_of(values, value => value.abs()) / n
+
+    if previous is some((last_n, last_mean, last_squares)) {
+      gap = (mean - last_mean).abs() - (2.0 * (squares + last_squares)).sqrt()
+      jump = max(jump, volume * gap / (n + last_n))
+    }
+
+    previous = (n, mean, squares)
   }
 
-  Round { integral, standard_error: variance.sqrt(), magnitude }
+  Round { integral, standard_error: (variance + jump * jump).sqrt(), magnitude }
 }
 
 type Few = Int where 1 <= it <= 3
