@@ -4,6 +4,7 @@
 // Once the grid has followed a steep edge, too few values stand out from the rest to make the tail
 // heavy. But the points' distances from the face are known, so even those few show how steep it is.
 
+import ./axis { Axis }
 import ./grid { Grid, Sample }
 import ./wide { Wide }
 
@@ -50,23 +51,21 @@ pub fn Faces.add(edit self, grid: Grid, sample: Sample, value: Wide) {
 
   @points += 1
   for index, axis in grid.axes {
-    coordinate = sample.point[index]
-    for end, distance in [coordinate - axis.low(), axis.high() - coordinate] {
-      edit face = @pairs[index][end]
-      if distance >= face.reach { continue }
-
-      // A bin of no width gives every value a weight of 0, which says nothing of the height.
-      width = axis.bin_width(sample.bins[index])
-      if width == 0.0 { continue }
-
-      log_weight = width.ln() + F64(axis.bins()).ln()
-      face.add(Probe { distance, log_height: value.log_size() - log_weight })
-    }
+    (coordinate, bin) = (sample.point[index], sample.bins[index])
+    (below, above) = (coordinate - axis.low(), axis.high() - coordinate)
+    edit pair = @pairs[index]
+    if below < pair[0].reach { pair[0].add(below, axis, bin, value) }
+    if above < pair[1].reach { pair[1].add(above, axis, bin, value) }
   }
 }
 
-fn Face.add(edit self, probe: Probe) {
-  @nearest.push(probe, is_farther)
+fn Face.add(edit self, distance: F64, axis: Axis, bin: Int, value: Wide) {
+  // A bin of no width gives every value a weight of 0, which says nothing of the height.
+  width = axis.bin_width(bin)
+  if width == 0.0 { return }
+
+  log_weight = width.ln() + F64(axis.bins()).ln()
+  @nearest.push(Probe { distance, log_height: value.log_size() - log_weight }, is_farther)
   if @nearest.size > most_probes and @nearest.pop(is_farther) is some(dropped) {
     @reach = dropped.distance
   }
