@@ -215,7 +215,10 @@ fn measure<E>(
   claim cells.round_size == old cells.round_size
 
   // The tail is given each value that the round adds up, once.
-  claim before Tail.add(_, _) { Tail.add.calls.size + 1 == sampling.evaluate.calls.size } except [f]
+  claim before Tail.add(so_far, _) {
+    so_far.points + 1 == old tail.points + sampling.evaluate.calls.size
+  } except [f]
+
   claim before Tail.add(_, given) {
     last Tally.add(_, counted) returned _ and identical(given, counted)
   } except [f]
@@ -225,6 +228,10 @@ fn measure<E>(
   } except [f]
 
   // So are the faces.
+  claim before Faces.add(so_far, _, _, _) {
+    so_far.points + 1 == old faces.points + sampling.evaluate.calls.size
+  } except [f]
+
   claim before Faces.add(_, _, _, given) {
     last Tally.add(_, counted) returned _ and identical(given, counted)
   } except [f]
