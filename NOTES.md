@@ -1,6 +1,8 @@
 # Notes
 
-## Open question
+## Open questions
+- Should a spike inside the box be judged as an edge at a face is? Today only the rules on the tail and the floats see it, and |x - 0.3|^-0.8 misleads in about half of its runs at a budget of a million. README.md says to split the box there.
+- Should a small budget be kept from `:agree`? Today any may agree, and at 2,000 a plain decay such as exp(-500x) misleads in about a fifth of its runs.
 - A run whose grid runs out of floats can't agree. That also refuses a smooth function on a side with fewer floats than measuring points, such as one second at 1.8e9 with a budget of ten million, whose answer is usually right. Is that too strict?
 
 ## Rules that must always hold
@@ -9,7 +11,7 @@
 3. What was seen while the grid was being learned never counts in my answer.
 4. If my function gives NaN or an infinity, it isn't called again, and I'm told the point.
 5. My function is only called inside my box.
-6. I'm told when the rounds disagree, and when the verdict is `:agree` the standard error is honest, as far as a sample can show. On correlated peaks and steep edges, at most five runs in a hundred agree while over five errors from the truth. This stops at what the points didn't show: a peak that they never came near, a lost one of several separate peaks, and a tail that too few of them reached or that a large background hides. README.md has the figures.
+6. I'm told when the rounds disagree, and when the verdict is `:agree` the standard error is honest, as far as a sample can show. On correlated peaks and steep edges, at most five runs in a hundred agree while over five errors from the truth. This stops at what the points didn't show: a peak that they never came near, a lost one of several separate peaks, a tail that too few of them reached or that a large background or noise hides, and the tip of a spike inside the box. README.md has the figures.
 
 ## Other rules
 - The random numbers come from a `random.Rng`, which the run advances. A seed repeats a run exactly.
@@ -21,7 +23,7 @@
 - A round's standard error is never less than 64 epsilons of the size of what it added up, which allows for rounding.
 - A round's error also allows for a jump between two cells in a row. Their gap is how far apart their means are, less the root of twice their summed squared deviations. The largest gap for each point of the two cells, times a cell's volume, is added in quadrature.
 - With under 10,000 measuring points, the tail index uses only as many of the largest values as the square root of their number. Zeros are never among them, and a run with fewer than two values that aren't zero can't agree.
-- With under 1,000 measuring points, the fit beside a face uses only the nearest tenth of them. A face where over half of those gave 0 is passed over. If nearly all lie on one float, the edge is taken to be as steep as x^-0.99, and no edge is taken to be steeper.
+- With under 1,000 measuring points, the fit beside a face uses only the nearest tenth of them. A face is passed over if more than half of those gave 0, or fewer than three didn't. If nearly all lie on one float, the edge is taken to be as steep as x^-0.99, and no edge is taken to be steeper.
 - Learning gives each axis one bin for every ten points in a round, from 8 to 1,000. A grid that's passed in keeps its bins if it has more.
 - A learning round that sees only zeros leaves the grid as it was.
 - Only the grid carries over to `integrate_from`. Which cells are noisy is learned again in each run.
