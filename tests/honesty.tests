@@ -67,6 +67,43 @@ test "a function that only decays from a face isn't taken for a steep edge" {
   expect found.verdict == :agree and not is_misleading(found, 1.0)
 }
 
+test "short rounds don't mislead on a decay" {
+  (budget, options) = each(
+    (1_000, Options {}),
+    (2_000, Options {}),
+    (5_000, Options { learning_rounds: 40 }),
+    (11_000, Options { measuring_rounds: 100 }),
+  )
+  var rng = random.new(each(1, 2, 3))
+  found = integrate(x => (-5_000.0 * x[0]).exp(), [(0.0, 1.0); 2], budget, edit rng, options)
+  expect not is_misleading(found, 0.0002)
+}
+
+test "short rounds don't mislead on a narrow bell" {
+  budget = each(1_000, 2_000, 5_000)
+  var rng = random.new(each(1, 2, 3))
+  found = integrate(x => (-(x[0] - 0.37).powi(2) / 2e-6).exp(), [(0.0, 1.0)], budget, edit rng)
+  expect not is_misleading(found, 0.001 * tau.sqrt())
+}
+
+test "a grid that was learned in short rounds doesn't mislead when it's reused" {
+  var rng = random.new(each(1, 2, 3))
+  cheap = integrate(x => (-50_000.0 * x[0]).exp(), [(0.0, 1.0); 2], 2_000, edit rng).grid
+  options = Options { learning_rounds: 0 }
+  again = integrate_from(x => (-50_000.0 * x[0]).exp(), cheap, 100_000, edit rng, options)
+  expect not is_misleading(again, 0.00002)
+}
+
+test "a few points don't mislead on a grid that was learned well" {
+  var rng = random.new(1)
+  good = integrate(x => (-500.0 * x[0]).exp(), [(0.0, 1.0); 2], 100_000, edit rng).grid
+  options = Options { learning_rounds: 0, measuring_rounds: 2 }
+  for _ in 0..20 {
+    again = integrate_from(x => (-500.0 * x[0]).exp(), good, 40, edit rng, options)
+    expect not is_misleading(again, 0.002)
+  }
+}
+
 test "a jump that lies just inside a cell doesn't mislead" {
   (jump, seed, learning_rounds) = each((0.3137, 66, 10), (0.50001, 1, 0))
   var rng = random.new(seed)
