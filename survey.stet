@@ -21,7 +21,8 @@ const even_share = 0.01
 // And this share stays as the last grid had it, which keeps the grid from swinging between rounds.
 const kept_share = 0.2
 
-// At most this share goes to splitting bins that are much wider than the ones beside them.
+// Up to this share goes to splitting bins that are much wider than the ones beside them. On an axis
+// of few bins that's less than one split, so `improve` can be told to allow more.
 const grading_share = 0.02
 
 // Values are flattened until this many points matter, and one more for each dimension. With fewer,
@@ -94,8 +95,9 @@ fn Survey.level_to_use(self) -> Int {
   levels - 1
 }
 
-// Returns the grid for the next round, given the one that was surveyed.
-pub fn Survey.improve(self, grid: Grid) -> Grid {
+// Returns the grid for the next round, given the one that was surveyed. Each axis may spend
+// `spare_bins` of its bins on splitting wide ones, even if that's over its grading share.
+pub fn Survey.improve(self, grid: Grid, spare_bins: Size) -> Grid {
   claim result.has_box_of(grid)
 
   if @sums[0] == 0.0 { return grid }  // Zeros say nothing about where to look.
@@ -103,7 +105,7 @@ pub fn Survey.improve(self, grid: Grid) -> Grid {
   level = @level_to_use()
   details = max(least_details, @effective_points(level) / (points_per_detail * F64(@axes.size)))
   weights = List.filled_by(grid.dimensions(), index => {
-    bin_weights(grid.axes[index], importance(@axes[index], level, details))
+    bin_weights(grid.axes[index], importance(@axes[index], level, details), spare_bins)
   })
 
   grid.recut(weights)
@@ -137,10 +139,13 @@ fn moving_sums(values: [F64], length: Int) -> List<F64> {
 }
 
 // The share of the next round's points that each of an axis's bins should get.
-fn bin_weights(axis: Axis, importances: [F64]) -> List<F64> {
+fn bin_weights(axis: Axis, importances: [F64], spare_bins: Size) -> List<F64> {
+  require 4 * spare_bins <= axis.bins()  // Most of the bins are left to follow the function.
+
   total = math.sum(importances)
   splits = List.filled_by(axis.bins(), bin => splits_needed(axis, bin))
-  per_split = min(1.0 / F64(axis.bins()), grading_share / math.sum(splits))
+  split_share = max(grading_share, F64(spare_bins) / F64(axis.bins()))
+  per_split = min(1.0 / F64(axis.bins()), split_share / math.sum(splits))
   learned_share = 1.0 - even_share - kept_share - per_split * math.sum(splits)
   List.filled_by(axis.bins(), bin => {
     even = axis.bin_width(bin) / (axis.high() - axis.low())

@@ -3,6 +3,7 @@ import ./grid { Grid }
 fn line(bins: Int) -> Grid { Grid.uniform([(0.0, 1.0)]).with_bins(bins) }
 
 test "the grid closes in on where the values are, but leaves no bin too wide" {
+  spare_bins = each(0, 6)
   var grid = line(500)
   for _ in 0..12 {
     var survey = Survey.new(grid)
@@ -12,7 +13,7 @@ test "the grid closes in on where the values are, but leaves no bin too wide" {
       survey.add([bin], Wide.of(-overlap), 1.0)
     }
 
-    grid = survey.improve(grid)
+    grid = survey.improve(grid, spare_bins)
     for bin in 0..500 {
       expect 0.0 < grid.axes[0].bin_width(bin) <= 100.0 / 500.0 + 1e-12
     }
@@ -22,10 +23,13 @@ test "the grid closes in on where the values are, but leaves no bin too wide" {
 }
 
 test "a flat function keeps a flat grid, however unevenly its points fell" (bins: List<u8>) {
+  spare_bins = each(0, 6)
   grid = line(256)
   var survey = Survey.new(grid)
   for bin in bins { survey.add([Int(bin)], Wide.of(3.0), 1.0) }
-  for at, edge in survey.improve(grid).axes[0].edges { expect edge.is_near(F64(at) / 256.0, 1e-12) }
+  for at, edge in survey.improve(grid, spare_bins).axes[0].edges {
+    expect edge.is_near(F64(at) / 256.0, 1e-12)
+  }
 }
 
 test "values are flattened only when too few of them matter" {
@@ -57,6 +61,7 @@ expect blurred([1.0, 0.0, 0.0, 0.0, 10.0], 2) == [3.0, 2.0, 11.0, 20.0, 30.0]
 
 test "a ripple in the grid dies away" {
   period = each(2, 3, 5)
+  spare_bins = each(0, 6)
   var grid = line(60).recut([List.filled_by(60, bin => if bin % period == 0 { 1.1 } else { 1.0 })])
   start = roughness(grid)
   for _ in 0..10 {
@@ -65,7 +70,7 @@ test "a ripple in the grid dies away" {
       survey.add([point % 60], Wide.of(grid.axes[0].bin_width(point % 60)), 1.0)
     }
 
-    grid = survey.improve(grid)
+    grid = survey.improve(grid, spare_bins)
   }
 
   expect roughness(grid) <= start
@@ -83,8 +88,16 @@ test "a bin that's much wider than its neighbor is split, although nothing was s
   mirrored = Axis.from_edges(axis.edges.reversed().map(edge => -edge)) else panic("bad edges")
   expect List.filled_by(4, bin => splits_needed(mirrored, bin)) == [0.0, 3.0, 0.0, 0.0]
 
-  weights = bin_weights(axis, [1.0, 1.0, 0.0, 0.0])
+  weights = bin_weights(axis, [1.0, 1.0, 0.0, 0.0], 0)
   expect math.sum(weights).is_near(1.0, 1e-12) and (weights[2] - weights[3]).is_near(0.02, 1e-12)
+}
+
+test "spare bins let a coarse axis split the wide bin at each foot of a peak" {
+  peak = List.filled_by(24, at => 0.5 + 1e-4 * F64(at))
+  axis = Axis.from_edges([0.0] + peak + [1.0]) else panic("bad edges")
+  importances = List.filled_by(25, bin => F64(Int(0 < bin < 24)))
+  weights = bin_weights(axis, importances, 6)
+  expect weights[each(0, 24)] > 3.0 / 25.0
 }
 
 type Finite = F64 where it.is_finite()
@@ -95,13 +108,13 @@ test "any axis gives each bin a hundredth of its even share, whatever was seen" 
   seen: [u8; 11],
 ) {
   // With few bins, the share that each one keeps is over the floor by itself.
-  padding = each(0, 5_000)
+  (padding, spare_bins) = each((0, 0), (5_000, 0), (24, 6), (5_000, 6))
   sorted = edges.sorted()
   axis = Axis.from_edges(List.filled(padding, sorted[0]) + sorted) else return
   importances = List.filled(padding, 0.0) + seen[..edges.size - 1].map(amount => F64(amount))
   if importances.all(amount => amount == 0.0) { return }  // `improve` stops before this.
 
-  weights = bin_weights(axis, importances)
+  weights = bin_weights(axis, importances, spare_bins)
   expect math.sum(weights).is_near(1.0, 1e-12)
   for bin, weight in weights {
     expect weight >= 0.01 * (axis.bin_width(bin) / (axis.high() - axis.low()))

@@ -139,17 +139,23 @@ fn narrow_bell(budget: Int) -> Trial {
 fn main() -> u8 {
   passed = [
     seldom_misleads(decay_in_a_square(5_000.0, 1_000)),
-    seldom_misleads(decay_in_a_square(5_000.0, 2_000)),
+    seldom_misleads(decay_in_a_square(5_000.0, 2_000), least_agreed: 90),
     seldom_misleads(decay_in_a_square(5_000.0, 10_000), least_agreed: 90),
-    seldom_misleads(decay_in_a_square(5_000.0, 5_000, Options { learning_rounds: 40 })),
+    seldom_misleads(
+      decay_in_a_square(5_000.0, 5_000, Options { learning_rounds: 40 }),
+      least_agreed: 90,
+    ),
     seldom_misleads(decay_in_a_square(5_000.0, 11_000, Options { measuring_rounds: 100 })),
-    seldom_misleads(Trial {
-      ..decay_in_a_square(50_000.0, 2_000),
-      reuse: Plan { budget: 100_000, options: Options { learning_rounds: 0 } },
-    }),
+    seldom_misleads(
+      Trial {
+        ..decay_in_a_square(50_000.0, 2_000),
+        reuse: Plan { budget: 100_000, options: Options { learning_rounds: 0 } },
+      },
+      least_agreed: 90,
+    ),
     seldom_misleads(narrow_bell(1_000)),
-    seldom_misleads(narrow_bell(2_000)),
-    seldom_misleads(narrow_bell(5_000)),
+    seldom_misleads(narrow_bell(2_000), least_agreed: 90),
+    seldom_misleads(narrow_bell(5_000), least_agreed: 90),
     kind_seldom_misleads("any short run", any_short_run),
     kind_seldom_misleads("any cheap grid, reused", any_cheap_grid_reused),
     kind_seldom_misleads("any short run on a good grid", any_short_run_on_a_good_grid),

@@ -105,7 +105,7 @@ test "the points leave no gap in a side, even at the rim of a cell" {
 }
 
 test "learning from nothing but zeros leaves the grid as it was" {
-  grid = Grid.from_edges([List.filled_by(21, at => F64(at * at))])
+  grid = Grid.from_edges([List.filled_by(26, at => F64(at * at))])
   var rng = random.new(1)
   expect integrate_from(_ => 0.0, grid, 4_000, edit rng).grid.edges() == grid.edges()
 }

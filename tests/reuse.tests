@@ -111,7 +111,7 @@ test "an axis that has more bins than learning would give it keeps them" {
   grid = Grid.from_edges([List.filled_by(51, at => F64(at)), [0.0, 1.0]])
   var rng = random.new(1)
   found = integrate_from(x => x[0], grid, 4_000, edit rng)
-  expect found.grid.edges().map(edges => edges.size - 1) == [50, 20]
+  expect found.grid.edges().map(edges => edges.size - 1) == [50, 25]
 }
 
 test "a bin of no width adds nothing to the integral" {

@@ -2,7 +2,7 @@
 
 import math
 import random
-import vegas { BadBox, BudgetTooSmall, NotFinite, Options, Overflow, integrate }
+import vegas { BadBox, BudgetTooSmall, NotFinite, Options, Overflow, Verdict, integrate }
 
 const square = [(0.0, 1.0); 2]
 
@@ -199,8 +199,19 @@ test "a seed repeats a run exactly, and the run advances the generator" (seed: I
   expect integrate(x => x[0] * x[1], square, 400, edit rng).rounds != first.rounds
 }
 
-test "learning makes a bin for every ten points in a round, from 8 to 1,000" {
-  (round_size, bins) = each((2, 8), (89, 8), (90, 9), (9_999, 999), (10_010, 1_000))
+test "with the default options and a budget from 20,000, a seed keeps its numbers and verdict" {
+  (budget, integral, error, verdict) = each(
+    (20_000, 0.0025064627400098244, 1.7973097899697627e-6, Verdict.too_few_hits),
+    (59_000, 0.0025067735470073833, 1.6924981105166836e-7, Verdict.agree),
+  )
+  var rng = random.new(1)
+  found = integrate(x => (-(x[0] - 0.37).powi(2) / 2e-6).exp(), [(0.0, 1.0)], budget, edit rng)
+  expect found.integral.is_near(integral, 1e-15) and found.standard_error.is_near(error, 1e-15)
+  expect found.verdict == verdict
+}
+
+test "learning makes a bin for every ten points in a round, from 25 to 1,000" {
+  (round_size, bins) = each((2, 25), (259, 25), (260, 26), (9_999, 999), (10_010, 1_000))
   var rng = random.new(1)
   options = Options { learning_rounds: 1, measuring_rounds: 2 }
   found = integrate(x => x[0], square, 3 * round_size, edit rng, options)
