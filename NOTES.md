@@ -23,7 +23,7 @@
 - A round's standard error is never less than 64 epsilons of the size of what it added up, which allows for rounding.
 - A round's error also allows for a jump between two cells in a row. Their gap is how far apart their means are, less the root of twice their summed squared deviations. The largest gap for each point of the two cells, times a cell's volume, is added in quadrature.
 - With under 10,000 measuring points, the tail index uses only as many of the largest values as the square root of their number. Zeros are never among them, and a run with fewer than two values that aren't zero can't agree.
-- With under 1,000 measuring points, the fit beside a face uses only the nearest tenth of them. A face is passed over if more than half of those gave 0, or fewer than three didn't. If nearly all lie on one float, the edge is taken to be as steep as x^-0.99, and no edge is taken to be steeper.
+- A face is passed over if more than half of its nearest points gave 0, or fewer than three didn't. If nearly all lie on one float, the edge is taken to be as steep as x^-0.99, and no edge is taken to be steeper.
 - Learning gives each axis one bin for every ten points in a round, from 25 to 1,000. A grid that's passed in keeps its bins if it has more.
 - Learning may spend six of an axis's bins, or 2% of them if that's more, on splitting bins that are much wider than a neighbor.
 - With the default options and a budget of 20,000 or more, `integrate` has to keep every seed's numbers and verdict. So it spends only the 2%, as does `integrate_from` on a uniform grid with those options and budgets.

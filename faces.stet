@@ -76,9 +76,7 @@ pub fn Faces.missed(self) -> F64 {
   var total = 0.0
   for pair in @pairs {
     for face in pair {
-      // Only a few of a short run's points are near a face.
-      probes = face.nearest.unordered().sorted_by(probe => probe.distance)
-      total += missed_beyond(probes.first_items(@points / 10))
+      total += missed_beyond(face.nearest.unordered().sorted_by(probe => probe.distance))
     }
   }
 

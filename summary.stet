@@ -22,6 +22,10 @@ pub Overflow is Shown {
 // Rounds with honest errors score less than this in one run out of a hundred.
 const least_consistency = 0.01
 
+// A good grid leaves nearly all the variance in a few of its bins. Fewer measuring points than this
+// can miss those bins altogether, and then report far too small an error.
+const least_measuring_points = 1_000
+
 // An error of this share of the integral of |f| is what a hundred equal hits would give.
 const most_relative_error = 0.1
 
@@ -47,6 +51,8 @@ const least_error = 5e-324
 // The tail and the faces have the values of the same rounds, and the grid placed their points.
 pub fn summarize(rounds: [Round], tail: Tail, faces: Faces, grid: Grid) -> Summary fails Overflow {
   require rounds.size >= 2
+
+  claim if succeeds and result.verdict == :agree { tail.points >= 1_000 }
 
   var largest = 0.0
   for round in rounds {
@@ -94,7 +100,7 @@ pub fn summarize(rounds: [Round], tail: Tail, faces: Faces, grid: Grid) -> Summa
 
 fn verdict_for(consistency: F64, relative_error: F64, tail: Tail, has_blind_spot: Bool) -> Verdict {
   if consistency < least_consistency { return :disagree }
-  if has_blind_spot { return :too_few_hits }
+  if has_blind_spot or tail.points < least_measuring_points { return :too_few_hits }
 
   is_noisy = relative_error * F64(tail.points).sqrt() > most_quiet_error
   has_light_tail = tail.index() <= if is_noisy { most_noisy_tail_index } else { most_tail_index }

@@ -1,10 +1,10 @@
 import ./wide { Wide }
 
-// 900 points, whose 30 largest give this index.
-fn tail_with(index: F64) -> Tail {
+// About a thousand points, whose 31 largest give this index.
+fn tail_with(index: F64, points: Size = 1_000) -> Tail {
   var tail = Tail.new()
-  for at in 0..900 {
-    tail.add(Wide.of(if at < 30 { index.exp() } else { 1.0 }))
+  for at in 0..points {
+    tail.add(Wide.of(if at < 31 { index.exp() } else { 1.0 }))
   }
 
   tail
@@ -93,12 +93,22 @@ test "rounds that agree on an error of over a tenth of the magnitude had too few
 }
 
 test "rounds that agree had too few hits if their tail is heavy, and sooner if they're noisy" {
-  // The error is 2.5, so one point's is 75, and a magnitude under 37.5 makes the run noisy.
-  (magnitude, limit) = each((38.0, 0.63), (37.0, 0.45))
+  // The error is 2.5, so one point's is 79, and a magnitude under 39.5 makes the run noisy.
+  (magnitude, limit) = each((40.0, 0.63), (39.0, 0.45))
   rounds = [(10.0, 3.0), (10.0, 4.0)]
   light = summary_of(rounds, magnitude, limit - 0.01)
   expect light.verdict == :agree
   expect summary_of(rounds, magnitude, limit + 0.01) == Summary { ..light, verdict: :too_few_hits }
+}
+
+test "rounds that agree had too few hits if they had under 1,000 points" {
+  (points, second, verdict) = each(
+    (1_000, 1.0, Verdict.agree),
+    (999, 1.0, Verdict.too_few_hits),
+    (999, 3.0, Verdict.disagree),
+  )
+  rounds = [1.0, second].map(integral => Round { integral, standard_error: 0.01, magnitude: 3.0 })
+  expect summarize(rounds, tail_with(0.0, points), Faces.new(1), plain_grid()).verdict == verdict
 }
 
 test "disagreeing comes before a heavy tail" {
@@ -107,9 +117,9 @@ test "disagreeing comes before a heavy tail" {
 
 test "rounds that agree had too few hits if any axis has fewer floats than points" {
   (floats, second, verdict) = each(
-    (900.0, 1.0, Verdict.agree),
-    (899.0, 1.0, Verdict.too_few_hits),
-    (899.0, 3.0, Verdict.disagree),
+    (1_000.0, 1.0, Verdict.agree),
+    (999.0, 1.0, Verdict.too_few_hits),
+    (999.0, 3.0, Verdict.disagree),
   )
   var box = [(0.0, 1.0); 2]
   box[each(0, 1)] = (1.0, 1.0 + floats * F64.epsilon())

@@ -43,10 +43,11 @@ pub data Estimate {
   consistency: F64,
 
   // This is :disagree if the consistency is under 0.01, and the error is then not to be trusted.
-  // Otherwise it's :too_few_hits if the function was always 0, if the error is over a tenth of the
-  // integral of |f|, if the largest weighted values show a heavy tail, if a bin had more points
-  // than floats, or if too much lies beside a face of the box (see README.md). Each may mean that
-  // more of the integral was missed than the error says.
+  // Otherwise it's :too_few_hits if the measuring rounds had under 1,000 points in all, if the
+  // function was always 0, if the error is over a tenth of the integral of |f|, if the largest
+  // weighted values show a heavy tail, if a bin had more points than floats, or if too much lies
+  // beside a face of the box (see README.md). Each may mean that more of the integral was missed
+  // than the error says.
   verdict: Verdict,
 
   // What each measuring round found. The integral is their mean.
@@ -142,6 +143,9 @@ pub fn integrate_from<E>(
         verdict: result.verdict,
       })
   } except [f]
+
+  // A run never agrees on fewer than 1,000 measuring points.
+  claim if succeeds and result.verdict == :agree { options.measuring_rounds * per_round >= 1_000 }
 
   round_count = options.learning_rounds + options.measuring_rounds
   needed = least_points * round_count

@@ -20,11 +20,12 @@ test "learning cuts the error on a peak at least tenfold" {
 }
 
 test "a constant comes out to rounding error, and its rounds agree" {
-  (dimensions, budget) = each((1, 40), (1, 20_000), (3, 5_000), (40, 1_000))
+  (dimensions, budget) = each((1, 40), (1, 20_000), (3, 5_000), (40, 1_000), (40, 2_000))
   var rng = random.new(1)
   found = integrate(_ => -0.3, List.filled(dimensions, (0.1, 0.8)), budget, edit rng)
   exact = -0.3 * 0.7.powi(dimensions)
-  expect found.integral.is_near(exact, 1e-13 * exact.abs()) and found.verdict == :agree
+  expect found.integral.is_near(exact, 1e-13 * exact.abs())
+  expect found.verdict == if budget < 2_000 { :too_few_hits } else { :agree }
   expect 0.0 < found.standard_error < 1e-13 * exact.abs()
 }
 

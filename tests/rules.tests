@@ -84,7 +84,7 @@ test "a function that drifts from round to round is reported" {
 
 test "a peak that no point lands on isn't reported as agreement" {
   var rng = random.new(1)
-  found = integrate(x => if x[0] < 1e-12 { 1e12 } else { 0.0 }, square, 1_000, edit rng)
+  found = integrate(x => if x[0] < 1e-12 { 1e12 } else { 0.0 }, square, 2_000, edit rng)
   expect found.verdict == :too_few_hits and found.integral == 0.0
 }
 
@@ -180,6 +180,20 @@ test "any finite values over any box give a finite answer, or overflow" (
 
   expect found.integral.is_finite() and found.standard_error.is_finite()
   expect 0.0 <= found.consistency <= 1.0 and found.standard_error >= 0.0
+}
+
+test "it takes 1,000 measuring points to agree, and fewer still give the numbers and the grid" {
+  (enough, options) = each(
+    (2_000, Options {}),
+    (1_000, Options { learning_rounds: 0 }),
+    (5_000, Options { learning_rounds: 40 }),
+    (4_342, Options { measuring_rounds: 3 }),
+  )
+  (budget, verdict) = each((enough, Verdict.agree), (enough - 1, Verdict.too_few_hits))
+  var rng = random.new(1)
+  found = integrate(x => x[0] + x[1], square, budget, edit rng, options)
+  expect found.verdict == verdict and found.grid.box() == square
+  expect found.integral.is_near(1.0, 4.0 * found.standard_error) and found.standard_error < 0.01
 }
 
 test "the smallest budget is two points for each round" {
