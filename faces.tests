@@ -27,6 +27,25 @@ test "a power of the distance is followed to either face, on any bins and at any
   expect (missed / scale.abs() / (beyond - level)).is_near(1.0, 1e-6)
 }
 
+test "a steep edge is judged alike at each face of each axis" {
+  dimensions = each(1, 2, 3, 4, 9, 40)
+  steep_axis = each(0..dimensions)
+  box = List.filled_by(dimensions, axis => (F64(axis), F64(axis + 1)))
+  face = each(box[steep_axis].0, box[steep_axis].1)
+  grid = Grid.uniform(box)
+  mapping = grid.mapping()
+  var faces = Faces.new(dimensions), sample = mapping.blank_sample(), rng = random.new(1)
+  for at in 0..1_000 {
+    var unit_point = List.filled_by(dimensions, _ => rng.float())
+    unit_point[steep_axis] = (F64(at) + 0.5) / 1_000.0
+    weight = mapping.place(unit_point, edit sample)
+    faces.add(grid, sample, weight.times((sample.point[steep_axis] - face).abs().pow(-0.9)))
+  }
+
+  // That's the integral up to the nearest point, less what a level height would give.
+  expect faces.missed().is_near(9.0 * 0.0005.pow(0.1), 1e-6)
+}
+
 test "what the two faces miss is added up" {
   one = missed_of([0.0, 1.0], x => x.pow(-0.9))
   expect missed_of([0.0, 1.0], x => min(x, 1.0 - x).pow(-0.9)).is_near(2.0 * one, 1e-9)

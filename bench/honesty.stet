@@ -11,17 +11,19 @@ const runs = 100
 const usual_budget = 100_000
 const most_misleading = 5
 
-// Each has its dimensions first. A peak is the normal density with variances 1 and this correlation
+// A Size is the dimensions. A peak is the normal density with variances 1 and this correlation
 // between every two axes, from -6 to 6. An edge is x to minus this power, over the unit cube. A
 // spike is an edge with its mirror image, from -1 to 1 on the first axis, and 0 where they meet.
 // A step is 1 up to this place on the first axis of the unit cube, and 0 beyond it.
-type Shape = peak(Size, F64) | edge(Size, F64) | spike(Size, F64) | step(Size, F64)
+// `edge_in_y` is |y|^-0.9 over a unit square, whose second axis starts at this, either -1 or 0.
+type Shape = peak(Size, F64) | edge(Size, F64) | spike(Size, F64) | step(Size, F64) | edge_in_y(F64)
 
 fn Shape.box(self) -> List<(F64, F64)> {
   match self {
     :peak(dimensions, _) => List.filled(dimensions, (-6.0, 6.0))
     :edge(dimensions, _) | :step(dimensions, _) => List.filled(dimensions, (0.0, 1.0))
     :spike(dimensions, _) => List.filled_by(dimensions, axis => (-F64(Int(axis == 0)), 1.0))
+    :edge_in_y(low) => [(0.0, 1.0), (low, low + 1.0)]
   }
 }
 
@@ -35,6 +37,7 @@ fn Shape.value(self, x: [F64]) -> F64 {
     :edge(_, power) => x[0].pow(-power)
     :spike(_, power) => if x[0] == 0.0 { 0.0 } else { x[0].abs().pow(-power) }
     :step(_, jump) => if x[0] < jump { 1.0 } else { 0.0 }
+    :edge_in_y(_) => x[1].abs().pow(-0.9)
   }
 }
 
@@ -44,6 +47,7 @@ fn Shape.exact(self) -> F64 {
     :edge(_, power) => 1.0 / (1.0 - power)
     :spike(_, power) => 2.0 / (1.0 - power)
     :step(_, jump) => jump
+    :edge_in_y(_) => 10.0
   }
 }
 
@@ -66,19 +70,24 @@ fn Score.print(self, title: Str) {
   Console.print("{title.pad_end(31)} error {error}, {@agreed} agreed, {@misleading} misleading")
 }
 
-fn score_seeds(shape: Shape, budget: Int) -> Score {
+fn score_seeds(shape: Shape, budget: Int, options: Options = Options {}) -> Score {
   var score = Score {}
   for seed in 1..=runs {
     var rng = random.new(seed)
-    score.add(vegas.integrate(x => shape.value(x), shape.box(), budget, edit rng), shape.exact())
+    found = vegas.integrate(x => shape.value(x), shape.box(), budget, edit rng, options)
+    score.add(found, shape.exact())
   }
 
   score.print("{shape} at {budget.with_commas()}")
   score
 }
 
-fn seldom_misleads(shape: Shape, budget: Int = usual_budget) -> Bool {
-  score_seeds(shape, budget).misleading <= most_misleading
+fn seldom_misleads(
+  shape: Shape,
+  budget: Int = usual_budget,
+  options: Options = Options {},
+) -> Bool {
+  score_seeds(shape, budget, options).misleading <= most_misleading
 }
 
 // Refusing every run would mislead nobody, so the easy shapes have to keep their verdicts.
@@ -168,6 +177,8 @@ fn main() -> u8 {
     seldom_misleads(:peak(8, 0.9)),
     seldom_misleads(:peak(8, 0.9), 1_000_000),
     seldom_misleads(:edge(2, 0.9)),
+    seldom_misleads(:edge_in_y(0.0), options: Options { learning_rounds: 30 }),
+    seldom_misleads(:edge_in_y(-1.0), options: Options { learning_rounds: 30 }),
     kind_seldom_misleads("any correlated peak", any_peak),
     kind_seldom_misleads("any steep edge", any_edge),
     kind_seldom_misleads("any steep edge, away from 0", any_shifted_edge),
