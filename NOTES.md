@@ -2,7 +2,8 @@
 
 ## Open questions
 - Should a spike inside the box be judged as an edge at a face is? Today only the rules on the tail and the floats see it, and |x - 0.3|^-0.8 misleads in about half of its runs at a budget of a million. README.md says to split the box there.
-- Should a small budget be kept from `:agree`? Today any may agree, and at 2,000 a plain decay such as exp(-500x) misleads in about a fifth of its runs.
+- May the default runs from 20,000 to about 22,000 change their numbers? Keeping them clashes with rule 7 on bells narrower than 0.001: at 20,000, a width of 0.0001 misleads in 25 runs of 100. Today they're kept. Removing `is_pinned` in vegas.stet would mend that, and change the numbers at budgets from 20,000 to 60,000.
+- Should a coarse grid that an earlier version saved from short rounds be kept from `:agree`? It can still mislead with no learning rounds. Today it's accepted, since nothing tells it from a grid that was made by hand.
 - A run whose grid runs out of floats can't agree. That also refuses a smooth function on a side with fewer floats than measuring points, such as one second at 1.8e9 with a budget of ten million, whose answer is usually right. Is that too strict?
 
 ## Rules that must always hold
@@ -12,6 +13,8 @@
 4. If my function gives NaN or an infinity, it isn't called again, and I'm told the point.
 5. My function is only called inside my box.
 6. I'm told when the rounds disagree, and when the verdict is `:agree` the standard error is honest, as far as a sample can show. On correlated peaks and steep edges, at most five runs in a hundred agree while over five errors from the truth. This stops at what the points didn't show: a peak that they never came near, a lost one of several separate peaks, a tail that too few of them reached or that a large background or noise hides, and the tip of a spike inside the box. README.md has the figures.
+7. On a plain decay or bell, at most five runs in a hundred agree while over five errors from the truth, however small my budget or my rounds, and also when their grid is reused. The open questions have the two exceptions.
+8. A steep edge is judged alike at every face of my box.
 
 ## Other rules
 - The random numbers come from a `random.Rng`, which the run advances. A seed repeats a run exactly.
