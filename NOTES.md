@@ -1,10 +1,8 @@
 # Notes
 
 ## Open questions
-- Should a spike inside the box be judged as an edge at a face is? Today only the rules on the tail and the floats see it, and |x - 0.3|^-0.8 misleads in about half of its runs at a budget of a million. README.md says to split the box there.
 - May the default runs from 20,000 to about 22,000 change their numbers? Keeping them clashes with rule 7 on bells narrower than 0.001: at 20,000, a width of 0.0001 misleads in 25 runs of 100. Today they're kept. Removing `is_pinned` in vegas.stet would mend that, and change the numbers at budgets from 20,000 to 60,000.
 - Should a coarse grid that an earlier version saved from short rounds be kept from `:agree`? It can still mislead with no learning rounds. Today it's accepted, since nothing tells it from a grid that was made by hand.
-- A run whose grid runs out of floats can't agree. That also refuses a smooth function on a side with fewer floats than measuring points, such as one second at 1.8e9 with a budget of ten million, whose answer is usually right. Is that too strict?
 
 ## Rules that must always hold
 1. My function is never called more often than my budget allows.
@@ -12,7 +10,7 @@
 3. What was seen while the grid was being learned never counts in my answer.
 4. If my function gives NaN or an infinity, it isn't called again, and I'm told the point.
 5. My function is only called inside my box.
-6. I'm told when the rounds disagree, and when the verdict is `:agree` the standard error is honest, as far as a sample can show. On correlated peaks and steep edges, at most five runs in a hundred agree while over five errors from the truth. This stops at what the points didn't show: a peak that they never came near, a lost one of several separate peaks, a tail that too few of them reached or that a large background or noise hides, and the tip of a spike inside the box. README.md has the figures.
+6. I'm told when the rounds disagree, and when the verdict is `:agree` the standard error is honest, as far as a sample can show. On correlated peaks and steep edges, at most five runs in a hundred agree while over five errors from the truth. That includes edges up to x^-0.8 under a cut on the other axes. This stops at what the points didn't show: a peak that they never came near, a lost one of several separate peaks, a tail that too few of them reached or that a large background hides, an edge steeper than x^-0.8 under such a cut, and the tip of a spike inside the box. README.md has the figures.
 7. On a plain decay or bell, at most five runs in a hundred agree while over five errors from the truth, however small my budget or my rounds, and also when their grid is reused. The open questions have the two exceptions.
 8. A steep edge is judged alike at every face of my box.
 
@@ -27,6 +25,7 @@
 - A round's error also allows for a jump between two cells in a row. Their gap is how far apart their means are, less the root of twice their summed squared deviations. The largest gap for each point of the two cells, times a cell's volume, is added in quadrature.
 - With under 10,000 measuring points, the tail index uses only as many of the largest values as the square root of their number. Zeros are never among them, and a run with fewer than two values that aren't zero can't agree.
 - A face is passed over if more than half of its nearest points gave 0, or fewer than three didn't. If nearly all lie on one float, the edge is taken to be as steep as x^-0.99, and no edge is taken to be steeper.
+- The rule on floats also refuses a smooth function on a side with fewer floats than measuring points, although its answer is usually right.
 - Learning gives each axis one bin for every ten points in a round, from 25 to 1,000. A grid that's passed in keeps its bins if it has more.
 - Learning may spend six of an axis's bins, or 2% of them if that's more, on splitting bins that are much wider than a neighbor.
 - With the default options and a budget of 20,000 or more, `integrate` has to keep every seed's numbers and verdict. So it spends only the 2%, as does `integrate_from` on a uniform grid with those options and budgets.

@@ -16,7 +16,26 @@ const most_misleading = 5
 // spike is an edge with its mirror image, from -1 to 1 on the first axis, and 0 where they meet.
 // A step is 1 up to this place on the first axis of the unit cube, and 0 beyond it.
 // `edge_in_y` is |y|^-0.9 over a unit square, whose second axis starts at this, either -1 or 0.
-type Shape = peak(Size, F64) | edge(Size, F64) | spike(Size, F64) | step(Size, F64) | edge_in_y(F64)
+// A cut edge is an edge where its cut keeps the point, and 0 elsewhere.
+type Shape =
+  | peak(Size, F64)
+  | edge(Size, F64)
+  | spike(Size, F64)
+  | step(Size, F64)
+  | edge_in_y(F64)
+  | cut_edge(Cut, F64)
+
+table Cut | dimensions: Size | kept_share: F64 {
+  half    | 3                | 0.5
+  corner  | 4                | 1.0 / 6.0
+}
+
+fn Cut.keeps(self, x: [F64]) -> Bool {
+  match self {
+    :half => x[1] > x[2]
+    :corner => x[1] + x[2] + x[3] < 1.0
+  }
+}
 
 fn Shape.box(self) -> List<(F64, F64)> {
   match self {
@@ -24,6 +43,7 @@ fn Shape.box(self) -> List<(F64, F64)> {
     :edge(dimensions, _) | :step(dimensions, _) => List.filled(dimensions, (0.0, 1.0))
     :spike(dimensions, _) => List.filled_by(dimensions, axis => (-F64(Int(axis == 0)), 1.0))
     :edge_in_y(low) => [(0.0, 1.0), (low, low + 1.0)]
+    :cut_edge(cut, _) => List.filled(cut.dimensions, (0.0, 1.0))
   }
 }
 
@@ -38,6 +58,7 @@ fn Shape.value(self, x: [F64]) -> F64 {
     :spike(_, power) => if x[0] == 0.0 { 0.0 } else { x[0].abs().pow(-power) }
     :step(_, jump) => if x[0] < jump { 1.0 } else { 0.0 }
     :edge_in_y(_) => x[1].abs().pow(-0.9)
+    :cut_edge(cut, power) => if cut.keeps(x) { x[0].pow(-power) } else { 0.0 }
   }
 }
 
@@ -48,6 +69,7 @@ fn Shape.exact(self) -> F64 {
     :spike(_, power) => 2.0 / (1.0 - power)
     :step(_, jump) => jump
     :edge_in_y(_) => 10.0
+    :cut_edge(cut, power) => cut.kept_share / (1.0 - power)
   }
 }
 
@@ -67,7 +89,7 @@ fn Score.typical_error(self) -> F64 { (@squared_errors / F64(runs)).sqrt() }
 
 fn Score.print(self, title: Str) {
   error = @typical_error().to_fixed(4)
-  Console.print("{title.pad_end(31)} error {error}, {@agreed} agreed, {@misleading} misleading")
+  Console.print("{title.pad_end(32)} error {error}, {@agreed} agreed, {@misleading} misleading")
 }
 
 fn score_seeds(shape: Shape, budget: Int, options: Options = Options {}) -> Score {
@@ -159,6 +181,10 @@ fn any_edge_with_any_rounds(edit rng: Rng) -> Trial {
   Trial { ..any_edge(edit rng), options }
 }
 
+fn any_cut_edge(edit rng: Rng) -> Trial {
+  Trial { shape: :cut_edge(Cut.all[rng.below(Cut.all.size)], 0.6 + 0.2 * rng.float()) }
+}
+
 // A jump hides most easily in one dimension, where it crosses just one cell, and in few rounds.
 fn any_step(edit rng: Rng) -> Trial {
   options = Options { learning_rounds: rng.below(11), measuring_rounds: 2 + rng.below(5) }
@@ -179,11 +205,16 @@ fn main() -> u8 {
     seldom_misleads(:edge(2, 0.9)),
     seldom_misleads(:edge_in_y(0.0), options: Options { learning_rounds: 30 }),
     seldom_misleads(:edge_in_y(-1.0), options: Options { learning_rounds: 30 }),
+    seldom_misleads(:cut_edge(:half, 0.8)),
+    seldom_misleads(:cut_edge(:corner, 0.8)),
+    seldom_misleads(:cut_edge(:half, 0.8), 2_000),
+    seldom_misleads(:cut_edge(:corner, 0.8), 2_000),
     kind_seldom_misleads("any correlated peak", any_peak),
     kind_seldom_misleads("any steep edge", any_edge),
     kind_seldom_misleads("any steep edge, away from 0", any_shifted_edge),
     kind_seldom_misleads("any spike, away from 0", any_shifted_spike),
     kind_seldom_misleads("any steep edge, learned longer", any_edge_with_any_rounds),
+    kind_seldom_misleads("any cut edge, up to x^-0.8", any_cut_edge),
     kind_seldom_misleads("any step", any_step),
   ]
 

@@ -3,7 +3,7 @@
 
 import math { tau }
 import random
-import vegas { Estimate, Options, Verdict, integrate, integrate_from }
+import vegas { Estimate, NotFinite, Options, Verdict, integrate, integrate_from }
 
 fn is_misleading(found: Estimate, exact: F64) -> Bool {
   found.verdict == :agree and not found.integral.is_near(exact, 5.0 * found.standard_error)
@@ -47,6 +47,21 @@ test "nor does one whose points crowd onto the last float of a bin that has plen
 test "an infinite integral doesn't agree because the floats run out" {
   var rng = random.new(75)
   expect integrate(x => 1.0 / (1.0 - x[0]), [(0.0, 1.0)], 100_000, edit rng).verdict != :agree
+}
+
+test "a run can land on the tip of a spike inside the box, and then stops" {
+  var rng = random.new(1)
+  _ = integrate(
+    x => (x[0] - 0.3).abs().pow(-0.8),
+    [(0.0, 1.0)],
+    1_000_000,
+    edit rng,
+  ) catch NotFinite(e) {
+    expect e.point == [0.3] and e.value == F64.infinity()
+    return
+  }
+
+  panic("the run should have stopped")
 }
 
 test "a side that holds only a few floats doesn't mislead" {
