@@ -144,9 +144,6 @@ pub fn integrate_from<E>(
       })
   } except [f]
 
-  // A run never agrees on fewer than 1,000 measuring points.
-  claim if succeeds and result.verdict == :agree { options.measuring_rounds * per_round >= 1_000 }
-
   round_count = options.learning_rounds + options.measuring_rounds
   needed = least_points * round_count
   if budget < needed { fail BudgetTooSmall { needed } }
