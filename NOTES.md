@@ -1,25 +1,23 @@
 # Notes
 
-## Open questions
-- May the default runs from 20,000 to about 22,000 change their numbers? Keeping them clashes with rule 7 on bells narrower than 0.001: at 20,000, a width of 0.0001 misleads in 25 runs of 100. Today they're kept. Removing `is_pinned` in vegas.stet would mend that, and change the numbers at budgets from 20,000 to 60,000.
-- Should a coarse grid that an earlier version saved from short rounds be kept from `:agree`? It can still mislead with no learning rounds. Today it's accepted, since nothing tells it from a grid that was made by hand.
-
 ## Rules that must always hold
 1. My function is never called more often than my budget allows.
 2. No part of my box is ever given up on: it always has some chance of being sampled.
 3. What was seen while the grid was being learned never counts in my answer.
 4. If my function gives NaN or an infinity, it isn't called again, and I'm told the point.
 5. My function is only called inside my box.
-6. I'm told when the rounds disagree, and when the verdict is `:agree` the standard error is honest, as far as a sample can show. On correlated peaks and steep edges, at most five runs in a hundred agree while over five errors from the truth. That includes edges up to x^-0.8 under a cut on the other axes. This stops at what the points didn't show: a peak that they never came near, a lost one of several separate peaks, a tail that too few of them reached or that a large background hides, an edge steeper than x^-0.8 under such a cut, and the tip of a spike inside the box. README.md has the figures.
-7. On a plain decay or bell, at most five runs in a hundred agree while over five errors from the truth, however small my budget or my rounds, and also when their grid is reused. The open questions have the two exceptions.
+6. I'm told when the rounds disagree, and when the verdict is `:agree` the standard error is honest, as far as a sample can show. On correlated peaks, steep edges, and several separate bells if I named them all, at most five runs in a hundred agree while over five errors from the truth. That includes edges up to x^-0.8 under a cut on the other axes. This stops at what the points didn't show: a peak that they never came near, a lost one of several separate peaks that I didn't name, a tail that too few of them reached or that a large background hides, an edge steeper than x^-0.8 under such a cut, and the tip of a spike inside the box. README.md has the figures.
+7. On a plain decay or bell, at most five runs in a hundred agree while over five errors from the truth, however small my budget or my rounds, and also when their grid is reused. A coarse grid that an earlier version saved is the one exception, and README.md gives that limit.
 8. A steep edge is judged alike at every face of my box.
+9. A peak that I named is never dropped, whatever was seen while learning, and also when its grid is saved or reused. Every round spends at least a twentieth of its points, split evenly and rounded down, around the peaks just as I named them, and at least one on each. The box as a whole keeps at least a tenth.
+10. Naming peaks, rightly or wrongly, never changes which integral is estimated, and every rule above also holds with peaks.
 
 ## Other rules
 - The random numbers come from a `random.Rng`, which the run advances. A seed repeats a run exactly.
 - The consistency score is the chance, from 0 to 1, that rounds with honest errors would differ as much as these did (the tail of chi-squared).
-- The grid doesn't change in the rounds that count. The sharing of points among cells does go on adapting.
+- The grid doesn't change in the rounds that count, and nor do its peaks or their shares of the points. The sharing of points among cells does go on adapting.
 - A box with a flat, reversed or infinite side is refused.
-- The box is checked before the budget, and both before the function is first called.
+- The box is checked first, then the peaks, then the budget, all before the function is first called.
 - What's left of the budget after it's split evenly among the rounds isn't spent.
 - A round's standard error is never less than 64 epsilons of the size of what it added up, which allows for rounding.
 - A round's error also allows for a jump between two cells in a row. Their gap is how far apart their means are, less the root of twice their summed squared deviations. The largest gap for each point of the two cells, times a cell's volume, is added in quadrature.
@@ -28,7 +26,6 @@
 - The rule on floats also refuses a smooth function on a side with fewer floats than measuring points, although its answer is usually right.
 - Learning gives each axis one bin for every ten points in a round, from 25 to 1,000. A grid that's passed in keeps its bins if it has more.
 - Learning may spend six of an axis's bins, or 2% of them if that's more, on splitting bins that are much wider than a neighbor.
-- With the default options and a budget of 20,000 or more, `integrate` has to keep every seed's numbers and verdict. So it spends only the 2%, as does `integrate_from` on a uniform grid with those options and budgets.
 - A learning round that sees only zeros leaves the grid as it was.
 - Only the grid carries over to `integrate_from`. Which cells are noisy is learned again in each run.
 - A grid's edges may repeat. A bin of no width adds nothing to the integral.
