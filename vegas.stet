@@ -150,8 +150,7 @@ pub fn integrate_from<E>(
   round_size = budget / round_count
 
   var cells = Strata.new(start.dimensions(), round_size, options.max_cells)
-  spare_bins = spare_bins_for(start, budget, options)
-  learned = learn(f, start, options.learning_rounds, spare_bins, edit cells, edit rng)
+  learned = learn(f, start, options.learning_rounds, edit cells, edit rng)
   var rounds = List<Round>(), tail = Tail.new(), faces = Faces.new(start.dimensions())
   for done in 0..options.measuring_rounds {
     invariant sampling.evaluate.calls.size == (options.learning_rounds + done) * round_size
@@ -173,20 +172,13 @@ fn bins_for(round_size: Int) -> Int { (round_size / 10).clamp(25, 1000) }
 
 // How many bins an axis may always spend on those steps. It takes three at each foot of a peak.
 // With fewer, the foot ends up in one wide bin, where every round misses it alike.
-fn spare_bins_for(start: Grid, budget: Int, options: Options) -> Size {
-  // These runs of `integrate` are promised to keep each seed's numbers (see NOTES.md).
-  is_pinned =
-    options == Options {} and budget >= 20_000 and start.axes.all(axis => axis.bins() == 1)
-
-  if is_pinned { 0 } else { 6 }
-}
+const spare_bins = 6
 
 // Runs the learning rounds. What they found of the integral goes no further than this function.
 fn learn<E>(
   f: fn([F64]) -> F64 fails E,
   start: Grid,
   rounds: Size,
-  spare_bins: Size,
   edit cells: Strata,
   edit rng: Rng,
 ) -> Grid fails NotFinite | E {

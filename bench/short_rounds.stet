@@ -156,6 +156,7 @@ fn main() -> u8 {
     seldom_misleads(narrow_bell(1_000)),
     seldom_misleads(narrow_bell(2_000), least_agreed: 90),
     seldom_misleads(narrow_bell(5_000), least_agreed: 90),
+    seldom_misleads(Trial { ..narrow_bell(20_000), shape: :bell(0.37, 0.0001) }, least_agreed: 90),
     kind_seldom_misleads("any short run", any_short_run),
     kind_seldom_misleads("any cheap grid, reused", any_cheap_grid_reused),
     kind_seldom_misleads("any short run on a good grid", any_short_run_on_a_good_grid),

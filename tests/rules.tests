@@ -213,10 +213,11 @@ test "a seed repeats a run exactly, and the run advances the generator" (seed: I
   expect integrate(x => x[0] * x[1], square, 400, edit rng).rounds != first.rounds
 }
 
-test "with the default options and a budget from 20,000, a seed keeps its numbers and verdict" {
+test "with the default options, a seed keeps its numbers under 20,000 and from 60,000" {
   (budget, integral, error, verdict) = each(
-    (20_000, 0.0025064627400098244, 1.7973097899697627e-6, Verdict.too_few_hits),
-    (59_000, 0.0025067735470073833, 1.6924981105166836e-7, Verdict.agree),
+    (19_000, 0.002505908958416792, 7.556823323001409e-7, Verdict.agree),
+    (60_000, 0.0025066235727319343, 1.8193154745188762e-7, Verdict.agree),
+    (100_000, 0.0025066313883685834, 7.166935211496016e-8, Verdict.agree),
   )
   var rng = random.new(1)
   found = integrate(x => (-(x[0] - 0.37).powi(2) / 2e-6).exp(), [(0.0, 1.0)], budget, edit rng)
