@@ -51,6 +51,7 @@ pub fn Axis.from_edges(take edges: List<F64>) -> Axis? {
 
 pub fn Axis.low(self) -> F64 { @edges[0] }
 pub fn Axis.high(self) -> F64 { @edges[@edges.size - 1] }
+pub fn Axis.width(self) -> F64 { @high() - @low() }
 pub fn Axis.bins(self) -> Int { @edges.size - 1 }
 
 // A bin from 0 to -0 would have a width of -0, and dividing by that gives minus infinity.
@@ -77,11 +78,15 @@ pub inline fn Axis.locate(self, share: F64) -> Spot {
   bin = position.to_int_clamped(0, @bins() - 1)  // A share of 1 belongs to the last bin.
   bin_width = @bin_width(bin)
   coordinate = @edges[bin] + (position - F64(bin)) * bin_width
+  Spot { coordinate: @inside(coordinate), bin, bin_width }
+}
 
-  // Rounding can land on an end, where a function such as 1 / sqrt(1 - x) is infinite although its
-  // integral isn't.
-  inside = if coordinate >= @inner_low { min(coordinate, @inner_high) } else { @inner_low }
-  Spot { coordinate: inside, bin, bin_width }
+// The nearest number that's strictly between the ends. Rounding can land on an end, where a
+// function such as 1 / sqrt(1 - x) is infinite although its integral isn't.
+pub inline fn Axis.inside(self, coordinate: F64) -> F64 {
+  claim @low() < result < @high()
+
+  if coordinate >= @inner_low { min(coordinate, @inner_high) } else { @inner_low }
 }
 
 // Spreads a positive weight evenly over each bin, and cuts the axis anew into bins that hold equal

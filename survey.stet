@@ -148,7 +148,7 @@ fn bin_weights(axis: Axis, importances: [F64], spare_bins: Size) -> List<F64> {
   per_split = min(1.0 / F64(axis.bins()), split_share / math.sum(splits))
   learned_share = 1.0 - even_share - kept_share - per_split * math.sum(splits)
   List.filled_by(axis.bins(), bin => {
-    even = axis.bin_width(bin) / (axis.high() - axis.low())
+    even = axis.bin_width(bin) / axis.width()
     kept = 1.0 / F64(axis.bins())
     learned = importances[bin] / total
     even_share * even + kept_share * kept + per_split * splits[bin] + learned_share * learned

@@ -1,0 +1,95 @@
+// A hump of density inside the box, from which points are drawn around a peak.
+//
+// Each coordinate in turn is drawn from a logistic distribution that's cut off at the box's faces.
+// So no point is wasted outside, and the density is known exactly wherever the bell lies. A
+// logistic is close to a normal but has longer tails, which keeps the weights on a normal peak
+// bounded even if the bell is too narrow for it.
+
+import math { pi }
+import random { Rng }
+import ./axis { Axis }
+import ./wide { Wide }
+
+pub data Bell {
+  position: List<F64>,
+
+  // The standard deviation along each axis, once the coordinates before it are known.
+  spreads: List<F64>,
+
+  // A coordinate's offset is how many spreads it is from its center. Each axis has a row here,
+  // which says how many spreads its center moves with each earlier offset. It's empty if there's no
+  // tilt.
+  tilt: List<F64> = [],
+}
+
+// A density in proportion to 1 / cosh(steepness * x)^2 has a standard deviation of 1.
+const steepness = pi / 12.0.sqrt()
+
+// A spread of this many sides is flat to the last bit. With a larger one, offsets could underflow.
+const flat_spread = 1e9
+
+// How many numbers the tilt of this many axes takes.
+pub fn tilt_size(dimensions: Size) -> Int { dimensions * (dimensions - 1) / 2 }
+
+pub fn Bell.tilt_row(self, index: Size) -> [F64] {
+  if @tilt.is_empty() { @tilt[..] } else { @tilt[tilt_size(index)..tilt_size(index + 1)] }
+}
+
+// The standard deviation along an axis, if the box cut nothing off.
+pub fn Bell.width(self, index: Size) -> F64 {
+  row = @tilt_row(index)
+  @spreads[index] * (1.0 + math.dot(row, row)).sqrt()
+}
+
+// How one coordinate is distributed.
+pub data Profile { center: F64, spread: F64 }
+
+fn Profile.new(axis: Axis, center: F64, spread: F64) -> Profile {
+  Profile { center: axis.inside(center), spread: min(spread, flat_spread * axis.width()) }
+}
+
+pub fn Profile.offset(self, coordinate: F64) -> F64 { (coordinate - @center) / @spread }
+
+// The uncut distribution's share below this coordinate, on a scale from -1 to 1.
+fn Profile.rank(self, coordinate: F64) -> F64 { (steepness * @offset(coordinate)).tanh() }
+
+fn Profile.log_density(self, axis: Axis, coordinate: F64) -> F64 {
+  fall = 2.0 * steepness * @offset(coordinate).abs()
+  kept = @rank(axis.high()) - @rank(axis.low())
+  -fall
+    - Wide.of(kept * (1.0 + (-fall).exp()).powi(2) / (4.0 * steepness)).times(@spread).log_size()
+}
+
+// The profile on the axis that comes after these offsets.
+pub fn Bell.profile(self, axis: Axis, offsets: [F64]) -> Profile {
+  index = offsets.size
+  lean = if @tilt.is_empty() { 0.0 } else { math.dot(@tilt_row(index), offsets) }
+  Profile.new(axis, @position[index] + lean * @spreads[index], @spreads[index])
+}
+
+// Moves the point to a random place. `offsets` is room to work in, with an item for each axis.
+pub fn Bell.draw(self, axes: [Axis], edit rng: Rng, edit offsets: [F64], edit point: [F64]) {
+  require point.size == axes.size
+
+  claim every i, axis in axes { axis.low() < point[i] < axis.high() }
+
+  for index, axis in axes {
+    profile = @profile(axis, offsets[..index])
+    (lowest, highest) = (profile.rank(axis.low()), profile.rank(axis.high()))
+    rank = lowest + rng.float() * (highest - lowest)
+    point[index] = axis.inside(profile.center + rank.atanh() / steepness * profile.spread)
+    offsets[index] = profile.offset(point[index])
+  }
+}
+
+// The logarithm of the density with which `draw` gives this point.
+pub fn Bell.log_density(self, axes: [Axis], point: [F64], edit offsets: [F64]) -> F64 {
+  var total = 0.0
+  for index, axis in axes {
+    profile = @profile(axis, offsets[..index])
+    offsets[index] = profile.offset(point[index])
+    total += profile.log_density(axis, point[index])
+  }
+
+  total
+}
