@@ -1,9 +1,11 @@
-// The box, with each of its axes cut into bins.
+// The box, with each of its axes cut into bins, and the peaks that were named in it.
 
+import math
 import ./axis { Axis, are_edges, can_span }
+import ./peak { BadPeak, Peak, Target, rows_per_target }
 import ./wide { Wide }
 
-pub type Grid { internal readonly axes: List<Axis> }
+pub type Grid { internal readonly axes: List<Axis>, internal readonly targets: List<Target> = [] }
   claim @axes.size >= 1
 
 pub type BadBox = no_axes | bad_axis(Int)
@@ -26,6 +28,7 @@ pub fn Grid.uniform(box: [(F64, F64)]) -> Grid fails BadBox {
 }
 
 // Makes a grid from each axis's edges, which run in order from the box's low side to its high one.
+// It has no peaks, even if the edges came from a grid that had some.
 pub fn Grid.from_edges(edges: [List<F64>]) -> Grid fails BadBox {
   claim succeeds == (edges.size >= 1 and every list in edges { are_edges(list) })
   claim if succeeds {
@@ -52,14 +55,38 @@ pub fn Grid.box(self) -> List<(F64, F64)> {
   @axes.map(axis => (axis.low(), axis.high()))
 }
 
-// JSON and other formats hold a grid as its edges.
+// The peaks just as they were named.
+pub fn Grid.named_peaks(self) -> List<Peak> { @targets.map(target => target.named) }
+
+// The same peaks in the same order, with the positions and widths that were learned.
+pub fn Grid.learned_peaks(self) -> List<Peak> { @targets.map(target => target.learned_peak()) }
+
+// Until something is learned, the peaks have this share of the spare points between them.
+const first_share = 0.5
+
+internal fn Grid.with_peaks(self, peaks: [Peak]) -> Grid fails BadPeak {
+  if peaks.find_where(peak => not peak.fits(@axes)) is some(index) { fail BadPeak { index } }
+
+  share = first_share / F64(peaks.size)
+  Grid { ..self, targets: peaks.map(named => Target { named, learned: named.bell(), share }) }
+}
+
+// JSON and other formats hold a grid as rows of numbers: each axis's edges, and then any peaks.
 pub Grid is StandIn {
-  fn stand_in(self) -> List<List<F64>> { @edges() }
+  fn stand_in(self) -> List<List<F64>> { @edges() + @targets.flat_map(target => target.rows()) }
 
-  rejection = "must have an axis, and each axis's edges must rise over a finite width"
+  rejection = "must have axes whose edges rise over a finite width, and only peaks that fit them"
 
-  fn from_stand_in(take edges: List<List<F64>>) -> Grid? {
-    Grid.from_edges(edges) catch _ { none }
+  fn from_stand_in(take rows: List<List<F64>>) -> Grid? {
+    dimensions = rows.find_where(row => row.is_empty()) else rows.size
+    bare = Grid.from_edges(rows[..dimensions]) catch _ { return none }
+    var targets = List<Target>()
+    for chunk in rows[dimensions..].chunks(rows_per_target) {
+      targets.push(try Target.from_rows(chunk, bare.axes))
+    }
+
+    if math.sum_of(targets, target => target.share) > 1.0 { return none }
+    Grid { ..bare, targets }
   }
 }
 
@@ -74,7 +101,7 @@ internal fn Grid.recut(self, weights: [List<F64>]) -> Grid {
   axes =
     List.filled_by(@axes.size, index => { @axes[index].recut(weights[index], @axes[index].bins()) })
 
-  Grid { axes }
+  Grid { ..self, axes }
 }
 
 // Returns a grid that samples as this one does, with at least this many bins on each axis.
@@ -85,7 +112,7 @@ internal fn Grid.with_bins(self, bins: Int) -> Grid {
     if axis.bins() >= bins { axis } else { axis.recut(List.filled(axis.bins(), 1.0), bins) }
   })
 
-  Grid { axes }
+  Grid { ..self, axes }
 }
 
 // A point in the box, and the bin that it's in on each axis.

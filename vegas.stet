@@ -5,6 +5,7 @@ pub module
 import random { Rng }
 import ./faces { Faces }
 import ./grid
+import ./peak
 import ./sampling { sample_round }
 import ./strata { Strata, least_points }
 import ./summary { Summary, summarize }
@@ -13,7 +14,9 @@ import ./tail { Tail }
 import ./tally { Tally }
 
 pub type Grid = grid.Grid
+pub type Peak = peak.Peak
 pub type BadBox = grid.BadBox
+pub type BadPeak = peak.BadPeak
 pub type NotFinite = sampling.NotFinite
 pub type Overflow = summary.Overflow
 pub type Round = tally.Round
