@@ -2,6 +2,7 @@
 
 import math
 import ./axis { Axis, are_edges, can_span }
+import ./bell { Bell }
 import ./peak { BadPeak, Peak, Target, rows_per_target }
 import ./wide { Wide }
 
@@ -69,6 +70,20 @@ internal fn Grid.with_peaks(self, peaks: [Peak]) -> Grid fails BadPeak {
 
   share = first_share / F64(peaks.size)
   Grid { ..self, targets: peaks.map(named => Target { named, learned: named.bell(), share }) }
+}
+
+// Returns the grid with a new learned bell and share for each peak.
+internal fn Grid.with_learned(self, bells: [Bell], shares: [F64]) -> Grid {
+  targets = List.filled_by(@targets.size, at => {
+    Target { ..@targets[at], learned: bells[at], share: shares[at] }
+  })
+
+  Grid { ..self, targets }
+}
+
+// The bell of each peak as it was named, and then that of each as it was learned.
+internal fn Grid.bells(self) -> List<Bell> {
+  @targets.map(target => target.named.bell()) + @targets.map(target => target.learned)
 }
 
 // JSON and other formats hold a grid as rows of numbers: each axis's edges, and then any peaks.

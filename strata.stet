@@ -127,7 +127,7 @@ pub fn Strata.allocate(self) -> List<Int> {
 
 // Gives each cell the least that it needs, and then the spare points in proportion to its weight.
 // Each fraction of a point is carried on to the next cell, so none is lost.
-fn share_out(points: Int, weights: [Int]) -> List<Int> {
+pub fn share_out(points: Int, weights: [Int]) -> List<Int> {
   proved require weights.size >= 1 and points >= least_points * weights.size
   proved require every weight in weights { weight >= 1 }
 

@@ -1,0 +1,39 @@
+// Shares a round's points between the box as a whole and the bells around its peaks.
+
+import math
+import ./grid { Grid }
+import ./strata { least_points, share_out }
+
+// `bells` has a count for each of `Grid.bells`.
+pub data Plan { box: Int, bells: List<Int> }
+
+// A peak needs two points for each of its bells, and one more keeps the box its tenth.
+pub fn least_round_size(peaks: Size) -> Int { least_points + (2 * least_points + 1) * peaks }
+
+// The box always gets this many of a round's points, whatever was learned.
+pub fn least_box_points(round_size: Int, peaks: Size) -> Int {
+  if peaks == 0 { round_size } else { max(least_points, round_size.ceil_div(10)) }
+}
+
+pub fn Plan.new(grid: Grid, round_size: Int) -> Plan {
+  require round_size >= least_round_size(grid.targets.size)
+
+  claim result.box + result.bells.sum() == round_size and result.bells.size == 2 * grid.targets.size
+  claim result.box >= 2 and 10 * result.box >= round_size
+  claim every count in result.bells { count >= 2 }
+  claim every i in 0..grid.targets.size { result.bells[i] >= round_size / 20 / grid.targets.size }
+
+  peaks = grid.targets.size
+  if peaks == 0 { return Plan { box: round_size, bells: [] } }
+
+  named = List.filled(peaks, max(least_points, round_size / 20 / peaks))
+  kept_for_box = least_box_points(round_size, peaks) - least_points
+  shares = grid.targets.map(target => target.share)
+  weights = ([1.0 - math.sum(shares)] + shares).map(weight_of)
+  counts = share_out(round_size - named.sum() - kept_for_box, weights)
+  Plan { box: kept_for_box + counts[0], bells: named + counts[1..] }
+}
+
+fn weight_of(share: F64) -> Int {
+  1 + ((share * 1e12).round().to_int(0, 1 << 40) else panic("a share is from 0 to 1"))
+}
