@@ -57,6 +57,11 @@ pub fn Axis.bins(self) -> Int { @edges.size - 1 }
 // A bin from 0 to -0 would have a width of -0, and dividing by that gives minus infinity.
 pub fn Axis.bin_width(self, bin: Int) -> F64 { (@edges[bin + 1] - @edges[bin]).abs() }
 
+// The bin that a coordinate strictly between the ends is in. It's never one of no width.
+pub fn Axis.bin_at(self, coordinate: F64) -> Int {
+  @edges.partition_point(edge => edge <= coordinate) - 1
+}
+
 // Whether some bin's share of this many points is more than the floats that it holds. A bin of no
 // width doesn't count, since it adds nothing to the integral.
 pub fn Axis.runs_out_of_floats(self, points: Size) -> Bool {

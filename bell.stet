@@ -93,3 +93,21 @@ pub fn Bell.log_density(self, axes: [Axis], point: [F64], edit offsets: [F64]) -
 
   total
 }
+
+// The logarithm of the density at any point is at most this, less the point's `fall`.
+pub fn Bell.log_ceiling(self, axes: [Axis]) -> F64 {
+  math.sum_of_pairs(axes, @spreads, (axis, spread) => {
+    // A profile is tallest when a face cuts it in half.
+    tallest = Profile { ..Profile.new(axis, axis.low(), spread), center: axis.low() }
+    tallest.log_density(axis, axis.low()) + 4.0.ln()
+  })
+}
+
+// How far the point is down the bell's tails. It leaves the point's offsets in `offsets`.
+pub fn Bell.fall(self, axes: [Axis], point: [F64], edit offsets: [F64]) -> F64 {
+  for index, axis in axes {
+    offsets[index] = @profile(axis, offsets[..index]).offset(point[index])
+  }
+
+  2.0 * steepness * math.sum_of(offsets, offset => offset.abs())
+}

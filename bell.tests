@@ -18,6 +18,7 @@ test "the density adds up to 1 over the box, and the points follow it" {
     for column in 0..200 {
       point = [(F64(row) + 0.5) / 200.0, (F64(column) + 0.5) / 200.0]
       density = bell.log_density(axes, point, edit offsets).exp()
+      expect density.ln() <= bell.log_ceiling(axes) - bell.fall(axes, point, edit offsets)
       chances[4 * (row / 50) + column / 50] += density / 40_000.0
     }
   }

@@ -1,6 +1,7 @@
 // The box, with each of its axes cut into bins, and the peaks that were named in it.
 
 import math
+import random { Rng }
 import ./axis { Axis, are_edges, can_span }
 import ./bell { Bell }
 import ./peak { BadPeak, Peak, Target, rows_per_target }
@@ -131,7 +132,13 @@ internal fn Grid.with_bins(self, bins: Int) -> Grid {
 }
 
 // A point in the box, and the bin that it's in on each axis.
-internal data Sample { point: List<F64>, bins: List<Int> }
+internal data Sample {
+  point: List<F64>,
+  bins: List<Int>,
+
+  // Which of `Grid.bells` it was drawn from. It's none if the grid's bins placed it.
+  bell: Int? = none,
+}
 
 // Turns points of the unit cube into points of the box.
 internal type Mapping { internal readonly grid: read Grid, bin_combinations: Wide }
@@ -159,6 +166,29 @@ internal fn Mapping.place(self, unit_point: [F64], edit sample: Sample) -> Wide 
     sample.point[index] = spot.coordinate
     sample.bins[index] = spot.bin
     weight = weight.times(spot.bin_width)
+  }
+
+  weight
+}
+
+// Moves the sample to a point that's drawn from a bell. Returns the weight that `place` gives
+// there.
+internal fn Mapping.draw(
+  self,
+  bell: Bell,
+  edit rng: Rng,
+  edit offsets: [F64],
+  edit sample: Sample,
+) -> Wide {
+  require sample.point.size == @grid.dimensions()
+
+  claim @grid.encloses(sample.point)
+
+  bell.draw(@grid.axes, edit rng, edit offsets, edit sample.point)
+  var weight = @bin_combinations
+  for index, axis in @grid.axes {
+    sample.bins[index] = axis.bin_at(sample.point[index])
+    weight = weight.times(axis.bin_width(sample.bins[index]))
   }
 
   weight

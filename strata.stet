@@ -73,6 +73,8 @@ pub fn Strata.new(dimensions: Size, round_size: Int, max_cells: Size) -> Strata 
   Strata { slices, noise: List.filled(cells, 0.0), round_size }
 }
 
+pub fn Strata.cells(self) -> Size { @noise.size }
+
 // Steps a cell's slice on each axis to those of the next cell.
 pub fn Strata.next_cell(self, edit cell: [Int]) {
   proved require is_cell(cell, @slices)
@@ -103,9 +105,11 @@ pub fn Strata.record(edit self, variances: [F64]) {
   for cell, edit noise in @noise { noise = (noise + variances[cell] / total) / 2.0 }
 }
 
-// Returns how many points each cell gets in the next round.
-pub fn Strata.allocate(self) -> List<Int> {
-  claim result.size == cell_count(@slices) and result.sum() == @round_size
+// Returns how many of these points each cell gets. They're what the next round's peaks leave.
+pub fn Strata.allocate(self, points: Int) -> List<Int> {
+  require points >= least_points * @cells()
+
+  claim result.size == cell_count(@slices) and result.sum() == points
   claim every count in result { count >= 2 }
 
   // The best share is in proportion to the standard deviation, but a few points only give a rough
@@ -122,7 +126,7 @@ pub fn Strata.allocate(self) -> List<Int> {
     (share * 1e15).ceil().to_int(1, 1 << 50) else panic("a share is above 0, and at most 1")
   })
 
-  share_out(@round_size, weights)
+  share_out(points, weights)
 }
 
 // Gives each cell the least that it needs, and then the spare points in proportion to its weight.

@@ -1,5 +1,6 @@
 // Adds up a round's weighted values, one cell after another. All cells have the same volume in the
-// unit cube, so the integral is the mean of their means.
+// unit cube, so the integral is the mean of their means. A bell's points come after the cells, and
+// count for as many cells as have that many points on average.
 
 import math
 import ./wide { Unit, Wide }
@@ -16,8 +17,13 @@ pub data Round {
 pub type Tally {
   unit: Unit = Unit.new(),
 
-  // These have an item for each finished cell. The variance is that of one of its points.
+  // What the finished cells and bells count for, in cells.
+  volume: F64 = 0.0,
+
+  // The mean of each finished cell, and then that of each bell times what it counts for.
   means: List<F64> = [],
+
+  // The variance of one point in each finished cell.
   pub readonly variances: List<F64> = [],
 
   // The sum of the variances of the cells' means.
@@ -73,11 +79,20 @@ pub fn Tally.finish_cell(edit self) {
   @hidden_error = max(@hidden_error, @error_at_border())
   @last_count = @count
 
-  variance = @squared_deviations / F64(@count - 1)
-  @means.push(@mean)
-  @variances.push(variance)
-  @total_variance += variance / F64(@count)
-  @total_magnitude += @absolute_sum / F64(@count)
+  @variances.push(@variance())
+  @finish(1.0)
+}
+
+fn Tally.variance(self) -> F64 { @squared_deviations / F64(@count - 1) }
+
+// Closes the open cell or bell, which counts for this many cells.
+pub inline fn Tally.finish(edit self, volume: F64) {
+  require @count >= 2
+
+  @volume += volume
+  @means.push(volume * @mean)
+  @total_variance += volume * volume * @variance() / F64(@count)
+  @total_magnitude += volume * @absolute_sum / F64(@count)
   (@count, @mean, @squared_deviations, @absolute_sum) = (0, 0.0, 0.0, 0.0)
 }
 
@@ -91,16 +106,20 @@ fn Tally.error_at_border(self) -> F64 {
   ((@mean - last_mean).abs() - widest_range) / F64(@last_count + @count)
 }
 
+// A bell takes its place out of the cells' values. If it's so narrow that their points all miss it,
+// that's about one point's worth of error, which no variance shows.
+pub fn Tally.allow_for_one_point_in(edit self, points: Int) {
+  @total_variance += (@total_magnitude / F64(points)).powi(2)
+}
+
 // The round's numbers are infinite if they're too large for an F64.
 pub fn Tally.round(self) -> Round {
-  cells = F64(@means.size)
-
   // Only the largest gap counts, since a smooth function has a small one at most borders.
   error = (@total_variance + @hidden_error.powi(2)).sqrt()
   rounding = rounding_error * @total_magnitude
   Round {
-    integral: @unit.to_float(math.exact_sum(@means) / cells),
-    standard_error: @unit.to_float(max(error, rounding) / cells),
-    magnitude: @unit.to_float(@total_magnitude / cells),
+    integral: @unit.to_float(math.exact_sum(@means) / @volume),
+    standard_error: @unit.to_float(max(error, rounding) / @volume),
+    magnitude: @unit.to_float(@total_magnitude / @volume),
   }
 }

@@ -6,6 +6,7 @@ import random { Rng }
 import ./faces { Faces }
 import ./grid
 import ./peak
+import ./plan { least_box_points, least_round_size }
 import ./sampling { sample_round }
 import ./strata { Strata, least_points }
 import ./summary { Summary, summarize }
@@ -63,7 +64,11 @@ pub data Estimate {
   grid: Grid,
 }
 
-// The budget doesn't allow two points in each round, so there could be no standard error.
+// The learned position and widths of each named peak, in the order that they were named.
+pub fn Estimate.peaks(self) -> List<Peak> { @grid.learned_peaks() }
+
+// The budget doesn't allow two points in each round, and five more for each named peak, so there
+// could be no standard error.
 pub data BudgetTooSmall { needed: Int }
 
 pub BudgetTooSmall is Shown {
@@ -86,8 +91,25 @@ pub fn integrate<E>(
   integrate_from(f, Grid.uniform(box), budget, edit rng, options)
 }
 
+// Like `integrate`, but it's told roughly where the peaks are. A position may be off by a width on
+// each axis, and a width by a factor of two. The result's `peaks` says what was learned of them.
+pub fn integrate_with_peaks<E>(
+  f: fn([F64]) -> F64 fails E,
+  box: [(F64, F64)],
+  peaks: [Peak],
+  budget: Int,
+  edit rng: Rng,
+  options: Options = Options {},
+) -> Estimate fails BadBox | BadPeak | BudgetTooSmall | NotFinite | Overflow | E {
+  claim sampling.evaluate.calls.size <= max(budget, 0) except [f]
+  claim if succeeds { sampling.evaluate.calls.size == result.evaluations } except [f]
+  claim if succeeds { result.grid.spans(box) }
+
+  integrate_from(f, Grid.uniform(box).with_peaks(peaks), budget, edit rng, options)
+}
+
 // Like `integrate`, but it starts from a grid, such as one that was learned for a similar function,
-// and covers that grid's box. With no learning rounds, the grid is used just as it is.
+// and has that grid's box and peaks. With no learning rounds, the grid is used just as it is.
 pub fn integrate_from<E>(
   f: fn([F64]) -> F64 fails E,
   start: Grid,
@@ -148,11 +170,13 @@ pub fn integrate_from<E>(
   } except [f]
 
   round_count = options.learning_rounds + options.measuring_rounds
-  needed = least_points * round_count
+  needed = least_round_size(start.targets.size) * round_count
   if budget < needed { fail BudgetTooSmall { needed } }
   round_size = budget / round_count
 
-  var cells = Strata.new(start.dimensions(), round_size, options.max_cells)
+  // The cells have to do with the fewest points that the peaks may leave them.
+  most_cells = least_box_points(round_size, start.targets.size) / (2 * least_points)
+  var cells = Strata.new(start.dimensions(), round_size, min(most_cells, options.max_cells))
   learned = learn(f, start, options.learning_rounds, edit cells, edit rng)
   var rounds = List<Round>(), tail = Tail.new(), faces = Faces.new(start.dimensions())
   for done in 0..options.measuring_rounds {

@@ -9,6 +9,12 @@ pub type Wide { fraction: F64, exponent: Int }
 
 pub fn Wide.of(number: F64) -> Wide { Wide { fraction: number, exponent: 0 } }
 
+// e to this power, which has to be finite.
+pub fn Wide.exp(power: F64) -> Wide {
+  exponent = (power / 2.0.ln()).floor().to_int() else panic("the power is finite")
+  Wide { fraction: (power - F64(exponent) * 2.0.ln()).exp(), exponent }
+}
+
 pub inline fn Wide.times(self, factor: F64) -> Wide {
   product = @fraction * factor
   if 1e-150 < product.abs() < 1e150 { return Wide { fraction: product, exponent: @exponent } }

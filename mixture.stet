@@ -1,0 +1,49 @@
+// Weighs a point when the grid and the bells all draw from the same box.
+//
+// A point's weight is one over the density of all the round's points together, whichever of them
+// drew it. So each place counts once, however the bells overlap and however wrong they are.
+
+import ./bell { Bell }
+import ./grid { Grid }
+import ./plan { Plan }
+import ./wide { Wide }
+
+// A density whose logarithm is this far below another's is lost in rounding their sum.
+const negligible = 40.0
+
+type Part { bell: Bell, log_share: F64, log_ceiling: F64 }
+
+pub type Mixture { grid: read Grid, log_box_share: F64, parts: List<Part>, offsets: List<F64> }
+
+pub fn Mixture.new(grid: Grid, plan: Plan) -> Mixture {
+  points = F64(plan.box + plan.bells.sum())
+  var parts = List<Part>()
+  for at, bell in grid.bells() {
+    log_share = (F64(plan.bells[at]) / points).ln()
+    parts.push(Part { bell, log_share, log_ceiling: bell.log_ceiling(grid.axes) })
+  }
+
+  log_box_share = (F64(plan.box) / points).ln()
+  Mixture { grid, log_box_share, parts, offsets: List.filled(grid.dimensions(), 0.0) }
+}
+
+// The weight of a point, given the weight that the grid alone would give it.
+pub fn Mixture.weight(edit self, point: [F64], grid_weight: Wide) -> Wide {
+  var log_density = @log_box_share - grid_weight.log_size()
+  if not log_density.is_finite() { return grid_weight }  // It's 0 in a bin of no width.
+
+  for Part { bell, log_share, log_ceiling } in @parts {
+    // Most bells are far away, which is much quicker to see than their density.
+    fall = bell.fall(@grid.axes, point, edit @offsets)
+    if log_share + log_ceiling - fall < log_density - negligible { continue }
+
+    log_density =
+      log_of_sum(log_density, log_share + bell.log_density(@grid.axes, point, edit @offsets))
+  }
+
+  Wide.exp(-log_density)
+}
+
+fn log_of_sum(log_a: F64, log_b: F64) -> F64 {
+  max(log_a, log_b) + (-(log_a - log_b).abs()).exp().log1p()
+}

@@ -1,0 +1,170 @@
+// Named peaks, as a user of the package sees them. bench/peaks.stet counts over many seeds.
+
+import math { tau }
+import random
+import vegas {
+  BadBox, BadPeak, BudgetTooSmall, Estimate, NotFinite, Options, Overflow, Peak, integrate,
+  integrate_with_peaks,
+}
+
+const square = [(0.0, 1.0); 2]
+const no_learning = Options { learning_rounds: 0 }
+
+fn bell(x: [F64], center: F64, width: F64) -> F64 {
+  exponent = math.sum_of(x, t => ((t - center) / width).powi(2)) / 2.0
+  (-exponent).exp() / (width * tau.sqrt()).powi(x.size)
+}
+
+fn named(dimensions: Size, position: F64, width: F64) -> Peak {
+  Peak { position: List.filled(dimensions, position), widths: List.filled(dimensions, width) }
+}
+
+fn is_right(found: Estimate, exact: F64) -> Bool {
+  found.integral.is_near(exact, 4.0 * found.standard_error)
+}
+
+test "two bells are both counted, and with no learning their peaks are used as given" {
+  peaks = [named(6, 0.3, 0.05), named(6, 0.7, 0.05)]
+  var rng = random.new(1)
+  found = integrate_with_peaks(
+    x => bell(x, 0.3, 0.05) + bell(x, 0.7, 0.05),
+    [(0.0, 1.0); 6],
+    peaks,
+    10_000,
+    edit rng,
+    no_learning,
+  )
+  expect found.verdict == :agree and is_right(found, 2.0) and found.standard_error < 0.02
+  expect found.peaks() == peaks
+}
+
+test "peaks that overlap, repeat or spill out of the box don't change the integral" {
+  peaks = [named(2, 0.0, 0.05), named(2, 0.0, 0.05), named(2, 0.1, 0.2), named(2, 1.0, 10.0)]
+  var rng = random.new(1)
+  options = Options { learning_rounds: each(0, 10) }
+  found =
+    integrate_with_peaks(x => 1.0 - 3.0 * x[0] * x[1], square, peaks, 20_000, edit rng, options)
+  expect found.verdict == :agree and is_right(found, 0.25) and found.standard_error < 0.01
+}
+
+test "the error allows for a wrong peak that's too narrow for the box's points to land on" {
+  var rng = random.new(each(1, 2, 3))
+  found = integrate_with_peaks(
+    _ => 1.0,
+    [(0.0, 1.0)],
+    [named(1, 0.4, 1e-8)],
+    20_000,
+    edit rng,
+    no_learning,
+  )
+  expect is_right(found, 1.0)
+}
+
+test "naming no peaks is the same as a plain run" {
+  var rng = random.new(1), same = random.new(1)
+  found = integrate_with_peaks(x => x[0] * x[1], square, [], 2_000, edit rng)
+  expect found.rounds == integrate(x => x[0] * x[1], square, 2_000, edit same).rounds
+  expect found.peaks() == []
+}
+
+fn never_called(_point: [F64]) -> F64 { panic("the function was called") }
+
+test "the first bad peak is refused, after the box and before the budget" {
+  good = named(2, 0.5, 0.1)
+  bad = each(
+    Peak { ..good, position: [0.5, 0.5, 0.5] },
+    Peak { ..good, widths: [0.1] },
+    Peak { ..good, position: [0.5, each(1.5, -5e-324, F64.nan())] },
+    Peak { ..good, widths: [0.1, each(0.0, -1.0, F64.infinity(), F64.nan())] },
+  )
+  budget = each(0, 100_000)
+  var rng = random.new(1)
+  peaks = [good, bad, bad]
+  expect integrate_with_peaks(never_called, square, peaks, budget, edit rng) fails BadPeak {
+    index: 1,
+  }
+
+  flat = [(0.0, 1.0), (0.5, 0.5)]
+  expect integrate_with_peaks(never_called, flat, peaks, budget, edit rng) fails BadBox.bad_axis(1)
+}
+
+expect "{BadPeak { index: 1 }}"
+  == "peak 1 needs a position in the box, and a finite width above 0, on each axis"
+
+test "each peak raises the least budget by five points a round" {
+  peaks = [named(2, 0.5, 0.1), named(2, 0.2, 0.1)]
+  var rng = random.new(1)
+  expect integrate_with_peaks(
+    never_called,
+    square,
+    peaks,
+    each(39, 239),
+    edit rng,
+  ) fails BudgetTooSmall { needed: 240 }
+  expect integrate_with_peaks(x => x[0], square, peaks, 240, edit rng).evaluations == 240
+}
+
+test "a value that isn't finite stops the run at a peak too" {
+  var rng = random.new(1), last = List<F64>()
+  _ = integrate_with_peaks(
+    x => {
+      expect last.is_empty()
+      if not x[0].is_near(0.3, 1e-8) { return 1.0 }
+      last = x
+      F64.nan()
+    },
+    square,
+    [named(2, 0.3, 1e-9)],
+    2_000,
+    edit rng,
+  ) catch NotFinite(e) {
+    expect e.point == last and e.value.is_nan()
+    return
+  }
+
+  panic("the run should have stopped")
+}
+
+type Finite = F64 where it.is_finite()
+type Width = F64 where it.is_finite() and it > 0.0
+type Values = List<Finite> where 1 <= it.size <= 20
+
+// Sorted, an axis's three numbers are its low end, a peak's position and its high end.
+type Sides = List<([Finite; 3], Width)> where 1 <= it.size <= 3
+
+test "any peak in any box is sampled strictly inside it, within the budget, for a finite answer" (
+  sides: Sides,
+  values: Values,
+  spare_budget: u8,
+  seed: Int,
+) {
+  places = sides.map(side => side.0.sorted())
+  box = places.map(three => (F64(three[0]), F64(three[2])))
+  peak = Peak {
+    position: places.map(three => F64(three[1])),
+    widths: sides.map(side => F64(side.1)),
+  }
+
+  budget = 72 + 4 * Int(spare_budget)
+  options = Options { learning_rounds: each(0, 4), measuring_rounds: 2 }
+  var rng = random.new(seed), calls = 0
+  found = integrate_with_peaks(
+    x => {
+      for axis, (low, high) in box { expect low < x[axis] < high }
+      calls += 1
+      values[calls % values.size]
+    },
+    box,
+    [peak, peak],
+    budget,
+    edit rng,
+    options,
+  ) catch e {
+    expect e is BadBox(_) | Overflow(_)
+    return
+  }
+
+  expect calls <= budget and calls == found.evaluations
+  expect found.integral.is_finite() and found.standard_error.is_finite()
+  expect found.grid.named_peaks() == [peak, peak]
+}
