@@ -111,3 +111,18 @@ pub fn Bell.fall(self, axes: [Axis], point: [F64], edit offsets: [F64]) -> F64 {
 
   2.0 * steepness * math.sum_of(offsets, offset => offset.abs())
 }
+
+// The logarithm of the density of one coordinate by itself. It's only rough if the bell is tilted.
+pub fn Bell.log_density_along(self, index: Size, axis: Axis, coordinate: F64) -> F64 {
+  Profile.new(axis, @position[index], @width(index)).log_density(axis, coordinate)
+}
+
+// Whether this many points are more than the floats in one of the bell's spreads.
+pub fn Bell.runs_out_of_floats(self, points: Int) -> Bool {
+  for index, coordinate in @position {
+    spacing = (coordinate - coordinate.nextafter(if coordinate > 0.0 { 0.0 } else { 1.0 })).abs()
+    if @spreads[index] / spacing < F64(points) { return true }
+  }
+
+  false
+}

@@ -4,7 +4,8 @@
 // Once the grid has followed a steep edge, too few values stand out from the rest to make the tail
 // heavy. But the points' distances from the face are known, so even those few show how steep it is.
 
-import ./axis { Axis }
+import math
+import ./bell { Bell }
 import ./grid { Grid, Sample }
 import ./wide { Wide }
 
@@ -33,38 +34,61 @@ type Face {
   reach: F64 = F64.infinity(),
 }
 
-pub type Faces {
-  // How many points were added.
-  pub readonly points: Size = 0,
+// The points that the grid placed, or those of one bell. Each covers its own part of the integral,
+// and is judged by itself, so a bell that crowds one spot on a face can't hide the rest of it.
+type Source {
+  points: Size = 0,
 
   // The low and the high face of each axis.
   pairs: List<[Face; 2]>,
 }
 
-pub fn Faces.new(dimensions: Size) -> Faces {
-  Faces { pairs: List.filled(dimensions, [Face {}, Face {}]) }
+pub type Faces {
+  // How many points were added.
+  pub readonly points: Size = 0,
+
+  of_grid: Source,
+  of_bells: List<Source>,
+  bells: List<Bell>,
 }
 
-// Records a point that the grid placed, and its weighted value.
+pub fn Faces.new(dimensions: Size, take bells: List<Bell> = []) -> Faces {
+  blank = Source { pairs: List.filled(dimensions, [Face {}, Face {}]) }
+  Faces { of_grid: blank, of_bells: List.filled(bells.size, blank), bells }
+}
+
+// Records a point of this grid or one of its bells, and its weighted value.
 pub fn Faces.add(edit self, grid: Grid, sample: Sample, value: Wide) {
   claim @points == old @points + 1
 
   @points += 1
-  for index, axis in grid.axes {
-    (coordinate, bin) = (sample.point[index], sample.bins[index])
-    (below, above) = (coordinate - axis.low(), axis.high() - coordinate)
-    edit pair = @pairs[index]
-    if below < pair[0].reach { pair[0].add(below, axis, bin, value) }
-    if above < pair[1].reach { pair[1].add(above, axis, bin, value) }
+  if sample.bell is some(at) {
+    @of_bells[at].add(grid, sample.point, value, index => {
+      -@bells[at].log_density_along(index, grid.axes[index], sample.point[index])
+    })
+  } else {
+    @of_grid.add(grid, sample.point, value, index => {
+      axis = grid.axes[index]
+      axis.bin_width(sample.bins[index]).ln() + F64(axis.bins()).ln()
+    })
   }
 }
 
-fn Face.add(edit self, distance: F64, axis: Axis, bin: Int, value: Wide) {
-  // A bin of no width gives every value a weight of 0, which says nothing of the height.
-  width = axis.bin_width(bin)
-  if width == 0.0 { return }
+// `log_weight` gives the logarithm of the part of the point's weight that's due to one axis.
+fn Source.add(edit self, grid: Grid, point: [F64], value: Wide, log_weight: fn(Size) -> F64) {
+  @points += 1
+  for index, axis in grid.axes {
+    (below, above) = (point[index] - axis.low(), axis.high() - point[index])
+    edit pair = @pairs[index]
+    if below < pair[0].reach { pair[0].add(below, log_weight(index), value) }
+    if above < pair[1].reach { pair[1].add(above, log_weight(index), value) }
+  }
+}
 
-  log_weight = width.ln() + F64(axis.bins()).ln()
+fn Face.add(edit self, distance: F64, log_weight: F64, value: Wide) {
+  // A bin of no width gives every value a weight of 0, which says nothing of the height.
+  if log_weight == -F64.infinity() { return }
+
   @nearest.push(Probe { distance, log_height: value.log_size() - log_weight }, is_farther)
   if @nearest.size > most_probes and @nearest.pop(is_farther) is some(dropped) {
     @reach = dropped.distance
@@ -73,6 +97,13 @@ fn Face.add(edit self, distance: F64, axis: Axis, bin: Int, value: Wide) {
 
 // Estimates how much of the integral of |f| was missed beside the faces.
 pub fn Faces.missed(self) -> F64 {
+  @of_grid.missed(@points) + math.sum_of(@of_bells, source => source.missed(@points))
+}
+
+// A source's values count by its share of all the points.
+fn Source.missed(self, all_points: Size) -> F64 {
+  if @points == 0 { return 0.0 }
+
   var total = 0.0
   for pair in @pairs {
     for face in pair {
@@ -80,7 +111,7 @@ pub fn Faces.missed(self) -> F64 {
     }
   }
 
-  total
+  total * (F64(@points) / F64(all_points))
 }
 
 // Fits a power of the distance to the heights, and follows it from the nearest point to the face.

@@ -88,3 +88,21 @@ test "points that crowd onto the last float are taken to hide the steepest edge"
   missed = missed_of([0.0, 1.0 - gap, 1.0, 1.0], _ => 3.0)
   expect (missed / (3.0 * gap)).is_near(99.0, 1e-9)
 }
+
+test "a bell's points are judged by themselves, and count by their share" {
+  face = each(0.0, 1.0)
+  grid = Grid.uniform([(0.0, 1.0)])
+  bell = Bell { position: [face], spreads: [0.01] }
+  var faces = Faces.new(1, [bell])
+  for at in 0..500 {
+    distance = (F64(at) + 0.5) / 1e4
+    x = (face - distance).abs()
+    weight = Wide.exp(-bell.log_density_along(0, grid.axes[0], x))
+    faces.add(grid, Sample { point: [x], bins: [0], bell: 0 }, weight.times(distance.pow(-0.9)))
+
+    // The grid's points are nearer, and level.
+    faces.add(grid, Sample { point: [(face - distance / 1e3).abs()], bins: [0] }, Wide.of(1.0))
+  }
+
+  expect faces.missed().is_near(9.0 * 5e-5.pow(0.1) / 2.0, 1e-6)
+}

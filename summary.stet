@@ -3,6 +3,7 @@
 import math
 import ./faces { Faces }
 import ./grid { Grid }
+import ./plan { Plan }
 import ./tail { Tail }
 import ./tally { Round }
 
@@ -88,6 +89,7 @@ pub fn summarize(rounds: [Round], tail: Tail, faces: Faces, grid: Grid) -> Summa
   // Points that share a float see nothing of what lies between floats. Their values tie as well,
   // which makes even the heaviest tail look light.
   has_blind_spot = grid.axes.any(axis => axis.runs_out_of_floats(tail.points))
+    or a_bell_runs_out_of_floats(grid, tail.points)
     or faces.missed() / largest > most_missed_errors * error
 
   Summary {
@@ -96,6 +98,17 @@ pub fn summarize(rounds: [Round], tail: Tail, faces: Faces, grid: Grid) -> Summa
     consistency,
     verdict: verdict_for(consistency, error / magnitude, tail, has_blind_spot),
   }
+}
+
+fn a_bell_runs_out_of_floats(grid: Grid, points: Size) -> Bool {
+  if grid.targets.is_empty() { return false }
+
+  plan = Plan.new(grid, points)
+  for at, bell in grid.bells() {
+    if bell.runs_out_of_floats(plan.bells[at]) { return true }
+  }
+
+  false
 }
 
 fn verdict_for(consistency: F64, relative_error: F64, tail: Tail, has_blind_spot: Bool) -> Verdict {

@@ -178,7 +178,8 @@ pub fn integrate_from<E>(
   most_cells = least_box_points(round_size, start.targets.size) / (2 * least_points)
   var cells = Strata.new(start.dimensions(), round_size, min(most_cells, options.max_cells))
   learned = learn(f, start, options.learning_rounds, edit cells, edit rng)
-  var rounds = List<Round>(), tail = Tail.new(), faces = Faces.new(start.dimensions())
+  var rounds = List<Round>(), tail = Tail.new()
+  var faces = Faces.new(start.dimensions(), learned.bells())
   for done in 0..options.measuring_rounds {
     invariant sampling.evaluate.calls.size == (options.learning_rounds + done) * round_size
     invariant sample_round.calls.size == options.learning_rounds + done

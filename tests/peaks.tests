@@ -3,7 +3,7 @@
 import math { tau }
 import random
 import vegas {
-  BadBox, BadPeak, BudgetTooSmall, Estimate, NotFinite, Options, Overflow, Peak, integrate,
+  BadBox, BadPeak, BudgetTooSmall, Estimate, NotFinite, Options, Overflow, Peak, Verdict, integrate,
   integrate_with_peaks,
 }
 
@@ -65,6 +65,29 @@ test "naming no peaks is the same as a plain run" {
   found = integrate_with_peaks(x => x[0] * x[1], square, [], 2_000, edit rng)
   expect found.rounds == integrate(x => x[0] * x[1], square, 2_000, edit same).rounds
   expect found.peaks() == []
+}
+
+test "a peak with fewer floats than points doesn't agree" {
+  (center, verdict) = each((0.5, Verdict.too_few_hits), (0.0, Verdict.agree))
+  var rng = random.new(1)
+  peaks = [named(1, center, 1e-15)]
+  found = integrate_with_peaks(
+    x => bell(x, center, 1e-15),
+    [(-1.0, 1.0)],
+    peaks,
+    10_000,
+    edit rng,
+    no_learning,
+  )
+  expect found.verdict == verdict
+}
+
+test "it takes 1,000 measuring points to agree with peaks too" {
+  (budget, verdict) = each((999, Verdict.too_few_hits), (1_000, Verdict.agree))
+  var rng = random.new(1)
+  peaks = [named(2, 0.5, 0.1)]
+  found = integrate_with_peaks(x => bell(x, 0.5, 0.1), square, peaks, budget, edit rng, no_learning)
+  expect found.verdict == verdict
 }
 
 fn never_called(_point: [F64]) -> F64 { panic("the function was called") }
