@@ -86,6 +86,11 @@ pub inline fn Axis.locate(self, share: F64) -> Spot {
   Spot { coordinate: @inside(coordinate), bin, bin_width }
 }
 
+// The nearest number that's between the ends, or on one. For NaN it's the low end.
+pub fn Axis.nearest(self, coordinate: F64) -> F64 {
+  if coordinate >= @low() { min(coordinate, @high()) } else { @low() }
+}
+
 // The nearest number that's strictly between the ends. Rounding can land on an end, where a
 // function such as 1 / sqrt(1 - x) is infinite although its integral isn't.
 pub inline fn Axis.inside(self, coordinate: F64) -> F64 {

@@ -45,13 +45,25 @@ pub fn Bell.width(self, index: Size) -> F64 {
 pub data Profile { center: F64, spread: F64 }
 
 fn Profile.new(axis: Axis, center: F64, spread: F64) -> Profile {
-  Profile { center: axis.inside(center), spread: min(spread, flat_spread * axis.width()) }
+  Profile { center: axis.nearest(center), spread: min(spread, flat_spread * axis.width()) }
 }
 
 pub fn Profile.offset(self, coordinate: F64) -> F64 { (coordinate - @center) / @spread }
 
 // The uncut distribution's share below this coordinate, on a scale from -1 to 1.
-fn Profile.rank(self, coordinate: F64) -> F64 { (steepness * @offset(coordinate)).tanh() }
+fn Profile.rank(self, coordinate: F64) -> F64 {
+  x = steepness * @offset(coordinate)
+  if x.abs() > 20.0 { return x.sign() }
+
+  // `tanh` and `atanh` are slow, and their care is only needed near 0.
+  if x.abs() < 0.01 { x.tanh() } else { 1.0 - 2.0 / (1.0 + (2.0 * x).exp()) }
+}
+
+// Undoes `rank`.
+fn Profile.coordinate(self, rank: F64) -> F64 {
+  x = if rank.abs() < 0.01 { rank.atanh() } else { ((1.0 + rank) / (1.0 - rank)).ln() / 2.0 }
+  @center + x / steepness * @spread
+}
 
 fn Profile.log_density(self, axis: Axis, coordinate: F64) -> F64 {
   fall = 2.0 * steepness * @offset(coordinate).abs()
@@ -77,7 +89,7 @@ pub fn Bell.draw(self, axes: [Axis], edit rng: Rng, edit offsets: [F64], edit po
     profile = @profile(axis, offsets[..index])
     (lowest, highest) = (profile.rank(axis.low()), profile.rank(axis.high()))
     rank = lowest + rng.float() * (highest - lowest)
-    point[index] = axis.inside(profile.center + rank.atanh() / steepness * profile.spread)
+    point[index] = axis.inside(profile.coordinate(rank))
     offsets[index] = profile.offset(point[index])
   }
 }
@@ -98,8 +110,7 @@ pub fn Bell.log_density(self, axes: [Axis], point: [F64], edit offsets: [F64]) -
 pub fn Bell.log_ceiling(self, axes: [Axis]) -> F64 {
   math.sum_of_pairs(axes, @spreads, (axis, spread) => {
     // A profile is tallest when a face cuts it in half.
-    tallest = Profile { ..Profile.new(axis, axis.low(), spread), center: axis.low() }
-    tallest.log_density(axis, axis.low()) + 4.0.ln()
+    Profile.new(axis, axis.low(), spread).log_density(axis, axis.low()) + 4.0.ln()
   })
 }
 

@@ -97,17 +97,24 @@ fn Face.add(edit self, distance: F64, log_weight: F64, value: Wide) {
 
 // Estimates how much of the integral of |f| was missed beside the faces.
 pub fn Faces.missed(self) -> F64 {
-  @of_grid.missed(@points) + math.sum_of(@of_bells, source => source.missed(@points))
+  @of_grid.missed(@points, _ => true)
+    + math.sum_of(@of_bells, source => source.missed(@points, reach_the_face))
+}
+
+// If a bell's points stop well short of a face, their heights only show the slope of its peak.
+fn reach_the_face(probes: [Probe]) -> Bool {
+  probes[0].distance < probes[probes.size - 1].distance / 10.0
 }
 
 // A source's values count by its share of all the points.
-fn Source.missed(self, all_points: Size) -> F64 {
+fn Source.missed(self, all_points: Size, can_judge: fn([Probe]) -> Bool) -> F64 {
   if @points == 0 { return 0.0 }
 
   var total = 0.0
   for pair in @pairs {
     for face in pair {
-      total += missed_beyond(face.nearest.unordered().sorted_by(probe => probe.distance))
+      probes = face.nearest.unordered().sorted_by(probe => probe.distance)
+      if can_judge(probes) { total += missed_beyond(probes) }
     }
   }
 

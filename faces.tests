@@ -106,3 +106,14 @@ test "a bell's points are judged by themselves, and count by their share" {
 
   expect faces.missed().is_near(9.0 * 5e-5.pow(0.1) / 2.0, 1e-6)
 }
+
+test "the slope of a peak that's far from a face isn't taken for a steep edge" {
+  grid = Grid.uniform([(0.0, 1.0)])
+  var faces = Faces.new(1, [Bell { position: [0.5], spreads: [0.1] }])
+  for at in 0..100 {
+    x = 0.4 + F64(at) / 500.0
+    faces.add(grid, Sample { point: [x], bins: [0], bell: 0 }, Wide.exp(-100.0 * x))
+  }
+
+  expect faces.missed() == 0.0
+}

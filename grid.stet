@@ -64,7 +64,7 @@ pub fn Grid.named_peaks(self) -> List<Peak> { @targets.map(target => target.name
 pub fn Grid.learned_peaks(self) -> List<Peak> { @targets.map(target => target.learned_peak()) }
 
 // Until something is learned, the peaks have this share of the spare points between them.
-const first_share = 0.5
+internal const first_share = 0.5
 
 internal fn Grid.with_peaks(self, peaks: [Peak]) -> Grid fails BadPeak {
   if peaks.find_where(peak => not peak.fits(@axes)) is some(index) { fail BadPeak { index } }
@@ -108,6 +108,12 @@ pub Grid is StandIn {
 
 pub fn Grid.dimensions(self) -> Size { @axes.size }
 
+internal fn Grid.volume(self) -> Wide {
+  var volume = Wide.of(1.0)
+  for axis in @axes { volume = volume.times(axis.width()) }
+  volume
+}
+
 // Returns a grid with the same box, whose axes are recut with a weight for each of their bins.
 internal fn Grid.recut(self, weights: [List<F64>]) -> Grid {
   require weights.size == @axes.size
@@ -138,6 +144,9 @@ internal data Sample {
 
   // Which of `Grid.bells` it was drawn from. It's none if the grid's bins placed it.
   bell: Int? = none,
+
+  // What the function gave there.
+  height: F64 = 0.0,
 }
 
 // Turns points of the unit cube into points of the box.

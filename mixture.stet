@@ -5,7 +5,6 @@
 
 import ./bell { Bell }
 import ./grid { Grid }
-import ./plan { Plan }
 import ./wide { Wide }
 
 // A density whose logarithm is this far below another's is lost in rounding their sum.
@@ -15,16 +14,15 @@ type Part { bell: Bell, log_share: F64, log_ceiling: F64 }
 
 pub type Mixture { grid: read Grid, log_box_share: F64, parts: List<Part>, offsets: List<F64> }
 
-pub fn Mixture.new(grid: Grid, plan: Plan) -> Mixture {
-  points = F64(plan.box + plan.bells.sum())
+// The shares are of the points. There's one for each of `Grid.bells`.
+pub fn Mixture.new(grid: Grid, box_share: F64, shares: [F64]) -> Mixture {
   var parts = List<Part>()
   for at, bell in grid.bells() {
-    log_share = (F64(plan.bells[at]) / points).ln()
-    parts.push(Part { bell, log_share, log_ceiling: bell.log_ceiling(grid.axes) })
+    parts.push(Part { bell, log_share: shares[at].ln(), log_ceiling: bell.log_ceiling(grid.axes) })
   }
 
-  log_box_share = (F64(plan.box) / points).ln()
-  Mixture { grid, log_box_share, parts, offsets: List.filled(grid.dimensions(), 0.0) }
+  offsets = List.filled(grid.dimensions(), 0.0)
+  Mixture { grid, log_box_share: box_share.ln(), parts, offsets }
 }
 
 // The weight of a point, given the weight that the grid alone would give it.

@@ -34,6 +34,8 @@ pub fn Plan.new(grid: Grid, round_size: Int) -> Plan {
   Plan { box: kept_for_box + counts[0], bells: named + counts[1..] }
 }
 
+pub fn Plan.points(self) -> Int { @box + @bells.sum() }
+
 fn weight_of(share: F64) -> Int {
   1 + ((share * 1e12).round().to_int(0, 1 << 40) else panic("a share is from 0 to 1"))
 }

@@ -39,7 +39,9 @@ pub fn sample_round<E>(
   claim if succeeds { evaluate never failed } except [f, observe]
 
   plan = Plan.new(grid, strata.round_size)
-  var tally = Tally.new(), mixture = Mixture.new(grid, plan)
+  points = F64(strata.round_size)
+  var mixture = Mixture.new(grid, F64(plan.box) / points, plan.bells.map(n => F64(n) / points))
+  var tally = Tally.new()
   sample_cells(f, grid, strata, plan.box, edit mixture, edit rng, edit tally, observe)
   strata.record(tally.variances)
   for at, bell in grid.bells() {
@@ -106,7 +108,8 @@ fn sample_cells<E>(
 
       grid_weight = mapping.place(unit_point, edit sample)
       weight = if has_peaks { mixture.weight(sample.point, grid_weight) } else { grid_weight }
-      value = weight.times(evaluate(f, sample.point))
+      sample.height = evaluate(f, sample.point)
+      value = weight.times(sample.height)
       tally.add(value)
       observe(sample, value, share)
     }
@@ -149,7 +152,8 @@ fn sample_bell<E>(
     invariant evaluate.calls.size == done
 
     grid_weight = mapping.draw(bell, edit rng, edit offsets, edit sample)
-    value = mixture.weight(sample.point, grid_weight).times(evaluate(f, sample.point))
+    sample.height = evaluate(f, sample.point)
+    value = mixture.weight(sample.point, grid_weight).times(sample.height)
     tally.add(value)
     observe(sample, value, 1.0 / F64(points))
   }

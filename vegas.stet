@@ -6,7 +6,8 @@ import random { Rng }
 import ./faces { Faces }
 import ./grid
 import ./peak
-import ./plan { least_box_points, least_round_size }
+import ./peak_survey { PeakSurvey, first_masses }
+import ./plan { Plan, least_box_points, least_round_size }
 import ./sampling { sample_round }
 import ./strata { Strata, least_points }
 import ./summary { Summary, summarize }
@@ -220,7 +221,7 @@ fn learn<E>(
 
   if rounds == 0 { return start }
 
-  var current = start.with_bins(bins_for(cells.round_size))
+  var current = start.with_bins(bins_for(cells.round_size)), masses = first_masses(start)
   for done in 0..rounds {
     // A round never changes the box, or the size of the next round.
     invariant cells.round_size == old cells.round_size and current.has_box_of(start)
@@ -230,11 +231,14 @@ fn learn<E>(
     invariant sample_round.calls.size == done
 
     var survey = Survey.new(current)
+    var peak_survey = PeakSurvey.new(Plan.new(current, cells.round_size))
     _ = sample_round(f, current, edit cells, edit rng, (sample, value, share) => {
-      survey.add(sample.bins, value, share)
+      // The grid learns from its own points, whose values leave out what the peaks cover.
+      if sample.bell is none { survey.add(sample.bins, value, share) }
+      if not start.targets.is_empty() { peak_survey.add(sample, value) }
     })
 
-    current = survey.improve(current, spare_bins)
+    current = peak_survey.improve(survey.improve(current, spare_bins), edit masses)
   }
 
   current

@@ -53,3 +53,8 @@ pub inline fn Unit.measure(self, number: Wide) -> F64 {
 
 // Undoes `measure`. The result is infinite if it's too large for an F64.
 pub fn Unit.to_float(self, amount: F64) -> F64 { amount.ldexp(@exponent) }
+
+// The natural logarithm of the size that an amount in this unit stands for.
+pub fn Unit.log_size(self, amount: F64) -> F64 {
+  Wide { fraction: amount, exponent: @exponent }.log_size()
+}

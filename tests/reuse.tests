@@ -2,7 +2,7 @@ import bytes { Bytes }
 import json { Json }
 import math { tau }
 import random
-import vegas { Grid, Options, integrate, integrate_from }
+import vegas { Grid, Options, Peak, integrate, integrate_from, integrate_with_peaks }
 
 const box = [(-1.0, 1.0), (0.0, 3.0), (-5.0, 5.0)]
 
@@ -51,6 +51,32 @@ test "a grid that's read back from JSON or bytes gives the same run" {
   var first = random.new(4), second = random.new(4)
   expect integrate_from(x => bell(x, 0.05), loaded, 1_000, edit first).rounds
     == integrate_from(x => bell(x, 0.05), grid, 1_000, edit second).rounds
+}
+
+test "so does one with peaks, which keeps them as named and as learned" {
+  peaks = [
+    Peak { position: [0.45; 3], widths: [0.1; 3] },
+    Peak { position: [0.0; 3], widths: [9.0; 3] },
+  ]
+  var first = random.new(4)
+  learned = integrate_with_peaks(
+    x => bell([x[0], x[1], x[2] + x[1] - 0.5], 0.05),
+    box,
+    peaks,
+    4_000,
+    edit first,
+  )
+  loaded = saved_and_read(learned.grid, each(Format.all))
+  expect loaded.named_peaks() == peaks and loaded.learned_peaks() == learned.peaks()
+  expect Grid.from_edges(loaded.edges()).named_peaks() == []
+
+  var second = copy first
+  options = Options { learning_rounds: each(0, 2) }
+  again = integrate_from(x => bell(x, 0.05), loaded, 1_000, edit first, options)
+  expect again.rounds
+    == integrate_from(x => bell(x, 0.05), learned.grid, 1_000, edit second, options).rounds
+  expect again.grid.named_peaks() == peaks
+  expect (again.peaks() == learned.peaks()) == (options.learning_rounds == 0)
 }
 
 test "a damaged grid isn't read" {

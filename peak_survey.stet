@@ -1,0 +1,131 @@
+// Learns each peak's bell, and its share of the points, from the learning rounds.
+//
+// A value has to be credited to the peaks that overlap there, or to none of them. That's done by a
+// model of |f| as the bells on a flat background, which is fitted a step further after each round
+// (expectation-maximization). The grid is left out of the model, or it would take over one side of
+// a peak, and the bell would learn only the other.
+
+import math
+import ./bell { Bell }
+import ./fit { Hit, fitted }
+import ./grid { Grid, Sample, first_share }
+import ./mixture { Mixture }
+import ./peak { Target }
+import ./plan { Plan }
+import ./wide { Unit, Wide }
+
+// A bell keeps at most this many of a round's points, so that a larger budget takes no more memory.
+const most_hits = 10_000
+
+// This part of the spare points is split as it was before any learning, since a peak that looks
+// small may not have been found yet.
+const even_share = 0.2
+
+// And this part stays as the last round had it, which keeps the shares from swinging.
+const kept_share = 0.3
+
+// The model has this part of each peak where it was named, so that a bell that has wandered off can
+// come back.
+const named_part = 0.05
+
+// Nothing in the model falls below these shares of the integral, since it would take too many
+// rounds to grow back.
+const least_background = 0.01
+const least_mass = 1e-6
+
+// The points of one bell, or those of the grid. `squares` is the sum of their squared values.
+type Cloud { points: Size = 0, squares: F64 = 0.0, kept: List<Sample> = [] }
+
+pub type PeakSurvey {
+  plan: Plan,
+  unit: Unit = Unit.new(),
+  total_size: F64 = 0.0,
+  of_grid: Cloud = Cloud {},
+  of_bells: List<Cloud>,
+}
+
+pub fn PeakSurvey.new(take plan: Plan) -> PeakSurvey {
+  PeakSurvey { of_bells: List.filled(plan.bells.size, Cloud {}), plan }
+}
+
+// Records a sample and its weighted value.
+pub fn PeakSurvey.add(edit self, sample: Sample, value: Wide) {
+  if @unit.grow_for(value) is some(shift) { @rescale(shift) }
+
+  size = @unit.measure(value).abs()
+  @total_size += size
+  edit cloud = if sample.bell is some(at) { @of_bells[at] } else { @of_grid }
+  cloud.points += 1
+  cloud.squares += size * size
+  if sample.bell is some(at)
+      and cloud.points % stride(@plan.bells[at]) == 0
+      and sample.height != 0.0 {
+    cloud.kept.push(sample)
+  }
+}
+
+fn stride(points: Int) -> Int { points.ceil_div(most_hits) }
+
+fn PeakSurvey.rescale(edit self, shift: Int) {
+  @total_size = @total_size.ldexp(shift)
+  @of_grid.squares = @of_grid.squares.ldexp(2 * shift)
+  for edit cloud in @of_bells { cloud.squares = cloud.squares.ldexp(2 * shift) }
+}
+
+// Returns the grid with its peaks as the next round should have them. `masses` has each peak's
+// share of the integral in the model, and is brought up to date.
+pub fn PeakSurvey.improve(self, grid: Grid, edit masses: [F64]) -> Grid {
+  if @total_size == 0.0 { return grid }  // Zeros say nothing about the peaks.
+
+  var model = model_of(grid, masses), bells = List<Bell>()
+  log_magnitude = @unit.log_size(@total_size / F64(@plan.points()))
+  for at, target in grid.targets {
+    hits = @hits(at, named_part * masses[at], grid, edit model)
+      + @hits(grid.targets.size + at, (1.0 - named_part) * masses[at], grid, edit model)
+
+    mass = math.sum_of(hits, hit => (hit.log_size - log_magnitude).exp())
+    masses[at] = mass.clamp(least_mass, 1.0)
+
+    // A width that's near either end of the range of F64 may have nowhere to go.
+    next = Target { ..target, learned: fitted(target.learned, grid.axes, hits) }
+    bells.push(if next.learned_peak().fits(grid.axes) { next.learned } else { target.learned })
+  }
+
+  grid.with_learned(bells, @shares(grid))
+}
+
+// What `improve` takes the masses to be before any is known.
+pub fn first_masses(grid: Grid) -> List<F64> {
+  List.filled(grid.targets.size, first_share / F64(grid.targets.size))
+}
+
+fn model_of(grid: Grid, masses: [F64]) -> Mixture {
+  background = max(1.0 - math.sum(masses), least_background)
+  parts = masses.map(mass => named_part * mass) + masses.map(mass => (1.0 - named_part) * mass)
+  Mixture.new(grid, background, parts)
+}
+
+// A bell's points, whose sizes add up to the part of the integral that the model credits to it.
+fn PeakSurvey.hits(self, bell: Size, mass: F64, grid: Grid, edit model: Mixture) -> List<Hit> {
+  volume = grid.volume()
+  points = @plan.bells[bell] / stride(@plan.bells[bell])
+  @of_bells[bell].kept.map(sample => {
+    size = model.weight(sample.point, volume).times(sample.height).times(mass / F64(points))
+    Hit { point: sample.point, log_size: size.log_size() }
+  })
+}
+
+// By Kleiss and Pittau's rule, which sends points to where they lower the variance most.
+fn PeakSurvey.shares(self, grid: Grid) -> List<F64> {
+  peaks = grid.targets.size
+  needs = List.filled_by(peaks, at => need(@of_bells[at], @of_bells[peaks + at]))
+  total_need = math.sum(needs) + need(@of_grid, Cloud {})
+  List.filled_by(peaks, at => {
+    even_share * first_share / F64(peaks)
+      + kept_share * grid.targets[at].share
+      + (1.0 - even_share - kept_share) * needs[at] / total_need
+  })
+}
+
+// The number of points in two clouds, times the root mean square of their values.
+fn need(a: Cloud, b: Cloud) -> F64 { (F64(a.points + b.points) * (a.squares + b.squares)).sqrt() }
