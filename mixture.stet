@@ -27,19 +27,25 @@ pub fn Mixture.new(grid: Grid, box_share: F64, shares: [F64]) -> Mixture {
 
 // The weight of a point, given the weight that the grid alone would give it.
 pub fn Mixture.weight(edit self, point: [F64], grid_weight: Wide) -> Wide {
-  var log_density = @log_box_share - grid_weight.log_size()
-  if not log_density.is_finite() { return grid_weight }  // It's 0 in a bin of no width.
+  log_of_box = @log_box_share - grid_weight.log_size()
+  if not log_of_box.is_finite() { return grid_weight }  // It's 0 in a bin of no width.
 
+  Wide.exp(-@log_density(point, log_of_box))
+}
+
+// The logarithm of the bells' density at a point, plus a base that's given by its logarithm.
+pub fn Mixture.log_density(edit self, point: [F64], log_base: F64) -> F64 {
+  var log_density = log_base
   for Part { bell, log_share, log_ceiling } in @parts {
     // Most bells are far away, which is much quicker to see than their density.
     fall = bell.fall(@grid.axes, point, edit @offsets)
-    if log_share + log_ceiling - fall < log_density - negligible { continue }
+    if log_share + log_ceiling - fall <= log_density - negligible { continue }
 
     log_density =
       log_of_sum(log_density, log_share + bell.log_density(@grid.axes, point, edit @offsets))
   }
 
-  Wide.exp(-log_density)
+  log_density
 }
 
 fn log_of_sum(log_a: F64, log_b: F64) -> F64 {

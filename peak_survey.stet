@@ -33,19 +33,26 @@ const named_part = 0.05
 const least_background = 0.01
 const least_mass = 1e-6
 
-// The points of one bell, or those of the grid. `squares` is the sum of their squared values.
-type Cloud { points: Size = 0, squares: F64 = 0.0, kept: List<Sample> = [] }
+// The bells account for a value that's up to this many times their height there.
+const margin = 2.0
+
+// The points of one bell, or those of the grid. The sums are of their weighted values.
+type Cloud { points: Size = 0, sizes: F64 = 0.0, squares: F64 = 0.0, kept: List<Sample> = [] }
 
 pub type PeakSurvey {
+  grid: read Grid,
   plan: Plan,
   unit: Unit = Unit.new(),
-  total_size: F64 = 0.0,
   of_grid: Cloud = Cloud {},
   of_bells: List<Cloud>,
+
+  // The bells, each with as much of the integral as its points found.
+  found: Mixture? = none,
+  log_found_unit: F64 = 0.0,
 }
 
-pub fn PeakSurvey.new(take plan: Plan) -> PeakSurvey {
-  PeakSurvey { of_bells: List.filled(plan.bells.size, Cloud {}), plan }
+pub fn PeakSurvey.new(grid: Grid, take plan: Plan) -> PeakSurvey {
+  PeakSurvey { grid, of_bells: List.filled(plan.bells.size, Cloud {}), plan }
 }
 
 // Records a sample and its weighted value.
@@ -53,9 +60,9 @@ pub fn PeakSurvey.add(edit self, sample: Sample, value: Wide) {
   if @unit.grow_for(value) is some(shift) { @rescale(shift) }
 
   size = @unit.measure(value).abs()
-  @total_size += size
   edit cloud = if sample.bell is some(at) { @of_bells[at] } else { @of_grid }
   cloud.points += 1
+  cloud.sizes += size
   cloud.squares += size * size
   if sample.bell is some(at)
       and cloud.points % stride(@plan.bells[at]) == 0
@@ -67,31 +74,49 @@ pub fn PeakSurvey.add(edit self, sample: Sample, value: Wide) {
 fn stride(points: Int) -> Int { points.ceil_div(most_hits) }
 
 fn PeakSurvey.rescale(edit self, shift: Int) {
-  @total_size = @total_size.ldexp(shift)
-  @of_grid.squares = @of_grid.squares.ldexp(2 * shift)
-  for edit cloud in @of_bells { cloud.squares = cloud.squares.ldexp(2 * shift) }
+  @of_grid.rescale(shift)
+  for edit cloud in @of_bells { cloud.rescale(shift) }
+}
+
+fn Cloud.rescale(edit self, shift: Int) {
+  (@sizes, @squares) = (@sizes.ldexp(shift), @squares.ldexp(2 * shift))
+}
+
+// The share of a sample's value that the bells don't account for. All of their points have to have
+// been added. Without this the grid would follow the slopes of the named peaks, and miss any other.
+pub fn PeakSurvey.unexplained_share(edit self, sample: Sample) -> F64 {
+  if sample.height == 0.0 { return 0.0 }
+  if @found is none {
+    @found = Mixture.new(@grid, 1.0, @of_bells.map(cloud => cloud.sizes))
+    @log_found_unit = @unit.log_size(margin / F64(@plan.points()))
+  }
+
+  edit found = @found else panic("it was just made")
+  log_explained = @log_found_unit + found.log_density(sample.point, -F64.infinity())
+  max(1.0 - (log_explained - sample.height.abs().ln()).exp(), 0.0)
 }
 
 // Returns the grid with its peaks as the next round should have them. `masses` has each peak's
 // share of the integral in the model, and is brought up to date.
-pub fn PeakSurvey.improve(self, grid: Grid, edit masses: [F64]) -> Grid {
-  if @total_size == 0.0 { return grid }  // Zeros say nothing about the peaks.
+pub fn PeakSurvey.improve(self, edit masses: [F64]) -> Grid {
+  total_size = @of_grid.sizes + math.sum_of(@of_bells, cloud => cloud.sizes)
+  if total_size == 0.0 { return @grid }  // Zeros say nothing about the peaks.
 
-  var model = model_of(grid, masses), bells = List<Bell>()
-  log_magnitude = @unit.log_size(@total_size / F64(@plan.points()))
-  for at, target in grid.targets {
-    hits = @hits(at, named_part * masses[at], grid, edit model)
-      + @hits(grid.targets.size + at, (1.0 - named_part) * masses[at], grid, edit model)
+  var model = model_of(@grid, masses), bells = List<Bell>()
+  log_magnitude = @unit.log_size(total_size / F64(@plan.points()))
+  for at, target in @grid.targets {
+    hits = @hits(at, named_part * masses[at], edit model)
+      + @hits(@grid.targets.size + at, (1.0 - named_part) * masses[at], edit model)
 
     mass = math.sum_of(hits, hit => (hit.log_size - log_magnitude).exp())
     masses[at] = mass.clamp(least_mass, 1.0)
 
     // A width that's near either end of the range of F64 may have nowhere to go.
-    next = Target { ..target, learned: fitted(target.learned, grid.axes, hits) }
-    bells.push(if next.learned_peak().fits(grid.axes) { next.learned } else { target.learned })
+    next = Target { ..target, learned: fitted(target.learned, @grid.axes, hits) }
+    bells.push(if next.learned_peak().fits(@grid.axes) { next.learned } else { target.learned })
   }
 
-  grid.with_learned(bells, @shares(grid))
+  @grid.with_learned(bells, @shares())
 }
 
 // What `improve` takes the masses to be before any is known.
@@ -106,8 +131,8 @@ fn model_of(grid: Grid, masses: [F64]) -> Mixture {
 }
 
 // A bell's points, whose sizes add up to the part of the integral that the model credits to it.
-fn PeakSurvey.hits(self, bell: Size, mass: F64, grid: Grid, edit model: Mixture) -> List<Hit> {
-  volume = grid.volume()
+fn PeakSurvey.hits(self, bell: Size, mass: F64, edit model: Mixture) -> List<Hit> {
+  volume = @grid.volume()
   points = @plan.bells[bell] / stride(@plan.bells[bell])
   @of_bells[bell].kept.map(sample => {
     size = model.weight(sample.point, volume).times(sample.height).times(mass / F64(points))
@@ -116,13 +141,13 @@ fn PeakSurvey.hits(self, bell: Size, mass: F64, grid: Grid, edit model: Mixture)
 }
 
 // By Kleiss and Pittau's rule, which sends points to where they lower the variance most.
-fn PeakSurvey.shares(self, grid: Grid) -> List<F64> {
-  peaks = grid.targets.size
+fn PeakSurvey.shares(self) -> List<F64> {
+  peaks = @grid.targets.size
   needs = List.filled_by(peaks, at => need(@of_bells[at], @of_bells[peaks + at]))
   total_need = math.sum(needs) + need(@of_grid, Cloud {})
   List.filled_by(peaks, at => {
     even_share * first_share / F64(peaks)
-      + kept_share * grid.targets[at].share
+      + kept_share * @grid.targets[at].share
       + (1.0 - even_share - kept_share) * needs[at] / total_need
   })
 }

@@ -22,7 +22,7 @@ pub fn evaluate<E>(f: fn([F64]) -> F64 fails E, point: [F64]) -> F64 fails NotFi
   value
 }
 
-// Samples every cell and then every bell, and tells the strata how noisy each cell was. `observe`
+// Samples every bell and then every cell, and tells the strata how noisy each cell was. `observe`
 // is passed each sample, its weighted value and its share of its cell or bell.
 pub fn sample_round<E>(
   f: fn([F64]) -> F64 fails E,
@@ -42,15 +42,15 @@ pub fn sample_round<E>(
   points = F64(strata.round_size)
   var mixture = Mixture.new(grid, F64(plan.box) / points, plan.bells.map(n => F64(n) / points))
   var tally = Tally.new()
-  sample_cells(f, grid, strata, plan.box, edit mixture, edit rng, edit tally, observe)
-  strata.record(tally.variances)
   for at, bell in grid.bells() {
-    invariant evaluate.calls.size == plan.box + plan.bells[..at].sum()
+    invariant evaluate.calls.size == plan.bells[..at].sum()
 
     sample_bell(f, grid, bell, at, plan.bells[at], edit mixture, edit rng, edit tally, observe)
     tally.finish(F64(strata.cells()) * F64(plan.bells[at]) / F64(plan.box))
   }
 
+  sample_cells(f, grid, strata, plan.box, edit mixture, edit rng, edit tally, observe)
+  strata.record(tally.variances)
   if not grid.targets.is_empty() { tally.allow_for_one_point_in(strata.round_size) }
   tally.round()
 }

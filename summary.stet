@@ -4,6 +4,7 @@ import math
 import ./faces { Faces }
 import ./grid { Grid }
 import ./plan { Plan }
+import ./sightings { Sightings }
 import ./tail { Tail }
 import ./tally { Round }
 
@@ -41,16 +42,23 @@ const most_tail_index = 0.63
 const most_quiet_error = 2.0
 const most_noisy_tail_index = 0.45
 
-// How many standard errors may have been missed beside the faces. It's half of what would mislead,
-// since the estimate of that is rough.
+// How many standard errors may have been missed beside the faces and at the peaks. It's half of
+// what would mislead, since the estimate of that is rough.
 const most_missed_errors = 2.5
 
 // The smallest F64 above 0. An integral near that is rounded coarsely, and its error would be
 // rounded to 0.
 const least_error = 5e-324
 
-// The tail and the faces have the values of the same rounds, and the grid placed their points.
-pub fn summarize(rounds: [Round], tail: Tail, faces: Faces, grid: Grid) -> Summary fails Overflow {
+// The tail, the faces and the sightings have the values of the same rounds, and the grid placed
+// their points.
+pub fn summarize(
+  rounds: [Round],
+  tail: Tail,
+  faces: Faces,
+  grid: Grid,
+  sightings: Sightings = Sightings.new(0),
+) -> Summary fails Overflow {
   require rounds.size >= 2
 
   claim if succeeds and result.verdict == :agree { tail.points >= 1_000 }
@@ -90,13 +98,19 @@ pub fn summarize(rounds: [Round], tail: Tail, faces: Faces, grid: Grid) -> Summa
   // which makes even the heaviest tail look light.
   has_blind_spot = grid.axes.any(axis => axis.runs_out_of_floats(tail.points))
     or a_bell_runs_out_of_floats(grid, tail.points)
-    or faces.missed() / largest > most_missed_errors * error
+    or (faces.missed() + sightings.missed(grid)) / largest > most_missed_errors * error
 
   Summary {
     integral: mean * largest,
     standard_error: error * largest,
     consistency,
-    verdict: verdict_for(consistency, error / magnitude, tail, has_blind_spot),
+    verdict: verdict_for(
+      consistency,
+      error / magnitude,
+      tail,
+      has_blind_spot,
+      not grid.targets.is_empty(),
+    ),
   }
 }
 
@@ -111,11 +125,18 @@ fn a_bell_runs_out_of_floats(grid: Grid, points: Size) -> Bool {
   false
 }
 
-fn verdict_for(consistency: F64, relative_error: F64, tail: Tail, has_blind_spot: Bool) -> Verdict {
+fn verdict_for(
+  consistency: F64,
+  relative_error: F64,
+  tail: Tail,
+  has_blind_spot: Bool,
+  has_peaks: Bool,
+) -> Verdict {
   if consistency < least_consistency { return :disagree }
   if has_blind_spot or tail.points < least_measuring_points { return :too_few_hits }
 
-  is_noisy = relative_error * F64(tail.points).sqrt() > most_quiet_error
+  // A peak that fits well would make the run look quiet, however badly the rest of it fits.
+  is_noisy = has_peaks or relative_error * F64(tail.points).sqrt() > most_quiet_error
   has_light_tail = tail.index() <= if is_noisy { most_noisy_tail_index } else { most_tail_index }
   if relative_error <= most_relative_error and has_light_tail { :agree } else { :too_few_hits }
 }

@@ -1,3 +1,4 @@
+import ./peak { Peak }
 import ./wide { Wide }
 
 // About a thousand points, whose 31 largest give this index.
@@ -158,4 +159,11 @@ test "any rounds give finite numbers, unless one isn't finite" (
   } else {
     expect summary_of(rounds) fails Overflow {}
   }
+}
+
+test "a run with peaks has the noisy run's limit on its tail, however quiet it is" {
+  (index, verdict) = each((0.44, Verdict.agree), (0.46, Verdict.too_few_hits))
+  grid = plain_grid().with_peaks([Peak { position: [0.5], widths: [0.1] }])
+  rounds = [Round { integral: 1.0, standard_error: 1e-6, magnitude: 1.0 }; 2]
+  expect summarize(rounds, tail_with(index), Faces.new(1), grid).verdict == verdict
 }

@@ -1,5 +1,5 @@
 // Adds up a round's weighted values, one cell after another. All cells have the same volume in the
-// unit cube, so the integral is the mean of their means. A bell's points come after the cells, and
+// unit cube, so the integral is the mean of their means. A bell's points come before the cells, and
 // count for as many cells as have that many points on average.
 
 import math
@@ -20,7 +20,7 @@ pub type Tally {
   // What the finished cells and bells count for, in cells.
   volume: F64 = 0.0,
 
-  // The mean of each finished cell, and then that of each bell times what it counts for.
+  // The mean of each finished bell and cell, times what it counts for.
   means: List<F64> = [],
 
   // The variance of one point in each finished cell.
@@ -100,8 +100,9 @@ pub inline fn Tally.finish(edit self, volume: F64) {
 // points, where neither's variance shows it. Its place is only known to about one point's share of
 // the two cells. This is 0 or less if there's no such gap before the open cell.
 fn Tally.error_at_border(self) -> F64 {
-  last_mean = @means.last() else return 0.0
-  last_deviations = @variances[@means.size - 1] * F64(@last_count - 1)
+  last_variance = @variances.last() else return 0.0
+  last_mean = @means[@means.size - 1]
+  last_deviations = last_variance * F64(@last_count - 1)
   widest_range = (2.0 * (last_deviations + @squared_deviations)).sqrt()
   ((@mean - last_mean).abs() - widest_range) / F64(@last_count + @count)
 }

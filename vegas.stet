@@ -9,6 +9,7 @@ import ./peak
 import ./peak_survey { PeakSurvey, first_masses }
 import ./plan { Plan, least_box_points, least_round_size }
 import ./sampling { sample_round }
+import ./sightings { Sightings }
 import ./strata { Strata, least_points }
 import ./summary { Summary, summarize }
 import ./survey { Survey }
@@ -50,9 +51,9 @@ pub data Estimate {
   // This is :disagree if the consistency is under 0.01, and the error is then not to be trusted.
   // Otherwise it's :too_few_hits if the measuring rounds had under 1,000 points in all, if the
   // function was always 0, if the error is over a tenth of the integral of |f|, if the largest
-  // weighted values show a heavy tail, if a bin had more points than floats, or if too much lies
-  // beside a face of the box (see README.md). Each may mean that more of the integral was missed
-  // than the error says.
+  // weighted values show a heavy tail, if a bin or a peak had more points than floats, if too much
+  // lies beside a face of the box, or if a named peak was seen too poorly (see README.md). Each may
+  // mean that more of the integral was missed than the error says.
   verdict: Verdict,
 
   // What each measuring round found. The integral is their mean.
@@ -146,23 +147,25 @@ pub fn integrate_from<E>(
 
   claim if succeeds and options.learning_rounds == 0 { identical(result.grid, start) }
 
-  // The verdict also looks at the tail and the faces, which are given no value during learning.
+  // The verdict also looks at the tail, the faces and the peaks, which are given no value during
+  // learning.
   claim before Tail.add(_, _) { learn returned _ } except [f]
   claim before Faces.add(_, _, _, _) { learn returned _ } except [f]
+  claim before Sightings.add(_, _, _) { learn returned _ } except [f]
 
-  // And by the end, each has had every value of the measuring rounds.
+  // And by the end, the first two have had every value of the measuring rounds.
   spec per_round = budget / (options.learning_rounds + options.measuring_rounds)
 
   claim if succeeds {
-    last summarize(_, seen, near, _) returned _
+    last summarize(_, seen, near, _, _) returned _
       and seen.points == options.measuring_rounds * per_round
       and near.points == seen.points
   } except [f]
 
   // The result's numbers and its verdict are those of these rounds, with this tail, faces and grid.
   claim if succeeds {
-    last summarize(_, seen, near, _) returned _
-      and identical(summarize(result.rounds, seen, near, result.grid), Summary {
+    last summarize(_, seen, near, _, sighted) returned _
+      and identical(summarize(result.rounds, seen, near, result.grid, sighted), Summary {
         integral: result.integral,
         standard_error: result.standard_error,
         consistency: result.consistency,
@@ -181,16 +184,17 @@ pub fn integrate_from<E>(
   learned = learn(f, start, options.learning_rounds, edit cells, edit rng)
   var rounds = List<Round>(), tail = Tail.new()
   var faces = Faces.new(start.dimensions(), learned.bells())
+  var sightings = Sightings.new(start.targets.size)
   for done in 0..options.measuring_rounds {
     invariant sampling.evaluate.calls.size == (options.learning_rounds + done) * round_size
     invariant sample_round.calls.size == options.learning_rounds + done
     invariant tail.points == done * round_size and faces.points == tail.points
 
-    rounds.push(measure(f, learned, edit cells, edit rng, edit tail, edit faces))
+    rounds.push(measure(f, learned, edit cells, edit rng, edit tail, edit faces, edit sightings))
   }
 
   Summary { integral, standard_error, consistency, verdict } =
-    summarize(rounds, tail, faces, learned)
+    summarize(rounds, tail, faces, learned, sightings)
   evaluations = round_size * round_count
   Estimate { integral, standard_error, consistency, verdict, rounds, evaluations, grid: learned }
 }
@@ -231,14 +235,18 @@ fn learn<E>(
     invariant sample_round.calls.size == done
 
     var survey = Survey.new(current)
-    var peak_survey = PeakSurvey.new(Plan.new(current, cells.round_size))
+    var peak_survey = PeakSurvey.new(current, Plan.new(current, cells.round_size))
     _ = sample_round(f, current, edit cells, edit rng, (sample, value, share) => {
-      // The grid learns from its own points, whose values leave out what the peaks cover.
-      if sample.bell is none { survey.add(sample.bins, value, share) }
-      if not start.targets.is_empty() { peak_survey.add(sample, value) }
+      if start.targets.is_empty() { return survey.add(sample.bins, value, share) }
+
+      peak_survey.add(sample, value)
+      if sample.bell is none {
+        survey.add(sample.bins, value.times(peak_survey.unexplained_share(sample)), share)
+      }
     })
 
-    current = peak_survey.improve(survey.improve(current, spare_bins), edit masses)
+    refitted = peak_survey.improve(edit masses)
+    current = survey.improve(refitted, spare_bins)
   }
 
   current
@@ -252,6 +260,7 @@ fn measure<E>(
   edit rng: Rng,
   edit tail: Tail,
   edit faces: Faces,
+  edit sightings: Sightings,
 ) -> Round fails NotFinite | E {
   claim cells.round_size == old cells.round_size
 
@@ -286,5 +295,6 @@ fn measure<E>(
   sample_round(f, fixed, edit cells, edit rng, (sample, value, _) => {
     tail.add(value)
     faces.add(fixed, sample, value)
+    sightings.add(sample, value)
   })
 }

@@ -180,16 +180,47 @@ test "a peak that learning never saw still counts" {
   expect found.verdict == :agree and is_right(found, 2.0) and found.standard_error < 0.04
 }
 
-test "the grid finds a peak that wasn't named" {
+test "the grid finds a peak that wasn't named, even a narrower one" {
+  width = each(0.05, 0.025)
   var rng = random.new(1)
   found = integrate_with_peaks(
-    x => bell(x, 0.3, 0.05) + bell(x, 0.7, 0.05),
+    x => bell(x, 0.3, 0.05) + bell(x, 0.7, width),
     [(0.0, 1.0); 4],
     [named(4, 0.3, 0.05)],
     20_000,
     edit rng,
   )
   expect found.verdict == :agree and is_right(found, 2.0) and found.standard_error < 0.02
+}
+
+test "a rough peak that the points haven't reached doesn't hide behind one that they have" {
+  rough = each(named(12, 0.31, 0.005), named(12, 0.32, 0.02))
+  height = each(1.0, -1e-250, 1e250)
+  var rng = random.new(each(1, 2, 3))
+  found = integrate_with_peaks(
+    x => height * (bell(x, 0.3, 0.01) + bell(x, 0.7, 0.01)),
+    [(0.0, 1.0); 12],
+    [named(12, 0.7, 0.01), rough],
+    1_000,
+    edit rng,
+    no_learning,
+  )
+  expect found.verdict == :too_few_hits
+}
+
+test "a wrong peak where the function is flat, faint or 0 doesn't keep a run from agreeing" {
+  (background, width) = each((1.0, 0.05), (0.0, 0.05), (0.0, 0.001))
+  peaks = [named(4, 0.3, width), named(4, 0.9, 0.01)]
+  var rng = random.new(1)
+  found = integrate_with_peaks(
+    x => background + bell(x, 0.3, width),
+    [(0.0, 1.0); 4],
+    peaks,
+    10_000,
+    edit rng,
+    no_learning,
+  )
+  expect found.verdict == :agree and is_right(found, background + 1.0)
 }
 
 fn never_called(_point: [F64]) -> F64 { panic("the function was called") }
