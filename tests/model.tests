@@ -1,9 +1,9 @@
 // Works a run's answer out again by the textbook, from just the calls that the function saw and the
 // grid that was returned.
 
-import math
+import math { pi }
 import random
-import vegas { Grid, Options, Round, integrate_from }
+import vegas { Grid, Options, Peak, Round, integrate_from, integrate_with_peaks }
 
 data Call { point: List<F64>, value: F64 }
 
@@ -89,4 +89,50 @@ test "the answer follows from the measured values and the returned grid" (
   squares = math.sum_of(rounds, round => (round.integral - mean).powi(2))
   expect found.integral.is_near(mean, 1e-12)
   expect found.standard_error.is_near(max(from_errors, (squares / (n - 1.0) / n).sqrt()), 1e-12)
+}
+
+// The density of logistic distributions with the peak's standard deviations, cut to the unit cube.
+fn density_around(peak: Peak, point: [F64]) -> F64 {
+  var density = 1.0
+  for axis, center in peak.position {
+    scale = peak.widths[axis] * 3.0.sqrt() / pi
+    below = [0.0, point[axis], 1.0].map(x => 1.0 / (1.0 + ((center - x) / scale).exp()))
+    density *= below[1] * (1.0 - below[1]) / scale / (below[2] - below[0])
+  }
+
+  density
+}
+
+test "with peaks, a round is the sum of each value over the density of all the points there" (
+  figures: [[u8; 4]; 2],
+  seed: Int,
+) {
+  peaks = figures.map(four => Peak {
+    position: four[..2].map(n => F64(n) / 255.0),
+    widths: four[2..].map(n => (F64(n) / 25.0 - 7.0).exp()),
+  })
+
+  options = Options { learning_rounds: 0, measuring_rounds: 2, max_cells: 1 }
+  var rng = random.new(seed), calls = List<Call>()
+  found = integrate_with_peaks(
+    x => {
+      calls.push(Call { point: x, value: x[0] - x[1] * x[1] })
+      x[0] - x[1] * x[1]
+    },
+    [(0.0, 1.0); 2],
+    peaks,
+    2 * 219,
+    edit rng,
+    options,
+  )
+
+  // The box keeps 22 points, and each peak five as named and two as learned. Of the other 183, the
+  // box has half and each peak a quarter.
+  for at, round in found.rounds {
+    integral = math.sum_of(calls[219 * at..219 * (at + 1)], call => {
+      call.value / (113.0 + 53.0 * math.sum_of(peaks, peak => density_around(peak, call.point)))
+    })
+
+    expect round.integral.is_near(integral, 1e-9)
+  }
 }
