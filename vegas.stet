@@ -174,7 +174,9 @@ pub fn integrate_from<E>(
   } except [f]
 
   round_count = options.learning_rounds + options.measuring_rounds
-  needed = least_round_size(start.targets.size) * round_count
+  needed = least_round_size(start.targets.size).checked_mul(round_count)
+    else fail BudgetTooSmall { needed: Int.max_value() }
+
   if budget < needed { fail BudgetTooSmall { needed } }
   round_size = budget / round_count
 

@@ -260,6 +260,20 @@ test "each peak raises the least budget by five points a round" {
   expect integrate_with_peaks(x => x[0], square, peaks, 240, edit rng).evaluations == 240
 }
 
+test "a least budget that no Int can hold is refused too" {
+  var rng = random.new(1)
+  peaks = List.filled(100, named(2, 0.5, 0.1))
+  options = Options { learning_rounds: 1 << 55 }
+  expect integrate_with_peaks(
+    never_called,
+    square,
+    peaks,
+    1_000,
+    edit rng,
+    options,
+  ) fails BudgetTooSmall { .. }
+}
+
 test "a value that isn't finite stops the run at a peak too" {
   var rng = random.new(1), last = List<F64>()
   _ = integrate_with_peaks(
