@@ -24,7 +24,7 @@ pub BadBox is Shown {
 // Returns the grid that samples a box evenly. The box has a (low, high) pair for each axis.
 pub fn Grid.uniform(box: [(F64, F64)]) -> Grid fails BadBox {
   claim succeeds == (box.size >= 1 and every side in box { can_span(side.0, side.1) })
-  claim if succeeds { result.spans(box) }
+  claim if succeeds { result.spans(box) and result.targets.is_empty() }
 
   Grid.from_edges(box.map(((low, high)) => [low, high]))
 }
@@ -35,6 +35,7 @@ pub fn Grid.from_edges(edges: [List<F64>]) -> Grid fails BadBox {
   claim succeeds == (edges.size >= 1 and every list in edges { are_edges(list) })
   claim if succeeds {
     result.axes.size == edges.size
+      and result.targets.is_empty()
       and every i, axis in result.axes { identical(axis.edges, edges[i]) }
   }
 
@@ -67,6 +68,8 @@ pub fn Grid.learned_peaks(self) -> List<Peak> { @targets.map(target => target.le
 internal const first_share = 0.5
 
 internal fn Grid.with_peaks(self, peaks: [Peak]) -> Grid fails BadPeak {
+  claim if succeeds { identical(result.axes, @axes) and result.names(peaks) }
+
   if peaks.find_where(peak => not peak.fits(@axes)) is some(index) { fail BadPeak { index } }
 
   share = first_share / F64(peaks.size)
@@ -75,6 +78,8 @@ internal fn Grid.with_peaks(self, peaks: [Peak]) -> Grid fails BadPeak {
 
 // Returns the grid with a new learned bell and share for each peak.
 internal fn Grid.with_learned(self, bells: [Bell], shares: [F64]) -> Grid {
+  claim identical(result.axes, @axes) and result.has_peaks_of(self)
+
   targets = List.filled_by(@targets.size, at => {
     Target { ..@targets[at], learned: bells[at], share: shares[at] }
   })
@@ -84,6 +89,12 @@ internal fn Grid.with_learned(self, bells: [Bell], shares: [F64]) -> Grid {
 
 // The bell of each peak as it was named, and then that of each as it was learned.
 internal fn Grid.bells(self) -> List<Bell> {
+  claim result.size == 2 * @targets.size and every i, target in @targets {
+    identical(result[i].position, target.named.position)
+      and identical(result[i].spreads, target.named.widths)
+      and result[i].tilt.is_empty()
+  }
+
   @targets.map(target => target.named.bell()) + @targets.map(target => target.learned)
 }
 
@@ -118,7 +129,7 @@ internal fn Grid.volume(self) -> Wide {
 internal fn Grid.recut(self, weights: [List<F64>]) -> Grid {
   require weights.size == @axes.size
 
-  claim result.has_box_of(self)
+  claim result.has_box_of(self) and identical(result.targets, @targets)
 
   axes =
     List.filled_by(@axes.size, index => { @axes[index].recut(weights[index], @axes[index].bins()) })
@@ -128,7 +139,7 @@ internal fn Grid.recut(self, weights: [List<F64>]) -> Grid {
 
 // Returns a grid that samples as this one does, with at least this many bins on each axis.
 internal fn Grid.with_bins(self, bins: Int) -> Grid {
-  claim result.has_box_of(self)
+  claim result.has_box_of(self) and identical(result.targets, @targets)
 
   axes = @axes.map(axis => {
     if axis.bins() >= bins { axis } else { axis.recut(List.filled(axis.bins(), 1.0), bins) }
@@ -213,6 +224,16 @@ pub spec fn Grid.has_box_of(self, other: Grid) -> Bool {
   other.axes.size == @axes.size and every i, axis in @axes {
     axis.low() == other.axes[i].low() and axis.high() == other.axes[i].high()
   }
+}
+
+// Whether these are the grid's peaks as they were named, bit for bit and in order.
+pub spec fn Grid.names(self, peaks: [Peak]) -> Bool {
+  peaks.size == @targets.size and every i, target in @targets { identical(target.named, peaks[i]) }
+}
+
+pub spec fn Grid.has_peaks_of(self, other: Grid) -> Bool {
+  other.targets.size == @targets.size
+    and every i, target in @targets { identical(target.named, other.targets[i].named) }
 }
 
 // Whether the point is strictly inside the grid's box.

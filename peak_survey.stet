@@ -49,10 +49,16 @@ pub type PeakSurvey {
   // The bells, each with as much of the integral as its points found.
   found: Mixture? = none,
   log_found_unit: F64 = 0.0,
+  offsets: List<F64>,
 }
 
 pub fn PeakSurvey.new(grid: Grid, take plan: Plan) -> PeakSurvey {
-  PeakSurvey { grid, of_bells: List.filled(plan.bells.size, Cloud {}), plan }
+  PeakSurvey {
+    grid,
+    offsets: List.filled(grid.dimensions(), 0.0),
+    of_bells: List.filled(plan.bells.size, Cloud {}),
+    plan,
+  }
 }
 
 // Records a sample and its weighted value.
@@ -91,22 +97,25 @@ pub fn PeakSurvey.unexplained_share(edit self, sample: Sample) -> F64 {
     @log_found_unit = @unit.log_size(margin / F64(@plan.points()))
   }
 
-  edit found = @found else panic("it was just made")
-  log_explained = @log_found_unit + found.log_density(sample.point, -F64.infinity())
+  found = @found else panic("it was just made")
+  log_explained = @log_found_unit + found.log_density(sample.point, -F64.infinity(), edit @offsets)
   max(1.0 - (log_explained - sample.height.abs().ln()).exp(), 0.0)
 }
 
 // Returns the grid with its peaks as the next round should have them. `masses` has each peak's
 // share of the integral in the model, and is brought up to date.
 pub fn PeakSurvey.improve(self, edit masses: [F64]) -> Grid {
+  claim identical(result.axes, @grid.axes) and result.has_peaks_of(@grid)
+
   total_size = @of_grid.sizes + math.sum_of(@of_bells, cloud => cloud.sizes)
   if total_size == 0.0 { return @grid }  // Zeros say nothing about the peaks.
 
-  var model = model_of(@grid, masses), bells = List<Bell>()
+  model = model_of(@grid, masses)
+  var bells = List<Bell>()
   log_magnitude = @unit.log_size(total_size / F64(@plan.points()))
   for at, target in @grid.targets {
-    hits = @hits(at, named_part * masses[at], edit model)
-      + @hits(@grid.targets.size + at, (1.0 - named_part) * masses[at], edit model)
+    hits = @hits(at, named_part * masses[at], model)
+      + @hits(@grid.targets.size + at, (1.0 - named_part) * masses[at], model)
 
     mass = math.sum_of(hits, hit => (hit.log_size - log_magnitude).exp())
     masses[at] = mass.clamp(least_mass, 1.0)
@@ -131,11 +140,14 @@ fn model_of(grid: Grid, masses: [F64]) -> Mixture {
 }
 
 // A bell's points, whose sizes add up to the part of the integral that the model credits to it.
-fn PeakSurvey.hits(self, bell: Size, mass: F64, edit model: Mixture) -> List<Hit> {
+fn PeakSurvey.hits(self, bell: Size, mass: F64, model: Mixture) -> List<Hit> {
   volume = @grid.volume()
+  var offsets = List.filled(@grid.dimensions(), 0.0)
   points = @plan.bells[bell] / stride(@plan.bells[bell])
   @of_bells[bell].kept.map(sample => {
-    size = model.weight(sample.point, volume).times(sample.height).times(mass / F64(points))
+    size = model.weight(sample.point, volume, edit offsets)
+      .times(sample.height)
+      .times(mass / F64(points))
     Hit { point: sample.point, log_size: size.log_size() }
   })
 }

@@ -2,7 +2,7 @@
 
 import math
 import ./grid { Grid }
-import ./strata { least_points, share_out }
+import ./strata { Strata, cell_count, least_points, share_out }
 
 // `bells` has a count for each of `Grid.bells`.
 pub data Plan { box: Int, bells: List<Int> }
@@ -35,6 +35,16 @@ pub fn Plan.new(grid: Grid, round_size: Int) -> Plan {
 }
 
 pub fn Plan.points(self) -> Int { @box + @bells.sum() }
+
+// How many points each bell gets, and then each cell.
+pub fn Plan.counts(self, strata: Strata) -> List<Int> {
+  proved require every count in @bells { count >= 2 }
+
+  claim result.size == @bells.size + cell_count(strata.slices) and result[..@bells.size] == @bells
+  claim result.sum() == @box + @bells.sum() and every count in result { count >= 2 }
+
+  @bells + strata.allocate(@box)
+}
 
 fn weight_of(share: F64) -> Int {
   1 + ((share * 1e12).round().to_int(0, 1 << 40) else panic("a share is from 0 to 1"))

@@ -38,123 +38,106 @@ pub fn sample_round<E>(
   claim if succeeds { evaluate.calls.size == strata.round_size } except [f, observe]
   claim if succeeds { evaluate never failed } except [f, observe]
 
-  plan = Plan.new(grid, strata.round_size)
-  points = F64(strata.round_size)
-  var mixture = Mixture.new(grid, F64(plan.box) / points, plan.bells.map(n => F64(n) / points))
-  var tally = Tally.new()
-  for at, bell in grid.bells() {
-    invariant evaluate.calls.size == plan.bells[..at].sum()
-
-    sample_bell(f, grid, bell, at, plan.bells[at], edit mixture, edit rng, edit tally, observe)
-    tally.finish(F64(strata.cells()) * F64(plan.bells[at]) / F64(plan.box))
-  }
-
-  sample_cells(f, grid, strata, plan.box, edit mixture, edit rng, edit tally, observe)
-  strata.record(tally.variances)
-  if not grid.targets.is_empty() { tally.allow_for_one_point_in(strata.round_size) }
-  tally.round()
-}
-
-fn sample_cells<E>(
-  f: fn([F64]) -> F64 fails E,
-  grid: Grid,
-  strata: Strata,
-  points: Int,
-  edit mixture: Mixture,
-  edit rng: Rng,
-  edit tally: Tally,
-  observe: fn(Sample, Wide, F64),
-) fails NotFinite | E {
-  require strata.slices.size == grid.dimensions(), points >= 0
-
-  claim evaluate.calls.size <= points except [f, observe]
-  claim if succeeds { evaluate.calls.size == points } except [f, observe]
-  claim if succeeds { evaluate never failed } except [f, observe]
-
-  // The function is given the point that this grid has just placed.
+  // The function is given the point that this grid has just placed, or drawn from one of its bells.
   claim before evaluate(_, point) {
-    last Mapping.place(placer, _, placed) returned _
-      and identical(placer.grid, grid)
+    last Placer.place(placer, _, _, placed) returned _
+      and identical(placer.mapping.grid, grid)
       and identical(placed.point, point)
   } except [f, observe]
 
   // It goes through all the cells, each in its turn.
   claim before Strata.next_cell(_, left) {
-    is_cell(left, strata.slices) and cell_number(left, strata.slices) == Strata.next_cell.calls.size
+    is_cell(left, old strata.slices)
+      and cell_number(left, old strata.slices) == Strata.next_cell.calls.size
   } except [f, observe]
 
   claim if succeeds { Strata.next_cell.calls.size == cell_count(strata.slices) } except [f, observe]
 
-  mapping = grid.mapping()
-  has_peaks = not grid.targets.is_empty()
-  slice_widths = strata.slices.map(slices => 1.0 / F64(slices))
-  var sample = mapping.blank_sample()
-  var cell = List.filled(grid.dimensions(), 0), unit_point = List.filled(grid.dimensions(), 0.0)
+  plan = Plan.new(grid, strata.round_size)
+  placer = Placer.new(grid, plan, strata.slices)
+  var tally = Tally.new(), sample = placer.mapping.blank_sample()
+  var cell = List.filled(grid.dimensions(), 0), scratch = List.filled(grid.dimensions(), 0.0)
 
-  counts = strata.allocate(points)
+  bells = plan.bells.size
+  counts = plan.counts(strata)
   proof first_cell(cell, strata.slices)
   for at, count in counts {
-    invariant evaluate.calls.size == counts[..at].sum() and Strata.next_cell.calls.size == at
-    invariant is_cell(cell, strata.slices)
-    invariant at == counts.size or cell_number(cell, strata.slices) == at
+    invariant evaluate.calls.size == counts[..at].sum()
+    invariant Strata.next_cell.calls.size == max(at - bells, 0) and is_cell(cell, strata.slices)
+    invariant at == counts.size or cell_number(cell, strata.slices) == max(at - bells, 0)
 
+    sample.bell = if at < bells { at } else { none }
     share = 1.0 / F64(count)
     for done in 0..count {
       invariant evaluate.calls.size == counts[..at].sum() + done
 
-      for axis, edit position in unit_point {
-        position = (F64(cell[axis]) + rng.float()) * slice_widths[axis]
-      }
-
-      grid_weight = mapping.place(unit_point, edit sample)
-      weight = if has_peaks { mixture.weight(sample.point, grid_weight) } else { grid_weight }
+      weight = placer.place(cell, edit rng, edit sample, edit scratch)
       sample.height = evaluate(f, sample.point)
       value = weight.times(sample.height)
       tally.add(value)
       observe(sample, value, share)
     }
 
-    tally.finish_cell()
-    strata.next_cell(edit cell)
+    if at < bells {
+      tally.finish(F64(strata.cells()) * F64(count) / F64(plan.box))
+    } else {
+      tally.finish_cell()
+      strata.next_cell(edit cell)
+    }
+  }
+
+  if bells > 0 { tally.allow_for_one_point_in(strata.round_size) }
+  strata.record(tally.variances)
+  tally.round()
+}
+
+// Picks a round's points, and weighs them.
+type Placer { mapping: Mapping, mixture: Mixture, bells: List<Bell>, slice_widths: List<F64> }
+
+fn Placer.new(grid: Grid, plan: Plan, slices: [Int]) -> Placer {
+  claim identical(result.mapping.grid, grid)
+
+  points = F64(plan.points())
+  Placer {
+    mapping: grid.mapping(),
+    mixture: Mixture.new(grid, F64(plan.box) / points, plan.bells.map(n => F64(n) / points)),
+    bells: grid.bells(),
+    slice_widths: slices.map(count => 1.0 / F64(count)),
   }
 }
 
-// The bell is the one at this index of `Grid.bells`.
-fn sample_bell<E>(
-  f: fn([F64]) -> F64 fails E,
-  grid: Grid,
-  bell: Bell,
-  index: Int,
-  points: Int,
-  edit mixture: Mixture,
+// Moves the sample to a random point of its bell, or else of this cell. Returns its weight.
+fn Placer.place(
+  self,
+  cell: [Int],
   edit rng: Rng,
-  edit tally: Tally,
-  observe: fn(Sample, Wide, F64),
-) fails NotFinite | E {
-  require points >= 0
+  edit sample: Sample,
+  edit scratch: [F64],
+) -> Wide {
+  claim @mapping.grid.encloses(sample.point)
+  claim if old sample.bell is none {
+    last Mapping.place(used, _, placed) returned _
+      and identical(used.grid, @mapping.grid)
+      and identical(placed.point, sample.point)
+  } else {
+    last Mapping.draw(used, _, _, _, placed) returned _
+      and identical(used.grid, @mapping.grid)
+      and identical(placed.point, sample.point)
+  }
 
-  claim evaluate.calls.size <= points except [f, observe]
-  claim if succeeds { evaluate.calls.size == points } except [f, observe]
-  claim if succeeds { evaluate never failed } except [f, observe]
+  grid_weight = if sample.bell is some(at) {
+    @mapping.draw(@bells[at], edit rng, edit scratch, edit sample)
+  } else {
+    for axis, edit position in scratch {
+      position = (F64(cell[axis]) + rng.float()) * @slice_widths[axis]
+    }
 
-  // The function is given the point that was just drawn from this bell.
-  claim before evaluate(_, point) {
-    last Mapping.draw(placer, used, _, _, placed) returned _
-      and identical(placer.grid, grid)
-      and identical(used, bell)
-      and identical(placed.point, point)
-  } except [f, observe]
+    @mapping.place(scratch, edit sample)
+  }
 
-  mapping = grid.mapping()
-  var sample = Sample { ..mapping.blank_sample(), bell: index }
-  var offsets = List.filled(grid.dimensions(), 0.0)
-  for done in 0..points {
-    invariant evaluate.calls.size == done
-
-    grid_weight = mapping.draw(bell, edit rng, edit offsets, edit sample)
-    sample.height = evaluate(f, sample.point)
-    value = mixture.weight(sample.point, grid_weight).times(sample.height)
-    tally.add(value)
-    observe(sample, value, 1.0 / F64(points))
+  if @bells.is_empty() {
+    grid_weight
+  } else {
+    @mixture.weight(sample.point, grid_weight, edit scratch)
   }
 }

@@ -98,7 +98,7 @@ fn Survey.level_to_use(self) -> Int {
 // Returns the grid for the next round, given the one that was surveyed. Each axis may spend
 // `spare_bins` of its bins on splitting wide ones, even if that's over its grading share.
 pub fn Survey.improve(self, grid: Grid, spare_bins: Size) -> Grid {
-  claim result.has_box_of(grid)
+  claim result.has_box_of(grid) and identical(result.targets, grid.targets)
 
   if @sums[0] == 0.0 { return grid }  // Zeros say nothing about where to look.
 

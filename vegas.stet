@@ -105,7 +105,7 @@ pub fn integrate_with_peaks<E>(
 ) -> Estimate fails BadBox | BadPeak | BudgetTooSmall | NotFinite | Overflow | E {
   claim sampling.evaluate.calls.size <= max(budget, 0) except [f]
   claim if succeeds { sampling.evaluate.calls.size == result.evaluations } except [f]
-  claim if succeeds { result.grid.spans(box) }
+  claim if succeeds { result.grid.spans(box) and result.grid.names(peaks) }
 
   integrate_from(f, Grid.uniform(box).with_peaks(peaks), budget, edit rng, options)
 }
@@ -125,6 +125,9 @@ pub fn integrate_from<E>(
   claim if succeeds {
     result.grid.has_box_of(start) and result.rounds.size == options.measuring_rounds
   }
+
+  // No peak is dropped, whatever the function gave.
+  claim if succeeds { result.grid.has_peaks_of(start) }
 
   // The estimate comes from the rounds after the learning ones, and from nothing else.
   claim if succeeds {
@@ -223,14 +226,15 @@ fn learn<E>(
   claim if succeeds { sampling.evaluate never failed } except [f]
   claim before sample_round(_, _) { sample_round.calls.size < rounds } except [f]
   claim if succeeds { sample_round.calls.size == rounds } except [f]
-  claim if succeeds { result.has_box_of(start) }
+  claim if succeeds { result.has_box_of(start) and result.has_peaks_of(start) }
 
   if rounds == 0 { return start }
 
   var current = start.with_bins(bins_for(cells.round_size)), masses = first_masses(start)
   for done in 0..rounds {
-    // A round never changes the box, or the size of the next round.
+    // A round never changes the box, the named peaks, or the size of the next round.
     invariant cells.round_size == old cells.round_size and current.has_box_of(start)
+    invariant current.has_peaks_of(start)
     invariant sampling.evaluate.calls.size == done * cells.round_size
 
     // Each pass is one round, so the measuring rounds are those that come after these.
