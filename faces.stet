@@ -75,7 +75,13 @@ pub fn Faces.add(edit self, grid: Grid, sample: Sample, value: Wide) {
 }
 
 // `log_weight` gives the logarithm of the part of the point's weight that's due to one axis.
-fn Source.add(edit self, grid: Grid, point: [F64], value: Wide, log_weight: fn(Size) -> F64) {
+inline fn Source.add(
+  edit self,
+  grid: Grid,
+  point: [F64],
+  value: Wide,
+  log_weight: fn(Size) -> F64,
+) {
   @points += 1
   for index, axis in grid.axes {
     (below, above) = (point[index] - axis.low(), axis.high() - point[index])

@@ -175,7 +175,7 @@ internal fn Mapping.blank_sample(self) -> Sample {
 
 // Moves the sample to the image of a point in the unit cube. Returns its weight, which is one over
 // the density of samples there.
-internal fn Mapping.place(self, unit_point: [F64], edit sample: Sample) -> Wide {
+internal inline fn Mapping.place(self, unit_point: [F64], edit sample: Sample) -> Wide {
   require sample.point.size == @grid.dimensions()
 
   claim @grid.encloses(sample.point)

@@ -107,7 +107,7 @@ fn Placer.new(grid: Grid, plan: Plan, slices: [Int]) -> Placer {
 }
 
 // Moves the sample to a random point of its bell, or else of this cell. Returns its weight.
-fn Placer.place(
+inline fn Placer.place(
   self,
   cell: [Int],
   edit rng: Rng,

@@ -51,7 +51,7 @@ const rounding_error = 64.0 * F64.epsilon()
 
 pub fn Tally.new() -> Tally { Tally {} }
 
-pub fn Tally.add(edit self, number: Wide) {
+pub inline fn Tally.add(edit self, number: Wide) {
   if @unit.grow_for(number) is some(shift) { @rescale(shift) }
 
   value = @unit.measure(number)
