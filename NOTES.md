@@ -27,7 +27,18 @@
 - Learning gives each axis one bin for every ten points in a round, from 25 to 1,000. A grid that's passed in keeps its bins if it has more.
 - Learning may spend six of an axis's bins, or 2% of them if that's more, on splitting bins that are much wider than a neighbor.
 - A learning round that sees only zeros leaves the grid as it was.
-- Only the grid carries over to `integrate_from`. Which cells are noisy is learned again in each run.
+- Only the grid, with its peaks, carries over to `integrate_from`. Which cells are noisy is learned again in each run.
 - A grid's edges may repeat. A bin of no width adds nothing to the integral.
 - An integral that's too small for an F64 comes out as 0, with the verdict `:too_few_hits`. Any other has a standard error of at least 5e-324, the smallest F64 above 0.
 - Where the integral of |f| is too large for an F64, the verdict takes it to be the largest F64, which can only refuse more runs.
+- Points around a peak follow a logistic distribution on each axis, cut off at the box's faces, whose standard deviation before the cut is the peak's width.
+- Each round samples the peaks as named, then the peaks as learned, and then the box. A peak has at least two points as named and two as learned.
+- Before any learning, half of a round's spare points go to the box, and half evenly to the peaks. Learning always leaves at least a fifth of them split that way.
+- With peaks, there's at most one cell for every four points of the box's tenth.
+- With peaks, the grid learns from what's left of |f| after taking away twice the peaks, each as large as its own points found it.
+- With peaks, a round's error has the integral of |f|, over the round's points, added in quadrature. That allows for a narrow peak's place, which the box's points may all miss.
+- A learned position is always in the box. On a face, the learned figures are those of the whole normal peak, and not of the part that's inside. A peak whose points all gave 0 stays as it was.
+- A peak that's seen poorly could hold the product of its named widths (each at most its side), times the lesser of two heights. One is 200^d times the geometric mean of the sizes of the values, other than 0, around it as named. The other is (10 + d)^d times the range of the values there. Here d is the number of axes.
+- The grid's points, and those of each peak as named and as learned, are judged apart at a face. A peak's are only judged if the nearest is under a tenth as far as the farthest of those used.
+- What may be missed at the faces and at poorly seen peaks is added up, against one limit of 2.5 errors.
+- A grid is saved as rows of numbers. Each axis's edges come first. Each peak then has an empty row, its named position and widths, and its learned position, spreads, tilt and share. So a version without peaks refuses such a grid.

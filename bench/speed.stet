@@ -5,16 +5,23 @@ import math
 import random
 import vegas
 
-// The integral of the mean coordinate over the unit cube is 1/2.
-fn is_right(dimensions: Size, budget: Int) -> Bool {
+// The integral of the mean coordinate over the unit cube is 1/2. The peaks are all wrong. They're
+// narrow, since in many dimensions a wide one could hide too much for the run to agree.
+fn is_right(dimensions: Size, budget: Int, peak_count: Size) -> Bool {
   var rng = random.new(1)
   box = List.filled(dimensions, (0.0, 1.0))
+  peaks = List.filled_by(peak_count, at => vegas.Peak {
+    position: List.filled(dimensions, (F64(at) + 0.5) / F64(peak_count)),
+    widths: List.filled(dimensions, 0.001),
+  })
+
   start = Clock.monotonic()
-  found = vegas.integrate(x => math.sum(x) / F64(x.size), box, budget, edit rng)
+  found = vegas.integrate_with_peaks(x => math.sum(x) / F64(x.size), box, peaks, budget, edit rng)
   nanoseconds = (Clock.monotonic() - start).float_seconds() * 1e9 / F64(found.evaluations)
 
   Console.print(
-    "{budget.with_commas()} evaluations in {dimensions.with_noun("dimension", "dimensions")}: "
+    "{budget.with_commas()} evaluations in {dimensions.with_noun("dimension", "dimensions")}, "
+      + "with {peak_count.with_noun("peak", "peaks")}: "
       + "{nanoseconds.to_fixed(0)} ns each, {found.integral} ± {found.standard_error}"
   )
 
@@ -22,6 +29,18 @@ fn is_right(dimensions: Size, budget: Int) -> Bool {
 }
 
 fn main() -> u8 {
-  sizes = [(1, 100_000_000), (8, 50_000_000), (100, 2_000_000), (2_000, 100_000)]
-  if sizes.all(((dimensions, budget)) => is_right(dimensions, budget)) { 0 } else { 1 }
+  sizes = [
+    (1, 100_000_000, 0),
+    (8, 50_000_000, 0),
+    (100, 2_000_000, 0),
+    (2_000, 100_000, 0),
+    (8, 2_000_000, 1),
+    (100, 200_000, 1),
+    (2, 120_000, 1_000),
+  ]
+  if sizes.all(((dimensions, budget, peaks)) => is_right(dimensions, budget, peaks)) {
+    0
+  } else {
+    1
+  }
 }
