@@ -232,10 +232,12 @@ fn learn<E>(
 
   var current = start.with_bins(bins_for(cells.round_size)), masses = first_masses(start)
   for done in 0..rounds {
-    // A round never changes the box, the named peaks, or the size of the next round.
+    // A round never changes the box, or the size of the next round.
     invariant cells.round_size == old cells.round_size and current.has_box_of(start)
-    invariant current.has_peaks_of(start)
     invariant sampling.evaluate.calls.size == done * cells.round_size
+
+    // Nor does it change the peaks as they were named.
+    invariant current.has_peaks_of(start)
 
     // Each pass is one round, so the measuring rounds are those that come after these.
     invariant sample_round.calls.size == done
