@@ -12,6 +12,9 @@ import ./wide { Wide }
 // With fewer, the power is too noisy. With more, it takes in points from beyond a steep edge.
 const most_probes = 100
 
+// With fewer points, a bell's probes would span its whole peak, whose slope looks like an edge.
+const least_bell_points = 3 * most_probes
+
 // Up to this power of the distance, the standard error allows for what wasn't sampled.
 const mild_power = 0.5
 
@@ -103,8 +106,9 @@ fn Face.add(edit self, distance: F64, log_weight: F64, value: Wide) {
 
 // Estimates how much of the integral of |f| was missed beside the faces.
 pub fn Faces.missed(self) -> F64 {
-  @of_grid.missed(@points, _ => true)
-    + math.sum_of(@of_bells, source => source.missed(@points, reach_the_face))
+  @of_grid.missed(@points, _ => true) + math.sum_of(@of_bells, source => {
+    if source.points < least_bell_points { 0.0 } else { source.missed(@points, reach_the_face) }
+  })
 }
 
 // If a bell's points stop well short of a face, their heights only show the slope of its peak.

@@ -223,6 +223,23 @@ test "a wrong peak where the function is flat, faint or 0 doesn't keep a run fro
   expect found.verdict == :agree and is_right(found, background + 1.0)
 }
 
+test "a peak on a corner isn't taken for a steep edge when it has few points" {
+  var agreed = 0
+  for seed in 1..=20 {
+    var rng = random.new(seed)
+    found = integrate_with_peaks(
+      x => bell(x, 0.0, 0.01),
+      [(0.0, 1.0); 8],
+      [named(8, 0.0, 0.01)],
+      2_000,
+      edit rng,
+    )
+    agreed += Int(found.verdict == :agree and is_right(found, 1.0 / 256.0))
+  }
+
+  expect agreed >= 18
+}
+
 fn never_called(_point: [F64]) -> F64 { panic("the function was called") }
 
 test "the first bad peak is refused, after the box and before the budget" {
