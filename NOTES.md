@@ -1,5 +1,8 @@
 # Notes
 
+## Open question
+Is it right that a run goes on when its rounds agree only narrowly, although it's precise enough? The wanted error was to stop it at the first round that agrees. But every round is then another chance to agree by luck, and up to 11 runs in a hundred misled on correlated peaks and steep edges, and 8 on steps. That breaks rule 6, so the rule was kept. It costs some honest runs more rounds, and at worst their whole budget.
+
 ## Rules that must always hold
 1. My function is never called more often than my budget allows.
 2. No part of my box is ever given up on: it always has some chance of being sampled.
@@ -11,6 +14,8 @@
 8. A steep edge is judged alike at every face of my box.
 9. A peak that I named is never dropped, whatever was seen while learning, and also when its grid is saved or reused. Every round spends at least a twentieth of its points, split evenly and rounded down, around the peaks just as I named them, and at least one on each. The box as a whole keeps at least a tenth.
 10. Naming peaks, rightly or wrongly, never changes which integral is estimated, and every rule above also holds with peaks.
+11. A run that stops early has the verdict `:agree`, and a standard error within what I wanted. Every rule above also holds with a wanted error.
+12. A run that stops early gives just the numbers and the grid that the same seed gives with no wanted error, when it has that many measuring rounds of the same size.
 
 ## Other rules
 - The random numbers come from a `random.Rng`, which the run advances. A seed repeats a run exactly.
@@ -19,6 +24,8 @@
 - A box with a flat, reversed or infinite side is refused.
 - The box is checked first, then the peaks, then the budget, all before the function is first called.
 - What's left of the budget after it's split evenly among the rounds isn't spent.
+- A wanted error is a share of the integral's absolute value. It's met when the verdict is `:agree` and the standard error is at most that share, so an integral of 0 never meets it.
+- From the second measuring round on, a run stops after a round that meets its wanted error, unless the rounds agree only narrowly. README.md says when that is. A run that doesn't stop ends just as it would with no wanted error, even if that's in a failure.
 - A round's standard error is never less than 64 epsilons of the size of what it added up, which allows for rounding.
 - A round's error also allows for a jump between two cells in a row. Their gap is how far apart their means are, less the root of twice their summed squared deviations. The largest gap for each point of the two cells, times a cell's volume, is added in quadrature.
 - With under 10,000 measuring points, the tail index uses only as many of the largest values as the square root of their number. Zeros are never among them, and a run with fewer than two values that aren't zero can't agree.
