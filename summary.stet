@@ -14,6 +14,11 @@ pub type Verdict = agree | disagree | too_few_hits
 
 pub data Summary { integral: F64, standard_error: F64, consistency: F64, verdict: Verdict }
 
+// This divides, since a share of an integral near 5e-324 would be rounded too coarsely.
+pub fn Summary.meets(self, wanted_error: F64) -> Bool {
+  @verdict == :agree and @standard_error / @integral.abs() <= wanted_error
+}
+
 // A round's integral or its error is beyond the range of F64, although each value was finite.
 pub data Overflow {}
 

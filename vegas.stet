@@ -29,6 +29,9 @@ pub type Verdict = summary.Verdict
 pub type MeasuringRounds = Size where it >= 2
 pub type CellCount = Size where it >= 1
 
+// A share of the integral's absolute value, so 0.01 is one percent.
+pub type WantedError = F64 where it.is_finite() and it > 0.0
+
 // The budget is split evenly among all the rounds.
 pub data Options {
   // The first rounds, which only reshape the grid. Their values are left out of the estimate.
@@ -39,6 +42,9 @@ pub data Options {
 
   // The most cells that the box is cut into, at about 60 bytes each. 1 turns stratification off.
   max_cells: CellCount = 1 << 20,
+
+  // The standard error that's small enough.
+  wanted_error: WantedError? = none,
 }
 
 pub data Estimate {
@@ -64,6 +70,9 @@ pub data Estimate {
 
   // The grid that the measuring rounds used, which `integrate_from` can start from.
   grid: Grid,
+
+  // Whether there was a wanted error, the verdict is :agree and the standard error is within it.
+  met_wanted_error: Bool = false,
 }
 
 // The learned position and widths of each named peak, in the order that they were named.
@@ -198,10 +207,20 @@ pub fn integrate_from<E>(
     rounds.push(measure(f, learned, edit cells, edit rng, edit tail, edit faces, edit sightings))
   }
 
-  Summary { integral, standard_error, consistency, verdict } =
-    summarize(rounds, tail, faces, learned, sightings)
+  found = summarize(rounds, tail, faces, learned, sightings)
+  Summary { integral, standard_error, consistency, verdict } = found
   evaluations = round_size * round_count
-  Estimate { integral, standard_error, consistency, verdict, rounds, evaluations, grid: learned }
+  met_wanted_error = options.wanted_error is some(wanted) and found.meets(wanted)
+  Estimate {
+    integral,
+    standard_error,
+    consistency,
+    verdict,
+    rounds,
+    evaluations,
+    grid: learned,
+    met_wanted_error,
+  }
 }
 
 // Finer bins follow a function more closely, but each needs a few points to be judged by. Under
