@@ -80,7 +80,9 @@ pub fn the_budget_is_used(job: Job, edit rng: Rng) {
   }
 
   claim if fails BudgetTooSmall(_) { job.budget < (2 + 5 * peaks) * rounds }
-  claim if succeeds { sampling.evaluate.calls.size > job.budget - rounds }
+  claim if succeeds and job.options.wanted_error is none {
+    sampling.evaluate.calls.size > job.budget - rounds
+  }
 
   run(job, edit rng)
 }

@@ -10,6 +10,7 @@ import ./peak_survey { PeakSurvey, first_masses }
 import ./plan { Plan, least_box_points, least_round_size }
 import ./sampling { sample_round }
 import ./sightings { Sightings }
+import ./stopping { can_stop }
 import ./strata { Strata, least_points }
 import ./summary { Summary, summarize }
 import ./survey { Survey }
@@ -37,13 +38,13 @@ pub data Options {
   // The first rounds, which only reshape the grid. Their values are left out of the estimate.
   learning_rounds: Size = 10,
 
-  // The rounds that make up the estimate.
+  // The rounds that make up the estimate. With a wanted error, fewer may be run.
   measuring_rounds: MeasuringRounds = 10,
 
   // The most cells that the box is cut into, at about 60 bytes each. 1 turns stratification off.
   max_cells: CellCount = 1 << 20,
 
-  // The standard error that's small enough.
+  // The run stops early once its measuring rounds agree, with a standard error within this.
   wanted_error: WantedError? = none,
 }
 
@@ -132,7 +133,19 @@ pub fn integrate_from<E>(
   claim if succeeds { sampling.evaluate.calls.size == result.evaluations } except [f]
   claim if succeeds { sampling.evaluate never failed } except [f]
   claim if succeeds {
-    result.grid.has_box_of(start) and result.rounds.size == options.measuring_rounds
+    result.grid.has_box_of(start) and 2 <= result.rounds.size <= options.measuring_rounds
+  }
+
+  // Only a wanted error that was met can cut a run short.
+  claim if succeeds {
+    result.rounds.size == options.measuring_rounds or result.met_wanted_error
+  }
+
+  claim if succeeds {
+    result.met_wanted_error
+      == (options.wanted_error is some(wanted)
+        and result.verdict == :agree
+        and result.standard_error / result.integral.abs() <= wanted)
   }
 
   // No peak is dropped, whatever the function gave.
@@ -170,7 +183,7 @@ pub fn integrate_from<E>(
 
   claim if succeeds {
     last summarize(_, seen, near, _, _) returned _
-      and seen.points == options.measuring_rounds * per_round
+      and seen.points == result.rounds.size * per_round
       and near.points == seen.points
   } except [f]
 
@@ -205,11 +218,15 @@ pub fn integrate_from<E>(
     invariant tail.points == done * round_size and faces.points == tail.points
 
     rounds.push(measure(f, learned, edit cells, edit rng, edit tail, edit faces, edit sightings))
+    if options.wanted_error is some(wanted)
+        and can_stop(wanted, rounds, tail, faces, learned, sightings) {
+      break
+    }
   }
 
   found = summarize(rounds, tail, faces, learned, sightings)
   Summary { integral, standard_error, consistency, verdict } = found
-  evaluations = round_size * round_count
+  evaluations = round_size * (options.learning_rounds + rounds.size)
   met_wanted_error = options.wanted_error is some(wanted) and found.meets(wanted)
   Estimate {
     integral,
