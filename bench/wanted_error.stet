@@ -1,0 +1,138 @@
+// Counts the runs that meet a wanted error, for seeds 1 to 100. This exits with 1 if too few of any
+// case's runs end as they should.
+
+import cores
+import math { tau }
+import random
+import vegas { Estimate, NotFinite, Options, Peak, WantedError }
+
+const one_percent = Options { wanted_error: 0.01 }
+
+fn bell(x: [F64], center: F64 = 0.37) -> F64 {
+  (-200.0 * math.sum_of(x, t => (t - center).powi(2))).exp() / (0.05 * tau.sqrt()).powi(x.size)
+}
+
+// Every run has to count its calls rightly, and may only stop early if it met its wanted error.
+fn run(
+  f: fn([F64]) -> F64,
+  dimensions: Size,
+  seed: Int,
+  options: Options = one_percent,
+  budget: Int = 100_000,
+  peaks: [Peak] = [],
+) -> Estimate {
+  var rng = random.new(seed), calls = 0
+  box = List.filled(dimensions, (0.0, 1.0))
+  found = vegas.integrate_with_peaks(x => {
+    calls += 1
+    f(x)
+  }, box, peaks, budget, edit rng, options)
+
+  is_met = options.wanted_error is some(wanted)
+    and found.verdict == :agree
+    and found.standard_error <= wanted * found.integral.abs()
+  if calls != found.evaluations { panic("the calls were miscounted") }
+  if found.met_wanted_error != is_met { panic("the run is wrong about its wanted error") }
+  if calls < budget and not is_met { panic("the run stopped too soon") }
+  found
+}
+
+fn are_alike(a: Estimate, b: Estimate) -> Bool {
+  (a.integral, a.standard_error, a.consistency) == (b.integral, b.standard_error, b.consistency)
+    and (a.verdict, a.evaluations) == (b.verdict, b.evaluations)
+    and a.rounds == b.rounds
+    and a.grid.edges() == b.grid.edges()
+}
+
+fn stops_soon(seed: Int) -> Bool {
+  found = run(x => bell(x), 4, seed)
+  measuring_rounds = found.rounds.size
+  plain =
+    run(x => bell(x), 4, seed, Options { measuring_rounds }, 50_000 + 5_000 * measuring_rounds)
+  if not are_alike(found, plain) { panic("stopping changed the numbers") }
+  found.met_wanted_error and measuring_rounds <= 5
+}
+
+fn stops_later(seed: Int) -> Bool {
+  found = run(x => bell(x), 4, seed, Options { wanted_error: 0.001, measuring_rounds: 90 }, 500_000)
+  found.met_wanted_error and 10 <= found.rounds.size <= 30
+}
+
+fn never_stops(seed: Int) -> Bool {
+  found = run(x => bell(x), 4, seed, Options { wanted_error: 0.000001 })
+  not found.met_wanted_error and are_alike(found, run(x => bell(x), 4, seed, Options {}))
+}
+
+fn constant_stops(seed: Int) -> Bool {
+  found = run(_ => -3.0, 2, seed)
+  found.met_wanted_error and found.rounds.size <= 5
+}
+
+fn zero_goes_on(seed: Int) -> Bool { run(_ => 0.0, 2, seed).verdict == :too_few_hits }
+
+fn canceling_bells(seed: Int) -> Estimate { run(x => bell(x, 0.3) - bell(x, 0.7), 2, seed) }
+
+fn stops_with_peaks(seed: Int) -> Bool {
+  peaks = [0.3, 0.7].map(center => Peak { position: [center; 6], widths: [0.05; 6] })
+  found =
+    run(x => bell(x, 0.3) + bell(x, 0.7), 6, seed, Options { wanted_error: 0.02 }, peaks: peaks)
+  found.evaluations < 100_000 and found.grid.named_peaks() == peaks
+}
+
+fn stops_from_a_grid(seed: Int) -> Bool {
+  grid = run(x => bell(x), 4, seed).grid
+  options = Options { ..one_percent, learning_rounds: 0 }
+  var rng = random.new(seed)
+  found = vegas.integrate_from(x => bell(x), grid, 50_000, edit rng, options)
+  found.met_wanted_error and found.evaluations <= 25_000
+}
+
+fn reaches_nan(wanted_error: WantedError, seed: Int) -> Bool {
+  var calls = 0, last_point = List<F64>()
+  _ = run(
+    x => {
+      calls += 1
+      if calls <= 75_000 { return bell(x) }
+      last_point = x
+      F64.nan()
+    },
+    4,
+    seed,
+    Options { wanted_error },
+  ) catch NotFinite(e) {
+    if calls != 75_001 or e.point != last_point { panic("the wrong call was reported") }
+    return true
+  }
+
+  false
+}
+
+fn holds(title: Str, least: Int, outcomes: [Bool]) -> Bool {
+  count = outcomes.count(is_good => is_good)
+  Console.print("{title.pad_end(44)} {count} runs, of at least {least}")
+  count >= least
+}
+
+fn main() -> u8 {
+  seeds = List.filled_by(100, at => at + 1)
+  canceled = cores.map(seeds, canceling_bells)
+  passed = [
+    holds("the bell meets 1% in five rounds", 90, cores.map(seeds, stops_soon)),
+    holds("it meets 0.1% in 10 to 30", 90, cores.map(seeds, stops_later)),
+    holds("it never meets a millionth", 100, cores.map(seeds, never_stops)),
+    holds("-3 meets 1% in five rounds", 100, cores.map(seeds, constant_stops)),
+    holds("0 has too few hits", 100, cores.map(seeds, zero_goes_on)),
+    holds(
+      "bells that cancel never meet 1%",
+      100,
+      canceled.map(found => not found.met_wanted_error),
+    ),
+    holds("but they agree", 90, canceled.map(found => found.verdict == :agree)),
+    holds("two named bells stop early", 90, cores.map(seeds, stops_with_peaks)),
+    holds("a reused grid stops early", 90, cores.map(seeds, stops_from_a_grid)),
+    holds("1% stops before a late NaN", 90, cores.map(seeds, seed => not reaches_nan(0.01, seed))),
+    holds("a millionth reports it", 100, cores.map(seeds, seed => reaches_nan(0.000001, seed))),
+  ]
+
+  if passed.has(false) { 1 } else { 0 }
+}
