@@ -1,11 +1,28 @@
 // Decides whether a run with a wanted error can stop before its last round.
+//
+// The verdict's limits were set for one look at a run. A run that looks after every round would
+// stop whenever luck took it just inside them, which is also when it has missed the most. So it
+// doesn't stop on a narrow agreement. bench/honesty.stet checks the limits for that.
 
+import math
 import ./faces { Faces }
 import ./grid { Grid }
 import ./sightings { Sightings }
 import ./summary { summarize }
 import ./tail { Tail }
 import ./tally { Round }
+
+// How many standard errors may have been missed beside the faces and at the peaks.
+const most_missed_errors = 0.5
+
+// If one point's error is over this many times the integral of |f|, the tail has to be this light.
+const most_quiet_error = 1.0
+const most_noisy_tail_index = 0.25
+
+// Where f drops to 0, a sliver of it may lie in a wide bin, which a few rounds can all miss. That
+// only matters if the error is under this many points' share of the integral of |f|.
+const sliver_points = 5.0
+const rounds_to_find_a_sliver = 8
 
 pub fn can_stop(
   wanted_error: F64,
@@ -19,5 +36,23 @@ pub fn can_stop(
 
   // An overflow is left for the end of the run to report, as it is with no wanted error.
   found = summarize(rounds, tail, faces, grid, sightings) catch _ { return false }
+  magnitude = math.sum_of(rounds, round => min(round.magnitude, F64.max_value()) / F64(rounds.size))
+  missed = faces.missed() + sightings.missed(grid)
   found.meets(wanted_error)
+    and not is_narrow(
+      rounds.size,
+      found.standard_error / magnitude,
+      missed / found.standard_error,
+      tail,
+    )
+}
+
+// The relative error is the standard error over the integral of |f|.
+fn is_narrow(rounds: Size, relative_error: F64, missed_errors: F64, tail: Tail) -> Bool {
+  points = F64(tail.points)
+  missed_errors > most_missed_errors
+    or (relative_error * points.sqrt() > most_quiet_error and tail.index() > most_noisy_tail_index)
+    or (tail.drops_to_zero()
+      and relative_error * points < sliver_points
+      and rounds < rounds_to_find_a_sliver)
 }

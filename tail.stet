@@ -18,6 +18,11 @@ pub type Tail {
 
   // The largest sizes, with one more than `most_values` for the others to be measured against.
   largest: Heap<F64> = Heap(),
+
+  has_zero: Bool = false,
+
+  // The smallest size other than 0.
+  smallest: F64 = F64.infinity(),
 }
 
 pub fn Tail.new() -> Tail { Tail {} }
@@ -31,6 +36,7 @@ pub fn Tail.add(edit self, number: Wide) {
 
   @points += 1
   size = @unit.measure(number).abs()
+  if size == 0.0 { @has_zero = true } else if size < @smallest { @smallest = size }
   if @largest.size <= most_values {
     @largest.push(size, is_smaller)
   } else if @largest.peek() is some(least) and size > least {
@@ -39,6 +45,7 @@ pub fn Tail.add(edit self, number: Wide) {
 }
 
 fn Tail.rescale(edit self, shift: Int) {
+  @smallest = @smallest.ldexp(shift)
   @largest = Heap.of(@largest.unordered().map(size => size.ldexp(shift)), is_smaller)
 }
 
@@ -53,4 +60,9 @@ pub fn Tail.index(self) -> F64 {
   if top.size < 2 { return F64.infinity() }
 
   math.sum_of(top[1..], size => (size / top[0]).ln()) / F64(top.size - 1)
+}
+
+// Whether some values were 0, and the others didn't fade away to that, as a bell's do.
+pub fn Tail.drops_to_zero(self) -> Bool {
+  @has_zero and @largest.unordered().all(size => size * F64.epsilon() < @smallest)
 }

@@ -65,3 +65,15 @@ test "the index is that of a plain sort of all the values" (
   (found, expected) = (index_of(values), plain_index(values))
   expect found == expected or found.is_near(expected, 1e-10)
 }
+
+test "values that fade away don't drop to zero, in whichever order they come" {
+  (values, drops) = each(
+    ([0.0, -1.0, 1e-9], true),
+    ([2.0, 1.0, 1e-9], false),
+    ([0.0, 1.0, 1e-40], false),
+    ([1e-40, 1.0, 0.0], false),
+  )
+  var tail = Tail.new()
+  for value in values { tail.add(Wide.of(value)) }
+  expect tail.drops_to_zero() == drops
+}

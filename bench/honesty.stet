@@ -3,9 +3,10 @@
 // standard errors from the exact answer. This exits with 1 if too many are, or too many easy runs
 // are refused.
 
+import cores
 import math { tau }
 import random { Rng }
-import vegas { Estimate, Options }
+import vegas { Estimate, Options, WantedError }
 
 const runs = 100
 const usual_budget = 100_000
@@ -89,18 +90,20 @@ fn Score.typical_error(self) -> F64 { (@squared_errors / F64(runs)).sqrt() }
 
 fn Score.print(self, title: Str) {
   error = @typical_error().to_fixed(4)
-  Console.print("{title.pad_end(32)} error {error}, {@agreed} agreed, {@misleading} misleading")
+  Console.print("{title.pad_end(44)} error {error}, {@agreed} agreed, {@misleading} misleading")
 }
 
 fn score_seeds(shape: Shape, budget: Int, options: Options = Options {}) -> Score {
-  var score = Score {}
-  for seed in 1..=runs {
+  estimates = cores.map(List.filled_by(runs, at => at + 1), seed => {
     var rng = random.new(seed)
-    found = vegas.integrate(x => shape.value(x), shape.box(), budget, edit rng, options)
-    score.add(found, shape.exact())
-  }
+    vegas.integrate(x => shape.value(x), shape.box(), budget, edit rng, options)
+  })
 
-  score.print("{shape} at {budget.with_commas()}")
+  var score = Score {}
+  for found in estimates { score.add(found, shape.exact()) }
+
+  goal = if options.wanted_error is some(wanted) { ", to {wanted}" } else { "" }
+  score.print("{shape} at {budget.with_commas()}{goal}")
   score
 }
 
@@ -110,6 +113,17 @@ fn seldom_misleads(
   options: Options = Options {},
 ) -> Bool {
   score_seeds(shape, budget, options).misleading <= most_misleading
+}
+
+// Each round is then another chance to agree by luck.
+fn seldom_stops_wrongly(
+  shape: Shape,
+  budget: Int,
+  learning_rounds: Size,
+  measuring_rounds: Size,
+  wanted_error: WantedError,
+) -> Bool {
+  seldom_misleads(shape, budget, Options { learning_rounds, measuring_rounds, wanted_error })
 }
 
 // Refusing every run would mislead nobody, so the easy shapes have to keep their verdicts.
@@ -216,6 +230,14 @@ fn main() -> u8 {
     kind_seldom_misleads("any steep edge, learned longer", any_edge_with_any_rounds),
     kind_seldom_misleads("any cut edge, up to x^-0.8", any_cut_edge),
     kind_seldom_misleads("any step", any_step),
+    seldom_stops_wrongly(:peak(3, 0.99), 100_000, 10, 10, 0.05),
+    seldom_stops_wrongly(:peak(4, 0.9), 100_000, 30, 10, 0.05),
+    seldom_stops_wrongly(:peak(2, 0.9999), 100_000, 10, 90, 0.1),
+    seldom_stops_wrongly(:edge(8, 0.85), 20_000, 10, 90, 0.02),
+    seldom_stops_wrongly(:cut_edge(:half, 0.8), 20_000, 10, 90, 0.01),
+    seldom_stops_wrongly(:cut_edge(:corner, 0.8), 50_000, 2, 48, 0.1),
+    seldom_stops_wrongly(:step(1, 0.7071), 100_000, 10, 10, 0.01),
+    seldom_stops_wrongly(:step(1, 0.3137), 100_000, 10, 90, 0.01),
   ]
 
   for at, has_passed in passed {

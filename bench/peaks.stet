@@ -217,6 +217,15 @@ fn main() -> u8 {
   wrong = Trial { dimensions: 4, terms: [bell(0.37, 0.05)], named: [(0.9, 0.001)], exact: 1.0 }
   flat = Trial { ..wrong, terms: [:constant(1.0)], named: [(0.0, 0.01), (0.0, 0.01), (0.5, 10.0)] }
   edge = Trial { dimensions: 2, terms: [:edge(0.9)], named: [(0.0, 0.1)], exact: 10.0 }
+  hurried_edge = Trial {
+    dimensions: 2,
+    terms: [:edge(0.84)],
+    named: [(0.2, 0.33)],
+    exact: 6.25,
+    budget: 30_000,
+    options: Options { measuring_rounds: 50, wanted_error: 0.007 },
+  }
+
   passed = [
     bench.passes("two bells", two),
     bench.passes("twenty bells", twenty),
@@ -231,6 +240,7 @@ fn main() -> u8 {
     bench.passes("a constant, with three peaks named", flat),
     bench.passes("a bell, named in the wrong place", wrong),
     bench.passes("x^-0.9, named as a peak", edge, least_good: 0),
+    bench.passes("x^-0.84, a wrong peak and a wanted error", hurried_edge, least_good: 0),
     bench.passes_when_saved("two bells, from a saved grid", two),
     bench.passes_when_saved("N(8, 0.9), from a saved grid", correlated(8, 0.9)),
     bench.kind_seldom_misleads("any bells, all named", any_bells),

@@ -2,6 +2,7 @@
 // A run is misleading if its verdict is :agree, and it's over five of its standard errors from the
 // exact answer. This exits with 1 if too many of any one trial's runs are, or too few agree.
 
+import cores
 import math { tau }
 import random { Rng }
 import vegas { Estimate, Grid, Options }
@@ -58,8 +59,7 @@ type Score { agreed: Int = 0, misleading: Int = 0 }
 
 fn Trial.score(self) -> Score {
   var score = Score {}
-  for seed in 1..=runs {
-    found = @run(seed)
+  for found in cores.map(List.filled_by(runs, at => at + 1), seed => @run(seed)) {
     if found.verdict != :agree { continue }
     score.agreed += 1
     score.misleading += Int(not found.integral.is_near(@shape.exact(), 5.0 * found.standard_error))
@@ -128,6 +128,12 @@ fn any_short_run_on_a_good_grid(edit rng: Rng) -> Trial {
   Trial { ..any_short_run(edit rng), plan, reuse: any_plan(500.0, 0, edit rng) }
 }
 
+fn any_wanted_error(edit rng: Rng) -> Trial {
+  var trial = any_short_run(edit rng)
+  trial.plan.options.wanted_error = any_between(0.001, 0.1, edit rng)
+  trial
+}
+
 fn decay_in_a_square(rate: F64, budget: Int, options: Options = Options {}) -> Trial {
   Trial { shape: :decay(rate), dimensions: 2, plan: Plan { budget, options } }
 }
@@ -160,6 +166,7 @@ fn main() -> u8 {
     kind_seldom_misleads("any short run", any_short_run),
     kind_seldom_misleads("any cheap grid, reused", any_cheap_grid_reused),
     kind_seldom_misleads("any short run on a good grid", any_short_run_on_a_good_grid),
+    kind_seldom_misleads("any short run with a wanted error", any_wanted_error),
   ]
 
   for at, has_passed in passed {

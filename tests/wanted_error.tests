@@ -148,6 +148,14 @@ test "rounds that disagree don't stop a run, however precise they look" {
   expect calls == 20_000 and not found.met_wanted_error
 }
 
+test "a narrow agreement doesn't stop a run, but it counts in the last round" {
+  (measuring_rounds, rounds_run) = each((10, 8), (3, 3))
+  var rng = random.new(1)
+  options = Options { ..one_percent, measuring_rounds }
+  found = integrate(x => F64(Int(x[0] < 0.7)), [(0.0, 1.0)], 100_000, edit rng, options)
+  expect found.met_wanted_error and found.rounds.size == rounds_run
+}
+
 test "a run with named peaks stops early, and its grid carries them" {
   peaks = [0.3, 0.7].map(center => Peak { position: [center; 6], widths: [0.05; 6] })
   var rng = random.new(1)
