@@ -4,11 +4,11 @@
 // stop whenever luck took it just inside them, which is also when it has missed the most. So it
 // doesn't stop on a narrow agreement. bench/honesty.stet checks the limits for that.
 
-import math
 import ./faces { Faces }
 import ./grid { Grid }
+import ./progress { Progress }
 import ./sightings { Sightings }
-import ./summary { summarize }
+import ./summary { could_agree, summarize }
 import ./tail { Tail }
 import ./tally { Round }
 
@@ -31,20 +31,23 @@ pub fn can_stop(
   faces: Faces,
   grid: Grid,
   sightings: Sightings,
+  edit progress: Progress,
 ) -> Bool {
   if rounds.size < 2 { return false }
 
+  progress.catch_up(rounds)
+  (error, relative_error) = (progress.standard_error(), progress.relative_error())
+  is_promising = error / progress.integral().abs() <= wanted_error
+    and not progress.clearly_disagrees()
+    and could_agree(relative_error, tail, grid)
+  if not is_promising { return false }
+
+  missed = faces.missed() + sightings.missed(grid)
+  if is_narrow(rounds.size, relative_error, missed / error, tail) { return false }
+
   // An overflow is left for the end of the run to report, as it is with no wanted error.
   found = summarize(rounds, tail, faces, grid, sightings) catch _ { return false }
-  magnitude = math.sum_of(rounds, round => min(round.magnitude, F64.max_value()) / F64(rounds.size))
-  missed = faces.missed() + sightings.missed(grid)
   found.meets(wanted_error)
-    and not is_narrow(
-      rounds.size,
-      found.standard_error / magnitude,
-      missed / found.standard_error,
-      tail,
-    )
 }
 
 // The relative error is the standard error over the integral of |f|.

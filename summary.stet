@@ -53,7 +53,7 @@ const most_missed_errors = 2.5
 
 // The smallest F64 above 0. An integral near that is rounded coarsely, and its error would be
 // rounded to 0.
-const least_error = 5e-324
+pub const least_error = 5e-324
 
 // The tail, the faces and the sightings have the values of the same rounds, and the grid placed
 // their points.
@@ -101,8 +101,7 @@ pub fn summarize(
 
   // Points that share a float see nothing of what lies between floats. Their values tie as well,
   // which makes even the heaviest tail look light.
-  has_blind_spot = grid.axes.any(axis => axis.runs_out_of_floats(tail.points))
-    or a_bell_runs_out_of_floats(grid, tail.points)
+  has_blind_spot = runs_out_of_floats(grid, tail.points)
     or (faces.missed() + sightings.missed(grid)) / largest > most_missed_errors * error
 
   Summary {
@@ -119,7 +118,15 @@ pub fn summarize(
   }
 }
 
-fn a_bell_runs_out_of_floats(grid: Grid, points: Size) -> Bool {
+// Whether the verdict would be :agree, if the rounds were consistent and nothing was missed. The
+// relative error is the standard error over the integral of |f|.
+pub fn could_agree(relative_error: F64, tail: Tail, grid: Grid) -> Bool {
+  has_blind_spot = runs_out_of_floats(grid, tail.points)
+  verdict_for(1.0, relative_error, tail, has_blind_spot, not grid.targets.is_empty()) == :agree
+}
+
+fn runs_out_of_floats(grid: Grid, points: Size) -> Bool {
+  if grid.axes.any(axis => axis.runs_out_of_floats(points)) { return true }
   if grid.targets.is_empty() { return false }
 
   plan = Plan.new(grid, points)

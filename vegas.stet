@@ -8,6 +8,7 @@ import ./grid
 import ./peak
 import ./peak_survey { PeakSurvey, first_masses }
 import ./plan { Plan, least_box_points, least_round_size }
+import ./progress { Progress }
 import ./sampling { sample_round }
 import ./sightings { Sightings }
 import ./stopping { can_stop }
@@ -211,7 +212,7 @@ pub fn integrate_from<E>(
   learned = learn(f, start, options.learning_rounds, edit cells, edit rng)
   var rounds = List<Round>(), tail = Tail.new()
   var faces = Faces.new(start.dimensions(), learned.bells())
-  var sightings = Sightings.new(start.targets.size)
+  var sightings = Sightings.new(start.targets.size), progress = Progress.new()
   for done in 0..options.measuring_rounds {
     invariant sampling.evaluate.calls.size == (options.learning_rounds + done) * round_size
     invariant sample_round.calls.size == options.learning_rounds + done
@@ -219,7 +220,7 @@ pub fn integrate_from<E>(
 
     rounds.push(measure(f, learned, edit cells, edit rng, edit tail, edit faces, edit sightings))
     if options.wanted_error is some(wanted)
-        and can_stop(wanted, rounds, tail, faces, learned, sightings) {
+        and can_stop(wanted, rounds, tail, faces, learned, sightings, edit progress) {
       break
     }
   }

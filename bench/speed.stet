@@ -28,6 +28,16 @@ fn is_right(dimensions: Size, budget: Int, peak_count: Size) -> Bool {
   found.integral.is_near(0.5, 4.0 * found.standard_error) and found.verdict == :agree
 }
 
+// A summary after each of a million rounds would take hours. With two points each, they disagree.
+fn runs_every_round(wanted_error: vegas.WantedError) -> Bool {
+  var rng = random.new(1)
+  options = vegas.Options { learning_rounds: 0, measuring_rounds: 1_000_000, wanted_error }
+  start = Clock.monotonic()
+  found = vegas.integrate(x => x[0], [(0.0, 1.0)], 2_000_000, edit rng, options)
+  Console.print("a million rounds, wanting {wanted_error}: {Clock.monotonic() - start}")
+  found.rounds.size == 1_000_000 and found.verdict == :disagree
+}
+
 fn main() -> u8 {
   sizes = [
     (1, 100_000_000, 0),
@@ -38,7 +48,9 @@ fn main() -> u8 {
     (100, 200_000, 1),
     (2, 120_000, 1_000),
   ]
-  if sizes.all(((dimensions, budget, peaks)) => is_right(dimensions, budget, peaks)) {
+  if sizes.all(((dimensions, budget, peaks)) => is_right(dimensions, budget, peaks))
+      and runs_every_round(1e-9)
+      and runs_every_round(0.1) {
     0
   } else {
     1
