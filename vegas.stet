@@ -188,6 +188,11 @@ pub fn integrate_from<E>(
       and near.points == seen.points
   } except [f]
 
+  // The rounds keep their size, however many are run.
+  claim if succeeds {
+    result.evaluations == (options.learning_rounds + result.rounds.size) * per_round
+  }
+
   // The result's numbers and its verdict are those of these rounds, with this tail, faces and grid.
   claim if succeeds {
     last summarize(_, seen, near, _, sighted) returned _
@@ -217,6 +222,10 @@ pub fn integrate_from<E>(
     invariant sampling.evaluate.calls.size == (options.learning_rounds + done) * round_size
     invariant sample_round.calls.size == options.learning_rounds + done
     invariant tail.points == done * round_size and faces.points == tail.points
+    invariant identical(
+      rounds.map(round => some(round)),
+      sample_round.calls[options.learning_rounds..].map(call => call.result),
+    )
 
     rounds.push(measure(f, learned, edit cells, edit rng, edit tail, edit faces, edit sightings))
     if options.wanted_error is some(wanted)
