@@ -12,21 +12,39 @@ fn bell(x: [F64], center: F64 = 0.37) -> F64 {
   (-200.0 * math.sum_of(x, t => (t - center).powi(2))).exp() / (0.05 * tau.sqrt()).powi(x.size)
 }
 
+// These are data and not closures, since the package's claims are proved again for each closure.
+type Shape = bell | constant(F64) | two_bells | canceling_bells | bell_then_nan
+
+fn Shape.value(self, x: [F64], call: Int) -> F64 {
+  match self {
+    :bell => bell(x)
+    :constant(height) => height
+    :two_bells => bell(x, 0.3) + bell(x, 0.7)
+    :canceling_bells => bell(x, 0.3) - bell(x, 0.7)
+    :bell_then_nan => if call <= 75_000 { bell(x) } else { F64.nan() }
+  }
+}
+
 // Every run has to count its calls rightly, and may only stop early if it met its wanted error.
 fn run(
-  f: fn([F64]) -> F64,
+  shape: Shape,
   dimensions: Size,
   seed: Int,
   options: Options = one_percent,
   budget: Int = 100_000,
   peaks: [Peak] = [],
 ) -> Estimate {
-  var rng = random.new(seed), calls = 0
+  var rng = random.new(seed), calls = 0, bad_point = List<F64>()
   box = List.filled(dimensions, (0.0, 1.0))
   found = vegas.integrate_with_peaks(x => {
     calls += 1
-    f(x)
-  }, box, peaks, budget, edit rng, options)
+    value = shape.value(x, calls)
+    if value.is_nan() { bad_point = x }
+    value
+  }, box, peaks, budget, edit rng, options) catch NotFinite(e) {
+    if calls != 75_001 or e.point != bad_point { panic("the wrong call was reported") }
+    fail e
+  }
 
   is_met = options.wanted_error is some(wanted)
     and found.verdict == :agree
@@ -45,42 +63,40 @@ fn are_alike(a: Estimate, b: Estimate) -> Bool {
 }
 
 fn stops_soon(seed: Int) -> Bool {
-  found = run(x => bell(x), 4, seed)
+  found = run(:bell, 4, seed)
   measuring_rounds = found.rounds.size
-  plain =
-    run(x => bell(x), 4, seed, Options { measuring_rounds }, 50_000 + 5_000 * measuring_rounds)
+  plain = run(:bell, 4, seed, Options { measuring_rounds }, 50_000 + 5_000 * measuring_rounds)
   if not are_alike(found, plain) { panic("stopping changed the numbers") }
   found.met_wanted_error and measuring_rounds <= 5
 }
 
 fn stops_later(seed: Int) -> Bool {
-  found = run(x => bell(x), 4, seed, Options { wanted_error: 0.001, measuring_rounds: 90 }, 500_000)
+  found = run(:bell, 4, seed, Options { wanted_error: 0.001, measuring_rounds: 90 }, 500_000)
   found.met_wanted_error and 10 <= found.rounds.size <= 30
 }
 
 fn never_stops(seed: Int) -> Bool {
-  found = run(x => bell(x), 4, seed, Options { wanted_error: 0.000001 })
-  not found.met_wanted_error and are_alike(found, run(x => bell(x), 4, seed, Options {}))
+  found = run(:bell, 4, seed, Options { wanted_error: 0.000001 })
+  not found.met_wanted_error and are_alike(found, run(:bell, 4, seed, Options {}))
 }
 
 fn constant_stops(seed: Int) -> Bool {
-  found = run(_ => -3.0, 2, seed)
+  found = run(:constant(-3.0), 2, seed)
   found.met_wanted_error and found.rounds.size <= 5
 }
 
-fn zero_goes_on(seed: Int) -> Bool { run(_ => 0.0, 2, seed).verdict == :too_few_hits }
+fn zero_goes_on(seed: Int) -> Bool { run(:constant(0.0), 2, seed).verdict == :too_few_hits }
 
-fn canceling_bells(seed: Int) -> Estimate { run(x => bell(x, 0.3) - bell(x, 0.7), 2, seed) }
+fn canceling_bells(seed: Int) -> Estimate { run(:canceling_bells, 2, seed) }
 
 fn stops_with_peaks(seed: Int) -> Bool {
   peaks = [0.3, 0.7].map(center => Peak { position: [center; 6], widths: [0.05; 6] })
-  found =
-    run(x => bell(x, 0.3) + bell(x, 0.7), 6, seed, Options { wanted_error: 0.02 }, peaks: peaks)
+  found = run(:two_bells, 6, seed, Options { wanted_error: 0.02 }, peaks: peaks)
   found.evaluations < 100_000 and found.grid.named_peaks() == peaks
 }
 
 fn stops_from_a_grid(seed: Int) -> Bool {
-  grid = run(x => bell(x), 4, seed).grid
+  grid = run(:bell, 4, seed).grid
   options = Options { ..one_percent, learning_rounds: 0 }
   var rng = random.new(seed)
   found = vegas.integrate_from(x => bell(x), grid, 50_000, edit rng, options)
@@ -88,22 +104,7 @@ fn stops_from_a_grid(seed: Int) -> Bool {
 }
 
 fn reaches_nan(wanted_error: WantedError, seed: Int) -> Bool {
-  var calls = 0, last_point = List<F64>()
-  _ = run(
-    x => {
-      calls += 1
-      if calls <= 75_000 { return bell(x) }
-      last_point = x
-      F64.nan()
-    },
-    4,
-    seed,
-    Options { wanted_error },
-  ) catch NotFinite(e) {
-    if calls != 75_001 or e.point != last_point { panic("the wrong call was reported") }
-    return true
-  }
-
+  _ = run(:bell_then_nan, 4, seed, Options { wanted_error }) catch NotFinite(_) { return true }
   false
 }
 
