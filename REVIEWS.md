@@ -50,3 +50,40 @@ README.md names each of these, and I saw each give `:agree` on a wrong answer.
 | exp(-50000x) with no learning, on a grid with edges every 0.000005 up to 0.000095, and then 1 | 39 | 0.8% low |
 | 10,000 + x^-0.9 in two dimensions | 37 | 0.03% low |
 | A step at 0.99999 | 48 | 0.001% high, with an error of 5e-15 |
+
+## 2027-01-08, at 1df97e1
+A second look, where the review above didn't go, and with its terms and defaults. The code is the same, so its four bugs are still open.
+
+**Tried, with nothing found:**
+- About 900 random bells, decays and cusps in up to 20 dimensions, with a width for each axis. About 600 random sets of named bells in up to 24, with unequal and negative masses, rough names and backgrounds. One set, of three nested bells, misled in 4 runs of 40.
+- Boxes up to 1e9 times as wide as the function, Lorentzians, balls, simplexes, shells, waves, kinks, and products and sums of edges. Edges up to x^-0.8 under ten other cuts.
+- Grids without peaks, reused for a bell that's from a tenth to ten times as wide.
+- Negating and scaling the function, stretching the box, a function that calls the package, a cancel in a measuring round, and a saved grid's JSON cut short at every byte.
+- A budget of 2^63 - 1 with a wanted error, and 10,000 rounds with one. Checking after each round made the worst such run four times as slow. A program that imports the package passes `stet prove`.
+
+### Bugs, worst first
+**5. A flat background under one plain bell is left out, and the run agrees.**
+- Input: `integrate` on 0.1 + B(0.37, 0.05, 0) in six dimensions.
+- Right answer: 1.1, since the bell is a density that lies seven widths inside the box, or else a verdict other than `:agree`. README.md warns that a background can hide a peak or an edge, but not that a peak can hide the background. Rule 6 stops at what the points didn't show, and they showed this: with seed 3, 2,054 measuring points fell where the bell is under a hundredth of the background.
+- It did: 54 runs mislead (529 of seeds 101 to 1,100), and only 3 agree rightly. Seed 3 gives 1.0080 ± 0.0030, which is 8% low and 30 errors away. With a wanted error of 0.01, 76 mislead, and seed 2 stops at 60,000 calls with 1.0119 ± 0.0047 and `met_wanted_error`.
+- Also: 74 mislead with a background of 0.05, and 48 at a budget of 30,000. So do 52 on 0.1 + 20^6 exp(-20 × the sum of the coordinates), which is 1.1 as well.
+- A wide bell under a narrow one is lost too. B(0.5, 0.03, 0) + 0.1 B(0.5, 0.12, 0) in eight dimensions is 1.09998. It misleads in 8 runs, and in 49 with a wanted error of 0.01, where seed 2 gives 1.0236 ± 0.0056.
+- With the bell of the first input named, 99 runs agree and none misleads. At a budget of 300,000, none agrees.
+
+**6. A steep edge that varies smoothly along its face agrees on too low an answer.**
+- Input: `integrate` on x^-0.9 × exp(-50 (y - z)²) over the unit cube.
+- Right answer: 2.30663, which is 10 times the integral of the second factor, or a verdict other than `:agree`. Rule 6 allows five misleading runs in a hundred on steep edges. It excepts x^-0.9 under a cut or a large background, and this has neither: it's never 0, and has no jump.
+- It did: 23 runs mislead (180 of seeds 101 to 1,100), of 27 that agree. Seed 9 gives 2.212 ± 0.010, which is 4% low. With a wanted error of 0.01, 32 mislead. At a budget of 10,000, 30 do, and they're typically 15% low.
+- Also: x^(-0.9y) over the unit square is ln(10) / 0.9 = 2.55843. It misleads in 11 runs (129 of seeds 101 to 1,100), and in 22 with a wanted error of 0.01. Seed 3 gives 2.5377 ± 0.0040 with none.
+
+### Known gaps, for the owner to decide
+Each may fall under rule 6's "what the points didn't show", but README.md wouldn't lead a user to expect it. I saw each give `:agree` on a wrong answer.
+
+| Case | Misleading | How wrong |
+|-|-:|-|
+| A grid is learned for B(0.3, 0.01, 0) + B(0.7, 0.01, 0) in six dimensions, with both named. It's reused with no learning and a budget of 20,000, after the second bell has moved to 0.74. With ten learning rounds, none misleads | 98 | Half is lost |
+| The same, where the second bell has become B(0.72, 0.005, 0) | 93 | Half is lost |
+| In twelve dimensions, B(0.3, 0.03, 0), named exactly, and a bump that's 0 outside a ball: max(0, 1 - 100 r²)² / 4.7688e-14, where r is the distance from 0.7 on every axis. Its width is 0.0236, and it's named at 0.747 with widths of 0.047, as roughly as bench/peaks.stet names bells | 39 | Half is lost |
+| The same, at a budget of 20,000 | 85 | Half is lost |
+| 1, plus x^-0.8 where y < 0.05, in two dimensions at a budget of 10,000 | 13 | 2% low |
+| x^-0.5 + 0.001 x^-0.9 in two dimensions | 11 | 0.1% low |
