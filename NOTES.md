@@ -1,8 +1,5 @@
 # Notes
 
-## Open question
-Is it right that a run goes on when its rounds agree only narrowly, although it's precise enough? The wanted error was to stop it at the first round that agrees. But every round is then another chance to agree by luck, and up to 13 runs in a hundred misled on correlated peaks, steep edges and steps. That breaks rule 6, so the rule was kept. It costs some honest runs more rounds, and at worst their whole budget.
-
 ## Rules that must always hold
 1. My function is never called more often than my budget allows.
 2. No part of my box is ever given up on: it always has some chance of being sampled.
