@@ -60,6 +60,14 @@ test "the error allows for a wrong peak that's too narrow for the box's points t
   expect is_right(found, 1.0)
 }
 
+test "a peak that's narrower than the floats at a face doesn't change the integral" {
+  (dimensions, width) = each((1, 1e-300), (2, 1e-300), (3, 1e-300), (2, 1e-30), (2, 5e-324))
+  var rng = random.new(1)
+  box = List.filled(dimensions, (0.0, 1.0))
+  found = integrate_with_peaks(_ => 1.0, box, [named(dimensions, 1.0, width)], 100_000, edit rng)
+  expect found.integral.is_near(1.0, 0.001)
+}
+
 test "naming no peaks is the same as a plain run" {
   var rng = random.new(1), same = random.new(1)
   found = integrate_with_peaks(x => x[0] * x[1], square, [], 2_000, edit rng)
