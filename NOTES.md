@@ -10,7 +10,7 @@
 7. On a plain decay or bell, at most five runs in a hundred agree while over five errors from the truth, however small my budget or my rounds, and also when their grid is reused. A coarse grid that an earlier version saved is the one exception, and README.md gives that limit.
 8. A steep edge is judged alike at every face of my box.
 9. A peak that I named is never dropped, whatever was seen while learning, and also when its grid is saved or reused. Every round spends at least a twentieth of its points, split evenly and rounded down, around the peaks just as I named them, and at least one on each. The box as a whole keeps at least a tenth.
-10. Naming peaks, rightly or wrongly, never changes which integral is estimated, and every rule above also holds with peaks.
+10. Naming peaks, rightly or wrongly, never changes which integral is estimated, however narrow they are and wherever they lie. Every rule above also holds with peaks.
 11. A run that stops early has the verdict `:agree`, and a standard error within what I wanted. Every rule above also holds with a wanted error.
 12. A run that stops early gives just the numbers and the grid that the same seed gives with no wanted error, when it has that many measuring rounds of the same size.
 
@@ -35,7 +35,7 @@
 - A grid's edges may repeat. A bin of no width adds nothing to the integral.
 - An integral that's too small for an F64 comes out as 0, with the verdict `:too_few_hits`. Any other has a standard error of at least 5e-324, the smallest F64 above 0.
 - Where the integral of |f| is too large for an F64, the verdict takes it to be the largest F64, which can only refuse more runs.
-- Points around a peak follow a logistic distribution on each axis, cut off at the box's faces, whose standard deviation before the cut is the peak's width.
+- Points around a peak follow a logistic distribution on each axis, cut off at the box's faces, whose standard deviation before the cut is the peak's width. But that's never less than 16 epsilons of the coordinate's size, or 16 times 5e-324.
 - Each round samples the peaks as named, then the peaks as learned, and then the box. A peak has at least two points as named and two as learned.
 - Before any learning, half of a round's spare points go to the box, and half evenly to the peaks. Learning always leaves at least a fifth of them split that way.
 - With peaks, there's at most one cell for every four points of the box's tenth.

@@ -28,6 +28,10 @@ const steepness = pi / 12.0.sqrt()
 // A spread of this many sides is flat to the last bit. With a larger one, offsets could underflow.
 const flat_spread = 1e9
 
+// A point is rounded to a float inside the box, and weighted by the density there. A spread of this
+// many floats makes that all but the same as the density where it was drawn.
+const least_spread_in_floats = 16.0
+
 // How many numbers the tilt of this many axes takes.
 pub fn tilt_size(dimensions: Size) -> Int { dimensions * (dimensions - 1) / 2 }
 
@@ -44,8 +48,10 @@ pub fn Bell.width(self, index: Size) -> F64 {
 // How one coordinate is distributed.
 pub data Profile { center: F64, spread: F64 }
 
-fn Profile.new(axis: Axis, center: F64, spread: F64) -> Profile {
-  Profile { center: axis.nearest(center), spread: min(spread, flat_spread * axis.width()) }
+fn Profile.new(axis: Axis, place: F64, spread: F64) -> Profile {
+  center = axis.nearest(place)
+  least_spread = least_spread_in_floats * max(center.abs() * F64.epsilon(), 5e-324)
+  Profile { center, spread: min(max(spread, least_spread), flat_spread * axis.width()) }
 }
 
 pub fn Profile.offset(self, coordinate: F64) -> F64 { (coordinate - @center) / @spread }
