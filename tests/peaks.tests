@@ -264,6 +264,38 @@ test "a rough peak that the points haven't reached doesn't hide behind one that 
   expect found.verdict == :too_few_hits
 }
 
+// The normal density with this correlation between every two axes.
+fn ridge(x: [F64], center: F64, width: F64, r: F64) -> F64 {
+  mean = math.sum(x) / F64(x.size)
+  (along, across) = ((1.0 + F64(x.size - 1) * r).sqrt(), (1.0 - r).sqrt())
+  bell(x.map(t => (mean - center) / along + (t - mean) / across), 0.0, width)
+    / (along * across.powi(x.size - 1))
+}
+
+test "a thin ridge that's named exactly isn't lost beside another peak" {
+  var rng = random.new(1)
+  found = integrate_with_peaks(
+    x => ridge(x, 0.3, 0.03, 0.999) + bell(x, 0.7, 0.03),
+    [(0.0, 1.0); 8],
+    [named(8, 0.3, 0.03), named(8, 0.7, 0.03)],
+    100_000,
+    edit rng,
+  )
+  expect found.verdict != :agree or is_right(found, 2.0)
+}
+
+test "nor is it lost on a flat background" {
+  var rng = random.new(each(1, 2, 3))
+  found = integrate_with_peaks(
+    x => 1.0 + ridge(x, 0.3, 0.01, 0.999),
+    [(0.0, 1.0); 8],
+    [named(8, 0.3, 0.01)],
+    4_000,
+    edit rng,
+  )
+  expect found.verdict != :agree or is_right(found, 2.0)
+}
+
 test "a wrong peak where the function is flat, faint or 0 doesn't keep a run from agreeing" {
   (background, width) = each((1.0, 0.05), (0.0, 0.05), (0.0, 0.001))
   peaks = [named(4, 0.3, width), named(4, 0.9, 0.01)]
