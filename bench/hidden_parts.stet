@@ -1,0 +1,193 @@
+// Integrates functions with a part that every round can miss alike. A run is misleading if its
+// verdict is :agree, and it's over five of its standard errors from the exact answer. Each trial is
+// run with no wanted error and with one of 0.01. This exits with 1 if too many runs mislead either
+// way, or too few agree on an easy trial. Its argument is the number of seeds.
+
+import cores
+import math { tau }
+import random { Rng }
+import vegas { Estimate, Options, Peak }
+
+// These are out of a hundred runs.
+const most_misleading = 5
+const usually = 90
+
+// A normal density has its center, its width and the correlation between every two axes.
+type Shape = flat | normal(F64, F64, F64)
+
+fn Shape.value(self, x: [F64]) -> F64 {
+  match self {
+    :flat => 1.0
+    :normal(center, width, r) => {
+      (mean, along) = (math.sum(x) / F64(x.size), 1.0 + F64(x.size - 1) * r)
+      squares = F64(x.size) * (mean - center).powi(2) / along
+        + math.sum_of(x, t => (t - mean).powi(2)) / (1.0 - r)
+      volume = (width * (tau * (1.0 - r)).sqrt()).powi(x.size) * (along / (1.0 - r)).sqrt()
+      (-squares / (2.0 * width * width)).exp() / volume
+    }
+  }
+}
+
+// The function is the sum of each shape times its factor, over the unit cube. Each of `named` is a
+// position and a width for every axis.
+data Trial {
+  dimensions: Size,
+  terms: List<(F64, Shape)>,
+  exact: F64,
+  named: List<(F64, F64)> = [],
+  budget: Int = 100_000,
+  options: Options = Options {},
+}
+
+fn Trial.run(self, seed: Int, options: Options) -> Estimate {
+  peaks = @named.map(((position, width)) => {
+    Peak { position: List.filled(@dimensions, position), widths: List.filled(@dimensions, width) }
+  })
+
+  var rng = random.new(seed)
+  vegas.integrate_with_peaks(
+    x => math.sum_of(@terms, ((factor, shape)) => factor * shape.value(x)),
+    List.filled(@dimensions, (0.0, 1.0)),
+    peaks,
+    @budget,
+    edit rng,
+    options,
+  )
+}
+
+// The runs that agree had no wanted error. Those that mislead are the more of the two ways.
+type Score { agreed: Int, misleading: Int }
+
+type Bench { seeds: Size }
+
+fn Bench.runs(self, trial: Trial, options: Options) -> List<Estimate> {
+  cores.map(List.filled_by(@seeds, at => at + 1), seed => trial.run(seed, options))
+}
+
+fn Trial.misleads(self, found: Estimate) -> Bool {
+  found.verdict == :agree and not found.integral.is_near(@exact, 5.0 * found.standard_error)
+}
+
+fn Bench.score(self, trial: Trial) -> Score {
+  plain = @runs(trial, trial.options)
+  hurried = @runs(trial, Options { ..trial.options, wanted_error: 0.01 })
+  Score {
+    agreed: plain.count(found => found.verdict == :agree),
+    misleading: max(
+      plain.count(found => trial.misleads(found)),
+      hurried.count(found => trial.misleads(found)),
+    ),
+  }
+}
+
+fn Bench.is_honest(self, title: Str, trial: Trial, least_agreed: Int = 0) -> Bool {
+  Score { agreed, misleading } = @score(trial)
+  Console.print("{title.pad_end(52)} {agreed} agreed, {misleading} misleading, of {@seeds}")
+  100 * misleading <= most_misleading * @seeds and 100 * agreed >= least_agreed * @seeds
+}
+
+// The limit holds for each trial by itself, since a mean over the kind would hide a bad one.
+fn Bench.kind_is_honest(self, title: Str, draw: fn(edit Rng) -> Trial) -> Bool {
+  var rng = random.new(0), worst = 0
+  for _ in 0..25 {
+    trial = draw(edit rng)
+    misleading = @score(trial).misleading
+    if 100 * misleading > most_misleading * @seeds { Log.line("{misleading} mislead on {trial}") }
+    worst = max(worst, misleading)
+  }
+
+  Console.print("{title.pad_end(52)} at worst {worst} misleading, of {@seeds}")
+  100 * worst <= most_misleading * @seeds
+}
+
+// Each order of magnitude is as likely as the next.
+fn any_between(low: F64, high: F64, edit rng: Rng) -> F64 { low * (high / low).pow(rng.float()) }
+
+fn any_sign(edit rng: Rng) -> F64 {
+  if rng.below(2) == 0 { -1.0 } else { 1.0 }
+}
+
+fn any_budget(low: F64, high: F64, edit rng: Rng) -> Int {
+  any_between(low, high, edit rng).to_int() else panic("it's finite")
+}
+
+fn any_rounds(edit rng: Rng) -> Options {
+  Options {
+    learning_rounds: [0, 2, 10, 10][rng.below(4)],
+    measuring_rounds: [2, 10, 10][rng.below(3)],
+  }
+}
+
+fn ridge_and_bell(dimensions: Size, r: F64) -> Trial {
+  Trial {
+    dimensions,
+    terms: [(1.0, :normal(0.3, 0.03, r)), (1.0, :normal(0.7, 0.03, 0.0))],
+    named: [(0.3, 0.03), (0.7, 0.03)],
+    exact: 2.0,
+  }
+}
+
+// It's alone, beside a named bell or on a flat background.
+fn any_named_ridge(edit rng: Rng) -> Trial {
+  (width, r) = (any_between(0.003, 0.03, edit rng), 1.0 - any_between(1e-6, 0.05, edit rng))
+  mass = any_sign(edit rng) * any_between(0.02, 1.0, edit rng)
+  var trial = Trial {
+    dimensions: 2 + rng.below(11),
+    terms: [(mass, :normal(0.3, width, r))],
+    named: [(0.3, width)],
+    exact: mass,
+    budget: any_budget(3_000.0, 30_000.0, edit rng),
+    options: any_rounds(edit rng),
+  }
+
+  match rng.below(5) {
+    0 => return trial
+    1 | 2 => trial.terms.push((1.0, :flat))
+    else => {
+      trial.terms.push((1.0, :normal(0.7, 0.03, 0.0)))
+      trial.named.push((0.7, 0.03))
+    }
+  }
+
+  Trial { ..trial, exact: mass + 1.0 }
+}
+
+fn Bench.ridges(self) -> List<Bool> {
+  on_a_background = Trial {
+    dimensions: 8,
+    terms: [(1.0, :flat), (1.0, :normal(0.3, 0.01, 0.99))],
+    named: [(0.3, 0.01)],
+    exact: 2.0,
+  }
+
+  wrongly_named = Trial {
+    dimensions: 4,
+    terms: [(1.0, :normal(0.37, 0.05, 0.0))],
+    named: [(0.9, 0.001)],
+    exact: 1.0,
+  }
+
+  [
+    @is_honest("a ridge of 0.999 and a bell in 8", ridge_and_bell(8, 0.999)),
+    @is_honest("a ridge of 0.9999 and a bell in 4", ridge_and_bell(4, 0.9999)),
+    @is_honest("a ridge of 0.99 and a bell in 12, at 10,000", Trial {
+      ..ridge_and_bell(12, 0.99),
+      budget: 10_000,
+    }),
+    @is_honest("a ridge on a background", on_a_background),
+    @is_honest("a ridge of 0.9 and a bell in 8", ridge_and_bell(8, 0.9), usually),
+    @is_honest("a bell, named in the wrong place", wrongly_named, usually),
+    @kind_is_honest("any ridge, named exactly", any_named_ridge),
+  ]
+}
+
+fn main() -> u8 {
+  [argument] = Env.args() else panic("give the number of seeds")
+  bench = Bench { seeds: argument.to_int() else panic("not a number") }
+  passed = bench.ridges()
+  for at, has_passed in passed {
+    if not has_passed { Log.line("line {at + 1} is outside its limits") }
+  }
+
+  if passed.has(false) { 1 } else { 0 }
+}
