@@ -65,6 +65,7 @@ pub fn Faces.add(edit self, grid: Grid, sample: Sample, value: Wide) {
   claim @points == old @points + 1
 
   @points += 1
+  if sample.is_scout { return }
   if sample.bell is some(at) {
     @of_bells[at].add(grid, sample.point, value, index => {
       -@bells[at].log_density_along(index, grid.axes[index], sample.point[index])

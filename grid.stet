@@ -156,6 +156,12 @@ internal data Sample {
   // Which of `Grid.bells` it was drawn from. It's none if the grid's bins placed it.
   bell: Int? = none,
 
+  // A scout looks at the very place where its peak was named. It adds nothing to the integral.
+  is_scout: Bool = false,
+
+  // One over the density of all the round's points there.
+  weight: Wide = Wide.of(1.0),
+
   // What the function gave there.
   height: F64 = 0.0,
 }

@@ -27,6 +27,14 @@ internal fn Peak.fits(self, axes: [Axis]) -> Bool {
 
 internal fn Peak.bell(self) -> Bell { Bell { position: @position, spreads: @widths } }
 
+// Scouts are drawn from this share of a peak's widths. They aren't put on the position itself,
+// where a spike is infinite, and sin(r) / r is NaN.
+const scout_reach = 1e-6
+
+internal fn Peak.scout_bell(self) -> Bell {
+  Bell { position: @position, spreads: @widths.map(width => scout_reach * width) }
+}
+
 // A peak that a grid aims points at. Some always go around it as it was named, and others around it
 // as it was learned.
 pub data Target {

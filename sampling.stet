@@ -23,10 +23,12 @@ pub fn evaluate<E>(f: fn([F64]) -> F64 fails E, point: [F64]) -> F64 fails NotFi
 }
 
 // Samples every bell and then every cell, and tells the strata how noisy each cell was. `observe`
-// is passed each sample, its weighted value and its share of its cell or bell.
+// is passed each sample, its weighted value and its share of its cell or bell. With `has_scouts`,
+// each learned bell gives up its first point for a scout, whose weighted value is 0.
 pub fn sample_round<E>(
   f: fn([F64]) -> F64 fails E,
   grid: Grid,
+  has_scouts: Bool,
   edit strata: Strata,
   edit rng: Rng,
   observe: fn(Sample, Wide, F64),
@@ -54,7 +56,7 @@ pub fn sample_round<E>(
   claim if succeeds { Strata.next_cell.calls.size == cell_count(strata.slices) } except [f, observe]
 
   plan = Plan.new(grid, strata.round_size)
-  placer = Placer.new(grid, plan, strata.slices)
+  placer = Placer.new(grid, plan, has_scouts, strata.slices)
   var tally = Tally.new(), sample = placer.mapping.blank_sample()
   var cell = List.filled(grid.dimensions(), 0), scratch = List.filled(grid.dimensions(), 0.0)
 
@@ -71,9 +73,10 @@ pub fn sample_round<E>(
     for done in 0..count {
       invariant evaluate.calls.size == counts[..at].sum() + done
 
-      weight = placer.place(cell, edit rng, edit sample, edit scratch)
+      sample.is_scout = done == 0 and at < bells and placer.scouts[at] is not none
+      sample.weight = placer.place(cell, edit rng, edit sample, edit scratch)
       sample.height = evaluate(f, sample.point)
-      value = weight.times(sample.height)
+      value = sample.weight.times(if sample.is_scout { 0.0 } else { sample.height })
       tally.add(value)
       observe(sample, value, share)
     }
@@ -92,16 +95,36 @@ pub fn sample_round<E>(
 }
 
 // Picks a round's points, and weighs them.
-type Placer { mapping: Mapping, mixture: Mixture, bells: List<Bell>, slice_widths: List<F64> }
+type Placer {
+  mapping: Mapping,
+  mixture: Mixture,
+  bells: List<Bell>,
 
-fn Placer.new(grid: Grid, plan: Plan, slices: [Int]) -> Placer {
+  // What each bell's scout is drawn from, if it has one.
+  scouts: List<Bell?>,
+
+  slice_widths: List<F64>,
+}
+
+fn Placer.new(grid: Grid, plan: Plan, has_scouts: Bool, slices: [Int]) -> Placer {
   claim identical(result.mapping.grid, grid)
 
-  points = F64(plan.points())
+  (peaks, points) = (grid.targets.size, F64(plan.points()))
+  scouts = List.filled_by(2 * peaks, at => {
+    if has_scouts and at >= peaks {
+      some(grid.targets[at - peaks].named.scout_bell())
+    } else {
+      none
+    }
+  })
+
+  shares =
+    List.filled_by(2 * peaks, at => F64(plan.bells[at] - Int(scouts[at] is not none)) / points)
   Placer {
     mapping: grid.mapping(),
-    mixture: Mixture.new(grid, F64(plan.box) / points, plan.bells.map(n => F64(n) / points)),
+    mixture: Mixture.new(grid, F64(plan.box) / points, shares),
     bells: grid.bells(),
+    scouts,
     slice_widths: slices.map(count => 1.0 / F64(count)),
   }
 }
@@ -126,7 +149,8 @@ inline fn Placer.place(
   }
 
   grid_weight = if sample.bell is some(at) {
-    @mapping.draw(@bells[at], edit rng, edit scratch, edit sample)
+    bell = if sample.is_scout and @scouts[at] is some(scout) { scout } else { @bells[at] }
+    @mapping.draw(bell, edit rng, edit scratch, edit sample)
   } else {
     for axis, edit position in scratch {
       position = (F64(cell[axis]) + rng.float()) * @slice_widths[axis]

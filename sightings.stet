@@ -2,6 +2,7 @@
 //
 // If a bell fits its peak badly, its points stay on the slopes and their values are small. They
 // never show in the tail, which has the other peaks' values, so the rounds would agree without it.
+// Around a thin ridge they may not even be on its slopes, so scouts look at where it was named.
 
 import math
 import ./grid { Grid, Sample }
@@ -12,7 +13,14 @@ import ./wide { Unit, Wide }
 const enough_points = 100.0
 const enough_share = 0.4
 
-// What the function gave at the points around a peak as it was named.
+// Scouts are on a level top if their heights are within this share of one another. On a spike they
+// aren't, and their heights then say nothing of how much it holds.
+const level_share = 0.01
+
+// Scouts stand out if they would have this many times the largest weighted value of their peak.
+const standing_out = 2.0
+
+// What the function gave at some points.
 type Heights {
   lowest: F64 = F64.infinity(),
   highest: F64 = -F64.infinity(),
@@ -28,8 +36,14 @@ type Sighting {
   points: Size = 0,
   sizes: F64 = 0.0,
   squares: F64 = 0.0,
+  largest: F64 = 0.0,
 
+  // Those of the points around the peak as it was named.
   heights: Heights = Heights {},
+
+  // The scouts' heights, and the logarithm of the largest weighted value that one would have had.
+  scouted: Heights = Heights {},
+  log_scouted_size: F64 = -F64.infinity(),
 }
 
 pub type Sightings { of_peaks: List<Sighting> }
@@ -40,19 +54,30 @@ pub fn Sightings.new(peaks: Size) -> Sightings {
 
 pub inline fn Sightings.add(edit self, sample: Sample, value: Wide) {
   bell = sample.bell else return
-  @of_peaks[bell % @of_peaks.size].add(value)
-  if bell < @of_peaks.size { @of_peaks[bell].heights.add(sample.height) }
+  peaks = @of_peaks.size
+  edit seen = @of_peaks[bell % peaks]
+  if sample.is_scout { return seen.add_scout(sample) }
+
+  seen.add(value)
+  if bell < peaks { seen.heights.add(sample.height) }
+}
+
+fn Sighting.add_scout(edit self, scout: Sample) {
+  @scouted.add(scout.height)
+  @log_scouted_size = max(@log_scouted_size, scout.weight.times(scout.height).log_size())
 }
 
 fn Sighting.add(edit self, value: Wide) {
   if @unit.grow_for(value) is some(shift) {
     (@sizes, @squares) = (@sizes.ldexp(shift), @squares.ldexp(2 * shift))
+    @largest = @largest.ldexp(shift)
   }
 
   size = @unit.measure(value).abs()
   @points += 1
   @sizes += size
   @squares += size * size
+  @largest = max(@largest, size)
 }
 
 fn Heights.add(edit self, height: F64) {
@@ -67,10 +92,20 @@ fn Sighting.is_clear(self) -> Bool {
   @sizes * @sizes >= @squares * min(enough_points, enough_share * F64(@points))
 }
 
-// The most that the peaks which weren't seen well could hold.
-pub fn Sightings.missed(self, grid: Grid) -> F64 {
+// If the scouts found a top that the peak's other points didn't, this is what one of the run's
+// points would have added to the integral by landing there.
+fn Sighting.missed_top(self, all_points: Size) -> F64 {
+  is_level = @scouted.highest - @scouted.lowest <= level_share * @scouted.highest.abs()
+  stands_out = @log_scouted_size > @unit.log_size(standing_out * @largest)
+  if is_level and stands_out { (@log_scouted_size - F64(all_points).ln()).exp() } else { 0.0 }
+}
+
+// What may have been missed at the peaks, by a run of this many measuring points. A peak that
+// wasn't seen well counts for the most that it could hold.
+pub fn Sightings.missed(self, grid: Grid, all_points: Size) -> F64 {
   var total = 0.0
   for at, seen in @of_peaks {
+    total += seen.missed_top(all_points)
     if not seen.is_clear() {
       total += seen.heights.most_held(grid.targets[at].named, grid)
     }

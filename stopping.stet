@@ -42,7 +42,7 @@ pub fn can_stop(
     and could_agree(relative_error, tail, grid)
   if not is_promising { return false }
 
-  missed = faces.missed() + sightings.missed(grid)
+  missed = faces.missed() + sightings.missed(grid, tail.points)
   if is_narrow(rounds.size, relative_error, missed / error, tail) { return false }
 
   // An overflow is left for the end of the run to report, as it is with no wanted error.

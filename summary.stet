@@ -102,7 +102,7 @@ pub fn summarize(
   // Points that share a float see nothing of what lies between floats. Their values tie as well,
   // which makes even the heaviest tail look light.
   has_blind_spot = runs_out_of_floats(grid, tail.points)
-    or (faces.missed() + sightings.missed(grid)) / largest > most_missed_errors * error
+    or (faces.missed() + sightings.missed(grid, tail.points)) / largest > most_missed_errors * error
 
   Summary {
     integral: mean * largest,

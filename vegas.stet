@@ -60,8 +60,8 @@ pub data Estimate {
   // Otherwise it's :too_few_hits if the measuring rounds had under 1,000 points in all, if the
   // function was always 0, if the error is over a tenth of the integral of |f|, if the largest
   // weighted values show a heavy tail, if a bin or a peak had more points than floats, if too much
-  // lies beside a face of the box, or if a named peak was seen too poorly (see README.md). Each may
-  // mean that more of the integral was missed than the error says.
+  // lies beside a face of the box, or if a named peak was seen too poorly or its top was missed
+  // (see README.md). Each may mean that more of the integral was missed than the error says.
   verdict: Verdict,
 
   // What each measuring round found. The integral is their mean.
@@ -290,14 +290,21 @@ fn learn<E>(
 
     var survey = Survey.new(current)
     var peak_survey = PeakSurvey.new(current, Plan.new(current, cells.round_size))
-    _ = sample_round(f, current, edit cells, edit rng, (sample, value, share) => {
-      if start.targets.is_empty() { return survey.add(sample.bins, value, share) }
+    _ = sample_round(
+      f,
+      current,
+      has_scouts: false,
+      edit cells,
+      edit rng,
+      (sample, value, share) => {
+        if start.targets.is_empty() { return survey.add(sample.bins, value, share) }
 
-      peak_survey.add(sample, value)
-      if sample.bell is none {
-        survey.add(sample.bins, value.times(peak_survey.unexplained_share(sample)), share)
-      }
-    })
+        peak_survey.add(sample, value)
+        if sample.bell is none {
+          survey.add(sample.bins, value.times(peak_survey.unexplained_share(sample)), share)
+        }
+      },
+    )
 
     refitted = peak_survey.improve(edit masses)
     current = survey.improve(refitted, spare_bins)
@@ -346,8 +353,8 @@ fn measure<E>(
 
   claim if succeeds { sampling.evaluate.calls.size == cells.round_size } except [f]
 
-  sample_round(f, fixed, edit cells, edit rng, (sample, value, _) => {
-    tail.add(value)
+  sample_round(f, fixed, has_scouts: true, edit cells, edit rng, (sample, value, _) => {
+    tail.add(value, sample.is_scout)
     faces.add(fixed, sample, value)
     sightings.add(sample, value)
   })

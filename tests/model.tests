@@ -127,10 +127,19 @@ test "with peaks, a round is the sum of each value over the density of all the p
   )
 
   // The box keeps 22 points, and each peak five as named and two as learned. Of the other 183, the
-  // box has half and each peak a quarter.
+  // box has half and each peak a quarter. The first of a peak's 48 as learned is its scout, which
+  // lies where the peak was named and doesn't count.
   for at, round in found.rounds {
-    integral = math.sum_of(calls[219 * at..219 * (at + 1)], call => {
-      call.value / (113.0 + 53.0 * math.sum_of(peaks, peak => density_around(peak, call.point)))
+    var counted = copy calls[219 * at..219 * (at + 1)]
+    for index, peak in reverse peaks {
+      scout = counted.remove(10 + 48 * index)
+      for axis, t in scout.point {
+        expect t.is_near(peak.position[axis], 2e-5 * peak.widths[axis])
+      }
+    }
+
+    integral = math.sum_of(counted, call => {
+      call.value / (113.0 + 52.0 * math.sum_of(peaks, peak => density_around(peak, call.point)))
     })
 
     expect round.integral.is_near(integral, 1e-9)

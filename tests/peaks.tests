@@ -296,6 +296,18 @@ test "nor is it lost on a flat background" {
   expect found.verdict != :agree or is_right(found, 2.0)
 }
 
+test "a spike that's named at its tip isn't called there, or taken for a ridge that was missed" {
+  var rng = random.new(each(1, 2, 3))
+  found = integrate_with_peaks(
+    x => 1.0 / math.sum_of(x, t => (t - 0.5).powi(2)).sqrt(),
+    [(0.0, 1.0); 3],
+    [named(3, 0.5, 0.2)],
+    10_000,
+    edit rng,
+  )
+  expect found.verdict == :agree and is_right(found, 2.380077)
+}
+
 test "a wrong peak where the function is flat, faint or 0 doesn't keep a run from agreeing" {
   (background, width) = each((1.0, 0.05), (0.0, 0.05), (0.0, 0.001))
   peaks = [named(4, 0.3, width), named(4, 0.9, 0.01)]

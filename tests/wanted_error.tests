@@ -131,6 +131,13 @@ test "a negative constant meets a wanted error" {
   expect found.met_wanted_error and found.rounds.size == 2
 }
 
+test "scouts don't keep a constant from stopping, as a drop to 0 or a missed top would" {
+  peaks = [Peak { position: [0.5; 2], widths: [each(1e-4, 1e3); 2] }]
+  var rng = random.new(1)
+  found = integrate_with_peaks(_ => -3.0, square, peaks, 20_000, edit rng, one_percent)
+  expect found.met_wanted_error and found.rounds.size == 2
+}
+
 test "rounds that disagree don't stop a run, however precise they look" {
   var rng = random.new(1), calls = 0
   found = integrate(

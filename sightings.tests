@@ -1,0 +1,25 @@
+import ./peak { Peak }
+
+// A peak's thousand points each have a weighted value of `scale`. Its scouts have a weight of 2.
+fn missed_with(scouted: [F64], scale: F64) -> F64 {
+  grid = Grid.uniform([(0.0, 1.0)]).with_peaks([Peak { position: [0.5], widths: [0.1] }])
+  var sightings = Sightings.new(1), sample = Sample { point: [0.5], bins: [0], bell: 1 }
+  for _ in 0..1_000 { sightings.add(sample, Wide.of(scale)) }
+  for height in scouted {
+    scout = Sample { ..sample, is_scout: true, weight: Wide.of(2.0), height: scale * height }
+    sightings.add(scout, Wide.of(0.0))
+  }
+
+  sightings.missed(grid, 5_000) / scale.abs()
+}
+
+test "a level top that only the scouts found counts as one point there would" {
+  (scouted, weighted) = each(
+    ([100.0, 99.5], 200.0),
+    ([1.01, 1.01], 2.02),
+    ([100.0, 98.5], 0.0),
+    ([0.99, 0.99], 0.0),
+    ([0.0, 0.0], 0.0),
+  )
+  expect missed_with(scouted, each(1.0, -1e-300, 1e300)).is_near(weighted / 5_000.0, 1e-12)
+}
