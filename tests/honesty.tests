@@ -127,6 +127,22 @@ test "a jump that lies just inside a cell doesn't mislead" {
   expect not is_misleading(found, jump)
 }
 
+test "a flat background under a bell isn't left out" {
+  (seed, options) = each((3, Options {}), (2, Options { wanted_error: 0.01 }))
+  var rng = random.new(seed)
+  found = integrate(
+    x => {
+      0.1 + (-200.0 * math.sum_of(x, t => (t - 0.37).powi(2))).exp() / (0.05 * tau.sqrt()).powi(6)
+    },
+    [(0.0, 1.0); 6],
+    100_000,
+    edit rng,
+    options,
+  )
+
+  expect not is_misleading(found, 1.1)
+}
+
 test "a run that's refused for its tail still has its numbers and its grid" {
   var rng = random.new(each(1, 2, 3))
   found = integrate(x => x[0].pow(-0.9), [(0.0, 1.0)], 20_000, edit rng)
