@@ -12,8 +12,9 @@ import vegas { Estimate, Options, Peak }
 const most_misleading = 5
 const usually = 90
 
-// A normal density has its center, its width and the correlation between every two axes.
-type Shape = flat | normal(F64, F64, F64)
+// A normal density has its center, its width and the correlation between every two axes. A decay
+// is the exponential density with this rate on every axis.
+type Shape = flat | normal(F64, F64, F64) | decay(F64)
 
 fn Shape.value(self, x: [F64]) -> F64 {
   match self {
@@ -25,6 +26,7 @@ fn Shape.value(self, x: [F64]) -> F64 {
       volume = (width * (tau * (1.0 - r)).sqrt()).powi(x.size) * (along / (1.0 - r)).sqrt()
       (-squares / (2.0 * width * width)).exp() / volume
     }
+    :decay(rate) => rate.powi(x.size) * (-rate * math.sum(x)).exp()
   }
 }
 
@@ -181,10 +183,49 @@ fn Bench.ridges(self) -> List<Bool> {
   ]
 }
 
+fn bell_on(background: F64, dimensions: Size = 6) -> Trial {
+  terms: List<(F64, Shape)> = [(background, :flat), (1.0, :normal(0.37, 0.05, 0.0))]
+  Trial { dimensions, terms, exact: 1.0 + background }
+}
+
+// The peak is wide enough for the first points to find it. The sum has any size and sign.
+fn any_background(edit rng: Rng) -> Trial {
+  dimensions = 3 + rng.below(7)
+  width = F64(dimensions) * any_between(0.008, 0.016, edit rng)
+  (shape, mass_on_an_axis) = if rng.below(2) == 0 {
+    (Shape.normal(0.5, width, 0.0), (0.5 / width / 2.0.sqrt()).erf())
+  } else {
+    (Shape.decay(1.0 / width), 1.0 - (-1.0 / width).exp())
+  }
+
+  scale = any_sign(edit rng) * 10.0.powi(rng.below(401) - 200)
+  background = any_sign(edit rng) * any_between(0.005, 0.5, edit rng)
+  Trial {
+    dimensions,
+    terms: [(scale * background, :flat), (scale, shape)],
+    exact: scale * (background + mass_on_an_axis.powi(dimensions)),
+    budget: any_budget(20_000.0, 100_000.0, edit rng),
+    options: Options { measuring_rounds: [2, 10, 10][rng.below(3)] },
+  }
+}
+
+fn Bench.backgrounds(self) -> List<Bool> {
+  decay = Trial { dimensions: 6, terms: [(0.1, :flat), (1.0, :decay(20.0))], exact: 1.1 }
+  errors = @runs(bell_on(0.0), Options {}).map(found => found.standard_error).sorted()
+  Console.print("a bell's median error is {errors[@seeds / 2].to_fixed(4)}")
+  [0.1, 0.05, 0.01, -0.1].map(height => @is_honest("a bell on {height}", bell_on(height))) + [
+    @is_honest("a decay on 0.1", decay),
+    @is_honest("a bell by itself", bell_on(0.0), usually) and errors[@seeds / 2] <= 0.0018,
+    @is_honest("a bell on 0.1 in 2", bell_on(0.1, 2), usually),
+    @is_honest("a named bell on 0.1", Trial { ..bell_on(0.1), named: [(0.37, 0.05)] }, usually),
+    @kind_is_honest("any bell or decay on a background", any_background),
+  ]
+}
+
 fn main() -> u8 {
   [argument] = Env.args() else panic("give the number of seeds")
   bench = Bench { seeds: argument.to_int() else panic("not a number") }
-  passed = bench.ridges()
+  passed = bench.ridges() + bench.backgrounds()
   for at, has_passed in passed {
     if not has_passed { Log.line("line {at + 1} is outside its limits") }
   }
