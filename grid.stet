@@ -162,9 +162,15 @@ internal data Sample {
   // One over the density of all the round's points there.
   weight: Wide = Wide.of(1.0),
 
+  // How many points it stands for. That's under 1 in a cell that has more than its share of them.
+  stands_for: F64 = 1.0,
+
   // What the function gave there.
   height: F64 = 0.0,
 }
+
+// The mean of this over a round's points estimates the volume of the box.
+internal inline fn Sample.volume(self) -> Wide { @weight.times(@stands_for) }
 
 // Turns points of the unit cube into points of the box.
 internal type Mapping { internal readonly grid: read Grid, bin_combinations: Wide }

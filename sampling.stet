@@ -62,6 +62,7 @@ pub fn sample_round<E>(
 
   bells = plan.bells.size
   counts = plan.counts(strata)
+  points_per_cell = F64(plan.box) / F64(strata.cells())
   proof first_cell(cell, strata.slices)
   for at, count in counts {
     invariant evaluate.calls.size == counts[..at].sum()
@@ -70,6 +71,7 @@ pub fn sample_round<E>(
 
     sample.bell = if at < bells { at } else { none }
     share = 1.0 / F64(count)
+    sample.stands_for = if at < bells { 1.0 } else { share * points_per_cell }
     for done in 0..count {
       invariant evaluate.calls.size == counts[..at].sum() + done
 

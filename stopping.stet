@@ -4,15 +4,15 @@
 // stop whenever luck took it just inside them, which is also when it has missed the most. So it
 // doesn't stop on a narrow agreement. bench/honesty.stet checks the limits for that.
 
+import ./clues { Clues }
 import ./faces { Faces }
 import ./grid { Grid }
 import ./progress { Progress }
-import ./sightings { Sightings }
 import ./summary { could_agree, summarize }
 import ./tail { Tail }
 import ./tally { Round }
 
-// How many standard errors may have been missed beside the faces and at the peaks.
+// How many standard errors may have been missed.
 const most_missed_errors = 0.5
 
 // If one point's error is over this many times the integral of |f|, the tail has to be this light.
@@ -30,7 +30,7 @@ pub fn can_stop(
   tail: Tail,
   faces: Faces,
   grid: Grid,
-  sightings: Sightings,
+  clues: Clues,
   edit progress: Progress,
 ) -> Bool {
   if rounds.size < 2 { return false }
@@ -42,11 +42,11 @@ pub fn can_stop(
     and could_agree(relative_error, tail, grid)
   if not is_promising { return false }
 
-  missed = faces.missed() + sightings.missed(grid, tail.points)
+  missed = clues.missed(faces, grid)
   if is_narrow(rounds.size, relative_error, missed / error, tail) { return false }
 
   // An overflow is left for the end of the run to report, as it is with no wanted error.
-  found = summarize(rounds, tail, faces, grid, sightings) catch _ { return false }
+  found = summarize(rounds, tail, faces, grid, clues) catch _ { return false }
   found.meets(wanted_error)
 }
 

@@ -1,10 +1,10 @@
 // Combines the rounds that count, and judges whether they agree.
 
 import math
+import ./clues { Clues }
 import ./faces { Faces }
 import ./grid { Grid }
 import ./plan { Plan }
-import ./sightings { Sightings }
 import ./tail { Tail }
 import ./tally { Round }
 
@@ -47,22 +47,22 @@ const most_tail_index = 0.63
 const most_quiet_error = 2.0
 const most_noisy_tail_index = 0.45
 
-// How many standard errors may have been missed beside the faces and at the peaks. It's half of
-// what would mislead, since the estimate of that is rough.
+// How many standard errors may have been missed. It's half of what would mislead, since the
+// estimate of that is rough.
 const most_missed_errors = 2.5
 
 // The smallest F64 above 0. An integral near that is rounded coarsely, and its error would be
 // rounded to 0.
 pub const least_error = 5e-324
 
-// The tail, the faces and the sightings have the values of the same rounds, and the grid placed
+// The tail, the faces and the clues have the values of the same rounds, and the grid placed
 // their points.
 pub fn summarize(
   rounds: [Round],
   tail: Tail,
   faces: Faces,
   grid: Grid,
-  sightings: Sightings = Sightings.new(0),
+  clues: Clues = Clues.new(),
 ) -> Summary fails Overflow {
   require rounds.size >= 2
 
@@ -102,7 +102,7 @@ pub fn summarize(
   // Points that share a float see nothing of what lies between floats. Their values tie as well,
   // which makes even the heaviest tail look light.
   has_blind_spot = runs_out_of_floats(grid, tail.points)
-    or (faces.missed() + sightings.missed(grid, tail.points)) / largest > most_missed_errors * error
+    or clues.missed(faces, grid) / largest > most_missed_errors * error
 
   Summary {
     integral: mean * largest,

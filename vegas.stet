@@ -3,6 +3,7 @@
 pub module
 
 import random { Rng }
+import ./clues { Clues }
 import ./faces { Faces }
 import ./grid
 import ./peak
@@ -10,7 +11,6 @@ import ./peak_survey { PeakSurvey, first_masses }
 import ./plan { Plan, least_box_points, least_round_size }
 import ./progress { Progress }
 import ./sampling { sample_round }
-import ./sightings { Sightings }
 import ./stopping { can_stop }
 import ./strata { Strata, least_points }
 import ./summary { Summary, summarize }
@@ -60,8 +60,9 @@ pub data Estimate {
   // Otherwise it's :too_few_hits if the measuring rounds had under 1,000 points in all, if the
   // function was always 0, if the error is over a tenth of the integral of |f|, if the largest
   // weighted values show a heavy tail, if a bin or a peak had more points than floats, if too much
-  // lies beside a face of the box, or if a named peak was seen too poorly or its top was missed
-  // (see README.md). Each may mean that more of the integral was missed than the error says.
+  // lies beside a face of the box or in a background that the points left out, or if a named peak
+  // was seen too poorly or its top was missed (see README.md). Each may mean that more of the
+  // integral was missed than the error says.
   verdict: Verdict,
 
   // What each measuring round found. The integral is their mean.
@@ -173,11 +174,11 @@ pub fn integrate_from<E>(
 
   claim if succeeds and options.learning_rounds == 0 { identical(result.grid, start) }
 
-  // The verdict also looks at the tail, the faces and the peaks, which are given no value during
-  // learning.
+  // The verdict also looks at the tail, the faces and the other clues, which are given no value
+  // during learning.
   claim before Tail.add(_, _) { learn returned _ } except [f]
   claim before Faces.add(_, _, _, _) { learn returned _ } except [f]
-  claim before Sightings.add(_, _, _) { learn returned _ } except [f]
+  claim before Clues.add(_, _, _) { learn returned _ } except [f]
 
   // And by the end, the first two have had every value of the measuring rounds.
   spec per_round = budget / (options.learning_rounds + options.measuring_rounds)
@@ -195,8 +196,8 @@ pub fn integrate_from<E>(
 
   // The result's numbers and its verdict are those of these rounds, with this tail, faces and grid.
   claim if succeeds {
-    last summarize(_, seen, near, _, sighted) returned _
-      and identical(summarize(result.rounds, seen, near, result.grid, sighted), Summary {
+    last summarize(_, seen, near, _, gathered) returned _
+      and identical(summarize(result.rounds, seen, near, result.grid, gathered), Summary {
         integral: result.integral,
         standard_error: result.standard_error,
         consistency: result.consistency,
@@ -217,7 +218,7 @@ pub fn integrate_from<E>(
   learned = learn(f, start, options.learning_rounds, edit cells, edit rng)
   var rounds = List<Round>(), tail = Tail.new()
   var faces = Faces.new(start.dimensions(), learned.bells())
-  var sightings = Sightings.new(start.targets.size), progress = Progress.new()
+  var clues = Clues.new(start.targets.size, start.volume()), progress = Progress.new()
   for done in 0..options.measuring_rounds {
     invariant sampling.evaluate.calls.size == (options.learning_rounds + done) * round_size
     invariant sample_round.calls.size == options.learning_rounds + done
@@ -227,14 +228,14 @@ pub fn integrate_from<E>(
       sample_round.calls[options.learning_rounds..].map(call => call.result),
     )
 
-    rounds.push(measure(f, learned, edit cells, edit rng, edit tail, edit faces, edit sightings))
+    rounds.push(measure(f, learned, edit cells, edit rng, edit tail, edit faces, edit clues))
     if options.wanted_error is some(wanted)
-        and can_stop(wanted, rounds, tail, faces, learned, sightings, edit progress) {
+        and can_stop(wanted, rounds, tail, faces, learned, clues, edit progress) {
       break
     }
   }
 
-  found = summarize(rounds, tail, faces, learned, sightings)
+  found = summarize(rounds, tail, faces, learned, clues)
   Summary { integral, standard_error, consistency, verdict } = found
   evaluations = round_size * (options.learning_rounds + rounds.size)
   met_wanted_error = options.wanted_error is some(wanted) and found.meets(wanted)
@@ -321,7 +322,7 @@ fn measure<E>(
   edit rng: Rng,
   edit tail: Tail,
   edit faces: Faces,
-  edit sightings: Sightings,
+  edit clues: Clues,
 ) -> Round fails NotFinite | E {
   claim cells.round_size == old cells.round_size
 
@@ -356,6 +357,6 @@ fn measure<E>(
   sample_round(f, fixed, has_scouts: true, edit cells, edit rng, (sample, value, _) => {
     tail.add(value, sample.is_scout)
     faces.add(fixed, sample, value)
-    sightings.add(sample, value)
+    clues.add(sample, value)
   })
 }
