@@ -143,6 +143,14 @@ test "a flat background under a bell isn't left out" {
   expect not is_misleading(found, 1.1)
 }
 
+test "a steep corner doesn't mislead" {
+  (power, exact, seed, options) =
+    each((1.8, 5.320635, 2, Options {}), (1.9, 10.313628, 1, Options { wanted_error: 0.01 }))
+  var rng = random.new(seed)
+  found = integrate(x => (x[0] + x[1]).pow(-power), [(0.0, 1.0); 2], 100_000, edit rng, options)
+  expect not is_misleading(found, exact)
+}
+
 test "a run that's refused for its tail still has its numbers and its grid" {
   var rng = random.new(each(1, 2, 3))
   found = integrate(x => x[0].pow(-0.9), [(0.0, 1.0)], 20_000, edit rng)
