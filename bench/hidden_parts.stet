@@ -13,8 +13,10 @@ const most_misleading = 5
 const usually = 90
 
 // A normal density has its center, its width and the correlation between every two axes. A decay
-// is the exponential density with this rate on every axis.
-type Shape = flat | normal(F64, F64, F64) | decay(F64)
+// is the exponential density with this rate on every axis. A corner is the sum of the distances
+// from its coordinates to minus a power, and any later axes don't matter. A round corner is the
+// straight distance from 0 to minus a power.
+type Shape = flat | normal(F64, F64, F64) | decay(F64) | corner(List<F64>, F64) | round_corner(F64)
 
 fn Shape.value(self, x: [F64]) -> F64 {
   match self {
@@ -27,6 +29,9 @@ fn Shape.value(self, x: [F64]) -> F64 {
       (-squares / (2.0 * width * width)).exp() / volume
     }
     :decay(rate) => rate.powi(x.size) * (-rate * math.sum(x)).exp()
+    :corner(tip, power) =>
+      math.sum_of_pairs(x[..tip.size], tip, (t, end) => (t - end).abs()).pow(-power)
+    :round_corner(power) => math.dot(x, x).pow(-power / 2.0)
   }
 }
 
@@ -222,10 +227,54 @@ fn Bench.backgrounds(self) -> List<Bool> {
   ]
 }
 
+// A corner's integral, by integrating along one axis after another. The power isn't a whole number.
+fn corner_integral(axes: Size, power: F64) -> F64 {
+  var sum = 0.0, ways = 1.0, divisor = 1.0
+  for ones in 1..=axes {
+    ways *= F64(axes - ones + 1) / F64(ones)
+    sum += (-1.0).powi(axes - ones) * ways * F64(ones).pow(F64(axes) - power)
+    divisor *= F64(ones) - power
+  }
+
+  sum / divisor
+}
+
+// It's at any corner of its axes, and holds as much near its tip as an edge from x^-0.3 to x^-0.95.
+fn any_corner(edit rng: Rng) -> Trial {
+  tip = List.filled_by(2 + rng.below(3), _ => F64(rng.below(2)))
+  power = F64(tip.size) - any_between(0.05, 0.7, edit rng)
+  scale = any_sign(edit rng) * 10.0.powi(rng.below(401) - 200)
+  Trial {
+    dimensions: tip.size + rng.below(2),
+    exact: scale * corner_integral(tip.size, power),
+    terms: [(scale, :corner(tip, power))],
+    budget: any_budget(3_000.0, 100_000.0, edit rng),
+    options: Options { measuring_rounds: [2, 10, 10][rng.below(3)] },
+  }
+}
+
+fn alone(take shape: Shape, exact: F64, dimensions: Size = 2, budget: Int = 100_000) -> Trial {
+  Trial { dimensions, terms: [(1.0, shape)], exact, budget }
+}
+
+fn Bench.corners(self) -> List<Bool> {
+  [
+    @is_honest("(x + y)^-1.8", alone(:corner([0.0, 0.0], 1.8), 5.320635)),
+    @is_honest("(2 - x - y)^-1.8", alone(:corner([1.0, 1.0], 1.8), 5.320635)),
+    @is_honest("(x + y)^-1.8 at 10,000", alone(:corner([0.0, 0.0], 1.8), 5.320635, budget: 10_000)),
+    @is_honest("(x + y)^-1.9", alone(:corner([0.0, 0.0], 1.9), 10.313628)),
+    @is_honest("(x^2 + y^2)^-0.925", alone(:round_corner(1.85), 10.6475)),
+    @is_honest("(x + y + z)^-2.75", alone(:corner([0.0, 0.0, 0.0], 2.75), 2.280999, 3)),
+    @is_honest("1 / (x + y)", alone(:corner([0.0, 0.0], 1.0), 1.386294), usually),
+    @is_honest("(x^2 + y^2)^-0.5", alone(:round_corner(1.0), 1.762747), usually),
+    @kind_is_honest("any steep corner", any_corner),
+  ]
+}
+
 fn main() -> u8 {
   [argument] = Env.args() else panic("give the number of seeds")
   bench = Bench { seeds: argument.to_int() else panic("not a number") }
-  passed = bench.ridges() + bench.backgrounds()
+  passed = bench.ridges() + bench.backgrounds() + bench.corners()
   for at, has_passed in passed {
     if not has_passed { Log.line("line {at + 1} is outside its limits") }
   }
