@@ -45,5 +45,6 @@
 - A peak that's seen poorly could hold the product of its named widths (each at most its side), times the lesser of two heights. One is 200^d times the geometric mean of the sizes of the values, other than 0, around it as named. The other is (10 + d)^d times the range of the values there. Here d is the number of axes.
 - In a measuring round, the first of each peak's points as learned is its scout, so a peak then has at least one other as learned. A scout counts toward the budget and the 1,000 measuring points. A NaN or an infinity from it stops the run, as any other does.
 - The grid's points, and those of each peak as named and as learned, are judged apart at a face. A peak's are only judged if there are at least 300, and the nearest is under a tenth as far as the farthest of those used.
-- What may be missed at the faces, at named peaks and in a background is added up, against one limit of 2.5 errors.
+- What may be missed at named peaks, in a background and at steep places is added up, against one limit of 2.5 errors. For steep places it's the larger of what the faces show and what the rule on corners does.
+- The rule on corners looks at the highest points wherever they are, so it can also refuse an edge, a spike inside the box or, at a small budget, a sharp peak.
 - A grid is saved as rows of numbers. Each axis's edges come first. Each peak then has an empty row, its named position and widths, and its learned position, spreads, tilt and share. So a version without peaks refuses such a grid.
