@@ -127,6 +127,13 @@ test "a jump that lies just inside a cell doesn't mislead" {
   expect not is_misleading(found, jump)
 }
 
+test "a step doesn't mislead in two measuring rounds, whichever side of it goes unseen" {
+  var rng = random.new(each(10, 12))
+  options = Options { measuring_rounds: 2 }
+  found = integrate(x => F64(Int(x[0] < 0.93)), [(0.0, 1.0)], 100_000, edit rng, options)
+  expect not is_misleading(found, 0.93)
+}
+
 test "a flat background under a bell isn't left out" {
   (seed, options) = each((3, Options {}), (2, Options { wanted_error: 0.01 }))
   var rng = random.new(seed)
