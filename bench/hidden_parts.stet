@@ -6,7 +6,7 @@
 import cores
 import math { tau }
 import random { Rng }
-import vegas { Estimate, Options, Peak }
+import vegas { Estimate, MeasuringRounds, Options, Peak }
 
 // These are out of a hundred runs.
 const most_misleading = 5
@@ -15,8 +15,15 @@ const usually = 90
 // A normal density has its center, its width and the correlation between every two axes. A decay
 // is the exponential density with this rate on every axis. A corner is the sum of the distances
 // from its coordinates to minus a power, and any later axes don't matter. A round corner is the
-// straight distance from 0 to minus a power.
-type Shape = flat | normal(F64, F64, F64) | decay(F64) | corner(List<F64>, F64) | round_corner(F64)
+// straight distance from 0 to minus a power. A step is 1 up to this place on the first axis, and
+// then 0.
+type Shape =
+  | flat
+  | normal(F64, F64, F64)
+  | decay(F64)
+  | corner(List<F64>, F64)
+  | round_corner(F64)
+  | step(F64)
 
 fn Shape.value(self, x: [F64]) -> F64 {
   match self {
@@ -32,6 +39,7 @@ fn Shape.value(self, x: [F64]) -> F64 {
     :corner(tip, power) =>
       math.sum_of_pairs(x[..tip.size], tip, (t, end) => (t - end).abs()).pow(-power)
     :round_corner(power) => math.dot(x, x).pow(-power / 2.0)
+    :step(place) => if x[0] < place { 1.0 } else { 0.0 }
   }
 }
 
@@ -271,10 +279,40 @@ fn Bench.corners(self) -> List<Bool> {
   ]
 }
 
+fn step_at(place: F64, budget: Int, measuring_rounds: MeasuringRounds) -> Trial {
+  Trial { ..alone(:step(place), place, 1, budget), options: Options { measuring_rounds } }
+}
+
+// It goes up or down, and its low side is 0 or a little off it.
+fn any_step(edit rng: Rng) -> Trial {
+  place = 0.01 + 0.98 * rng.float()
+  scale = any_sign(edit rng) * 10.0.powi(rng.below(401) - 200)
+  low = scale * [0.0, 0.0, 0.01, -0.1][rng.below(4)]
+  (before, after) = if rng.below(2) == 0 { (scale, low) } else { (low, scale) }
+  Trial {
+    dimensions: 1,
+    terms: [(before - after, :step(place)), (after, :flat)],
+    exact: before * place + after * (1.0 - place),
+    budget: any_budget(6_000.0, 30_000.0, edit rng),
+    options: Options { learning_rounds: rng.below(16), measuring_rounds: 2 + rng.below(2) },
+  }
+}
+
+// Steps seldom mislead even with too small an error, so it takes ten times the seeds to see that.
+fn Bench.steps(self) -> List<Bool> {
+  closer = Bench { seeds: 10 * @seeds }
+  [
+    closer.is_honest("a step at 0.93 in two rounds", step_at(0.93, 100_000, 2)),
+    closer.is_honest("a step at 0.7071 in two rounds, at 12,000", step_at(0.7071, 12_000, 2)),
+    @is_honest("a step at 0.93 in ten rounds", step_at(0.93, 100_000, 10), least_agreed: 80),
+    closer.kind_is_honest("any step in two or three rounds", any_step),
+  ]
+}
+
 fn main() -> u8 {
   [argument] = Env.args() else panic("give the number of seeds")
   bench = Bench { seeds: argument.to_int() else panic("not a number") }
-  passed = bench.ridges() + bench.backgrounds() + bench.corners()
+  passed = bench.ridges() + bench.backgrounds() + bench.corners() + bench.steps()
   for at, has_passed in passed {
     if not has_passed { Log.line("line {at + 1} is outside its limits") }
   }
