@@ -25,6 +25,7 @@
 - From the second measuring round on, a run stops after a round that meets its wanted error, unless the rounds agree only narrowly. README.md says when that is. A run that doesn't stop ends just as it would with no wanted error, even if that's in a failure.
 - A round's standard error is never less than 64 epsilons of the size of what it added up, which allows for rounding.
 - A round's error also allows for a jump between two cells in a row. Their gap is how far apart their means are, less the root of twice their summed squared deviations. The largest gap for each point of the two cells, times a cell's volume, is added in quadrature.
+- So is a step between their heights, the function's own values, where that gives more. The step is the gap between the two cells' heights, less the range of each, over the largest size among them. It's multiplied by the larger size of the two means and by a cell's volume, and divided by twice the points of the cell that has fewer.
 - With under 10,000 measuring points, the tail index uses only as many of the largest values as the square root of their number. Zeros are never among them, and a run with fewer than two values that aren't zero can't agree.
 - A face is passed over if more than half of its nearest points gave 0, or fewer than three didn't. If nearly all lie on one float, the edge is taken to be as steep as x^-0.99, and no edge is taken to be steeper.
 - The rule on floats also refuses a smooth function on a side with fewer floats than measuring points, although its answer is usually right.

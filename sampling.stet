@@ -79,7 +79,7 @@ pub fn sample_round<E>(
       sample.weight = placer.place(cell, edit rng, edit sample, edit scratch)
       sample.height = evaluate(f, sample.point)
       value = sample.weight.times(if sample.is_scout { 0.0 } else { sample.height })
-      tally.add(value)
+      tally.add(value, sample.height)
       observe(sample, value, share)
     }
 

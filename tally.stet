@@ -14,6 +14,9 @@ pub data Round {
   magnitude: F64,
 }
 
+// The lowest and the highest that the function itself was in a cell.
+type Heights { low: F64 = F64.infinity(), high: F64 = -F64.infinity() }
+
 pub type Tally {
   unit: Unit = Unit.new(),
 
@@ -32,8 +35,9 @@ pub type Tally {
   // The sum of the cells' mean absolute values.
   total_magnitude: F64 = 0.0,
 
-  // How many points the last finished cell had.
+  // How many points the last finished cell had, and their heights.
   last_count: Int = 0,
+  last_heights: Heights = Heights {},
 
   // The largest error that a jump between two cells could hide.
   hidden_error: F64 = 0.0,
@@ -43,6 +47,8 @@ pub type Tally {
   mean: F64 = 0.0,
   squared_deviations: F64 = 0.0,
   absolute_sum: F64 = 0.0,
+
+  heights: Heights = Heights {},
 }
 
 // No error is reported as less than this share of what was added up. Where a function is flat, its
@@ -51,7 +57,8 @@ const rounding_error = 64.0 * F64.epsilon()
 
 pub fn Tally.new() -> Tally { Tally {} }
 
-pub inline fn Tally.add(edit self, number: Wide) {
+// Records a weighted value, and what the function gave before it was weighted.
+pub inline fn Tally.add(edit self, number: Wide, height: F64) {
   if @unit.grow_for(number) is some(shift) { @rescale(shift) }
 
   value = @unit.measure(number)
@@ -60,6 +67,7 @@ pub inline fn Tally.add(edit self, number: Wide) {
   @mean += deviation / F64(@count)
   @squared_deviations += deviation * (value - @mean)
   @absolute_sum += value.abs()
+  @heights = Heights { low: min(@heights.low, height), high: max(@heights.high, height) }
 }
 
 fn Tally.rescale(edit self, shift: Int) {
@@ -76,8 +84,8 @@ fn Tally.rescale(edit self, shift: Int) {
 pub fn Tally.finish_cell(edit self) {
   require @count >= 2
 
-  @hidden_error = max(@hidden_error, @error_at_border())
-  @last_count = @count
+  @hidden_error = max(@hidden_error, max(@error_at_border(), @error_at_step()))
+  (@last_count, @last_heights) = (@count, @heights)
 
   @variances.push(@variance())
   @finish(1.0)
@@ -94,6 +102,7 @@ pub inline fn Tally.finish(edit self, volume: F64) {
   @total_variance += volume * volume * @variance() / F64(@count)
   @total_magnitude += volume * @absolute_sum / F64(@count)
   (@count, @mean, @squared_deviations, @absolute_sum) = (0, 0.0, 0.0, 0.0)
+  @heights = Heights {}
 }
 
 // If two cells' means are farther apart than their values range, a jump may lie between their
@@ -105,6 +114,27 @@ fn Tally.error_at_border(self) -> F64 {
   last_deviations = last_variance * F64(@last_count - 1)
   widest_range = (2.0 * (last_deviations + @squared_deviations)).sqrt()
   ((@mean - last_mean).abs() - widest_range) / F64(@last_count + @count)
+}
+
+// A bin's edge makes the weighted values of a cell range widely, which hides a jump beside it. That
+// cell also draws most of the points. A step in the function still shows in the heights, and its
+// place is only known as well as the cell with fewer points knows it.
+fn Tally.error_at_step(self) -> F64 {
+  if @variances.is_empty() { return 0.0 }
+
+  larger_mean = max(@mean.abs(), @means[@means.size - 1].abs())
+  step_between(@last_heights, @heights) * larger_mean / (2.0 * F64(min(@last_count, @count)))
+}
+
+// The gap between two cells' heights, less how far each ranges, as a share of the largest size.
+// This is 0 or less if there's no step.
+fn step_between(a: Heights, b: Heights) -> F64 {
+  (lower, upper) = if a.low < b.low { (a, b) } else { (b, a) }
+  if upper.low <= lower.high { return 0.0 }
+
+  // Each is divided first, since their differences could overflow.
+  size = max(upper.high, -lower.low)
+  2.0 * (upper.low / size - lower.high / size) - (upper.high / size - lower.low / size)
 }
 
 // A bell takes its place out of the cells' values. If it's so narrow that their points all miss it,

@@ -27,10 +27,11 @@ fn plain_round(cells: [List<F64>]) -> Round {
   Round { integral, standard_error: (variance + jump * jump).sqrt(), magnitude }
 }
 
+// The function is 1 everywhere, so the values are the weights.
 fn tallied(cells: [List<F64>], scale: F64) -> Round {
   var tally = Tally.new()
   for values in cells {
-    for value in values { tally.add(Wide.of(value).times(scale)) }
+    for value in values { tally.add(Wide.of(value).times(scale), 1.0) }
     tally.finish_cell()
   }
 
@@ -71,11 +72,30 @@ test "a jump from before the unit grew still counts" {
   expect tallied(cells, 1.0).standard_error.is_near(1e30 / 4.0 / 4.0, 1e15)
 }
 
+test "a step in the heights counts by the cell with fewer points, however the weights range" {
+  (far_heights, step) =
+    each(([0.0, 0.0], 1.0), ([-1.0, -1.0], 2.0), ([0.0, 0.25], 0.5), ([0.0, 0.6], 0.0))
+  scale = each(1.0, -1e308, 1e-300)
+  noisy = List.filled_by(100, at => (F64(1 + 8 * (at % 2)), 1.0))
+  var cells: List<List<(F64, F64)>> = [noisy, far_heights.map(height => (0.0, height))]
+  if each(false, true) { cells.reverse() }
+
+  var tally = Tally.new()
+  for points in cells {
+    for (value, height) in points { tally.add(Wide.of(value), scale * height) }
+    tally.finish_cell()
+  }
+
+  // The noisy cell's mean is 5, with a variance of 16 / 99.
+  error = (16.0 / 99.0 + (step * 5.0 / 4.0).powi(2)).sqrt() / 2.0
+  expect tally.round().standard_error.is_near(error, 1e-12)
+}
+
 test "the cells' variances are those of one point, and stay in one unit as it grows" {
   cells: List<List<F64>> = [[1.0, 2e29], [1e30, 3e30, 5e30]]
   var tally = Tally.new()
   for values in cells {
-    for value in values { tally.add(Wide.of(value)) }
+    for value in values { tally.add(Wide.of(value), 1.0) }
     tally.finish_cell()
   }
 

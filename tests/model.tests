@@ -7,11 +7,19 @@ import vegas { Grid, Options, Peak, Round, integrate_from, integrate_with_peaks 
 
 data Call { point: List<F64>, value: F64 }
 
+// The step between two cells, whose heights are in order.
+fn plain_step(a: [F64], b: [F64]) -> F64 {
+  (a_top, b_top) = (a[a.size - 1], b[b.size - 1])
+  gap = max(b[0] - a_top, a[0] - b_top)
+  largest = (a + b).map(height => height.abs()).max() else panic("a cell has points")
+  (gap - (a_top - a[0]) - (b_top - b[0])) / largest
+}
+
 // A round's estimate, given that each axis of the unit cube was cut into this many slices. Its
-// error has the allowance for a jump that NOTES.md describes.
+// error has the allowances for a jump that NOTES.md describes.
 fn plain_round(calls: [Call], grid: Grid, slices: Int) -> Round {
   all_edges = grid.edges()
-  var cells = Map<List<Int>, List<F64>>()
+  var cells = Map<List<Int>, List<F64>>(), all_heights = Map<List<Int>, List<F64>>()
   for call in calls {
     var cell = List<Int>(), weighted = call.value
     for axis, edges in all_edges {
@@ -24,14 +32,16 @@ fn plain_round(calls: [Call], grid: Grid, slices: Int) -> Round {
     }
 
     cells.get_or_insert(cell, []).push(weighted)
+    all_heights.get_or_insert(cell, []).push(call.value)
   }
 
   expect cells.size == slices.pow(all_edges.size)
 
   volume = 1.0 / F64(cells.size)
   var integral = 0.0, variance = 0.0, magnitude = 0.0
-  var jump = 0.0, previous: (F64, F64, F64)? = none
-  for _, values in cells {
+  var jump = 0.0, previous: (F64, F64, F64, List<F64>)? = none
+  for cell, values in cells {
+    heights = all_heights.get(cell) else panic("each cell has its heights")
     n = F64(values.size)
     mean = math.sum(values) / n
     integral += volume * mean
@@ -39,12 +49,15 @@ fn plain_round(calls: [Call], grid: Grid, slices: Int) -> Round {
     variance += volume.powi(2) * squares / (n - 1.0) / n
     magnitude += volume * math.sum_of(values, value => value.abs()) / n
 
-    if previous is some((last_n, last_mean, last_squares)) {
+    if previous is some((last_n, last_mean, last_squares, last_heights)) {
       gap = (mean - last_mean).abs() - (2.0 * (squares + last_squares)).sqrt()
       jump = max(jump, volume * gap / (n + last_n))
+
+      step = plain_step(last_heights.sorted(), heights.sorted())
+      jump = max(jump, volume * step * max(mean.abs(), last_mean.abs()) / (2.0 * min(n, last_n)))
     }
 
-    previous = (n, mean, squares)
+    previous = (n, mean, squares, heights)
   }
 
   Round { integral, standard_error: (variance + jump * jump).sqrt(), magnitude }
