@@ -36,7 +36,7 @@
 - A grid's edges may repeat. A bin of no width adds nothing to the integral.
 - An integral that's too small for an F64 comes out as 0, with the verdict `:too_few_hits`. Any other has a standard error of at least 5e-324, the smallest F64 above 0.
 - Where the integral of |f| is too large for an F64, the verdict takes it to be the largest F64, which can only refuse more runs.
-- Points around a peak follow a logistic distribution on each axis, cut off at the box's faces, whose standard deviation before the cut is the peak's width. But that's never less than 16 epsilons of the coordinate's size, or 16 times 5e-324.
+- Points around a peak follow a logistic distribution on each axis, cut off at the box's faces, whose standard deviation before the cut is the peak's width. But that's never less than 16 epsilons of the coordinate's size, plus 16 times 5e-324.
 - Each round samples the peaks as named, then the peaks as learned, and then the box. A peak has at least two points as named and two as learned.
 - Before any learning, half of a round's spare points go to the box, and half evenly to the peaks. Learning always leaves at least a fifth of them split that way.
 - With peaks, there's at most one cell for every four points of the box's tenth.

@@ -31,6 +31,8 @@ const flat_spread = 1e9
 // A point is rounded to a float inside the box, and weighted by the density there. A spread of this
 // many floats makes that all but the same as the density where it was drawn.
 const least_spread_in_floats = 16.0
+const least_relative_spread = least_spread_in_floats * F64.epsilon()
+const least_spread = least_spread_in_floats * 5e-324
 
 // How many numbers the tilt of this many axes takes.
 pub fn tilt_size(dimensions: Size) -> Int { dimensions * (dimensions - 1) / 2 }
@@ -48,10 +50,13 @@ pub fn Bell.width(self, index: Size) -> F64 {
 // How one coordinate is distributed.
 pub data Profile { center: F64, spread: F64 }
 
-fn Profile.new(axis: Axis, place: F64, spread: F64) -> Profile {
+inline fn Profile.new(axis: Axis, place: F64, spread: F64) -> Profile {
   center = axis.nearest(place)
-  least_spread = least_spread_in_floats * max(center.abs() * F64.epsilon(), 5e-324)
-  Profile { center, spread: min(max(spread, least_spread), flat_spread * axis.width()) }
+  floor = least_relative_spread * center.abs() + least_spread
+  Profile {
+    center,
+    spread: if spread < floor { floor } else { min(spread, flat_spread * axis.width()) },
+  }
 }
 
 pub fn Profile.offset(self, coordinate: F64) -> F64 { (coordinate - @center) / @spread }

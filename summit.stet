@@ -6,6 +6,7 @@
 
 import math
 import ./grid { Sample }
+import ./wide { Unit, Wide }
 
 // The power is measured from the tip, which is this many of the highest points, to the foot.
 const tip_points = 10
@@ -25,7 +26,7 @@ const steepest_power = 0.9
 // low a power. bench/hidden_parts.stet checks this allowance.
 const allowance = 5.0
 
-type Point { size: F64, log_volume: F64 }
+type Point { size: F64, volume: Wide }
 
 fn is_lower(a: Point, b: Point) -> Bool { a.size < b.size }
 
@@ -43,10 +44,9 @@ pub inline fn Summit.add(edit self, sample: Sample) {
 }
 
 fn Summit.keep(edit self, sample: Sample) {
-  point = Point { size: sample.height.abs(), log_volume: sample.volume().log_size() }
-  if point.log_volume == -F64.infinity() { return }  // It's in a bin of no width.
+  if sample.weight.is_zero() { return }  // It's in a bin of no width.
 
-  @highest.push(point, is_lower)
+  @highest.push(Point { size: sample.height.abs(), volume: sample.volume() }, is_lower)
   if @highest.size > most_foot_points and @highest.pop(is_lower) is some(dropped) {
     @least_size = dropped.size
   }
@@ -72,6 +72,7 @@ pub fn Summit.missed(self, all_points: Size) -> F64 {
 fn log_lowest(points: [Point]) -> F64 { points[points.size - 1].size.ln() }
 
 fn log_volume(points: [Point]) -> F64 {
-  largest = points.map(point => point.log_volume).max() else panic("there are points")
-  largest + math.sum_of(points, point => (point.log_volume - largest).exp()).ln()
+  var unit = Unit.new()
+  for point in points { _ = unit.grow_for(point.volume) }
+  unit.log_size(math.sum_of(points, point => unit.measure(point.volume)))
 }

@@ -1,5 +1,3 @@
-import ./wide { Wide }
-
 // The points stand for equal parts of a box, and come in a mixed order. f is given the share of the
 // box in which it's at least as high.
 fn missed_of(count: Size, box: F64, f: fn(F64) -> F64) -> F64 {

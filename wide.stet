@@ -24,6 +24,8 @@ pub inline fn Wide.times(self, factor: F64) -> Wide {
   Wide { fraction: left * right, exponent: @exponent + left_exponent + right_exponent }
 }
 
+pub fn Wide.is_zero(self) -> Bool { @fraction == 0.0 }
+
 // The natural logarithm of the number's size, which is minus infinity for 0.
 pub fn Wide.log_size(self) -> F64 { @fraction.abs().ln() + F64(@exponent) * 2.0.ln() }
 
