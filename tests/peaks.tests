@@ -296,6 +296,18 @@ test "nor is it lost on a flat background" {
   expect found.verdict != :agree or is_right(found, 2.0)
 }
 
+test "nor is most of it lost when learning has only found its middle" {
+  var rng = random.new(each(1, 2, 3))
+  found = integrate_with_peaks(
+    x => 0.1 * ridge(x, 0.3, 0.004, 0.985) + bell(x, 0.7, 0.03),
+    [(0.0, 1.0); 12],
+    [named(12, 0.3, 0.004), named(12, 0.7, 0.03)],
+    26_000,
+    edit rng,
+  )
+  expect found.verdict != :agree or is_right(found, 1.1)
+}
+
 test "a spike that's named at its tip isn't called there, or taken for a ridge that was missed" {
   var rng = random.new(each(1, 2, 3))
   found = integrate_with_peaks(
