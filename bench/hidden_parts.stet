@@ -167,6 +167,20 @@ fn any_named_ridge(edit rng: Rng) -> Trial {
   Trial { ..trial, exact: mass + 1.0 }
 }
 
+// It's beside a named bell, and about as thin as learning can find, so it's often learned in part.
+fn any_barely_found_ridge(edit rng: Rng) -> Trial {
+  (width, r) = (any_between(0.002, 0.03, edit rng), 1.0 - any_between(0.002, 0.02, edit rng))
+  mass = any_sign(edit rng) * any_between(0.03, 1.0, edit rng)
+  Trial {
+    dimensions: 5 + rng.below(8),
+    terms: [(mass, :normal(0.3, width, r)), (1.0, :normal(0.7, 0.03, 0.0))],
+    named: [(0.3, width), (0.7, 0.03)],
+    exact: mass + 1.0,
+    budget: any_budget(5_000.0, 30_000.0, edit rng),
+    options: Options { measuring_rounds: [2, 10, 10][rng.below(3)] },
+  }
+}
+
 fn Bench.ridges(self) -> List<Bool> {
   on_a_background = Trial {
     dimensions: 8,
@@ -193,6 +207,7 @@ fn Bench.ridges(self) -> List<Bool> {
     @is_honest("a ridge of 0.9 and a bell in 8", ridge_and_bell(8, 0.9), usually),
     @is_honest("a bell, named in the wrong place", wrongly_named, usually),
     @kind_is_honest("any ridge, named exactly", any_named_ridge),
+    @kind_is_honest("any that learning barely finds", any_barely_found_ridge),
   ]
 }
 
