@@ -6,7 +6,8 @@
 
 import math
 import ./grid { Grid, Sample }
-import ./peak { Peak }
+import ./peak { Peak, Target }
+import ./tail { Tail }
 import ./wide { Unit, Wide }
 
 // A peak was seen well if its values are worth this many equal ones, or this share of their number.
@@ -19,6 +20,9 @@ const level_share = 0.01
 
 // Scouts stand out if they would have this many times the largest weighted value of their peak.
 const standing_out = 2.0
+
+// A peak's own tail has the limit that a run with peaks has for all its values.
+const most_tail_index = 0.45
 
 // What the function gave at some points.
 type Heights {
@@ -36,7 +40,7 @@ type Sighting {
   points: Size = 0,
   sizes: F64 = 0.0,
   squares: F64 = 0.0,
-  largest: F64 = 0.0,
+  tail: Tail = Tail.new(),
 
   // Those of the points around the peak as it was named.
   heights: Heights = Heights {},
@@ -70,14 +74,13 @@ fn Sighting.add_scout(edit self, scout: Sample) {
 fn Sighting.add(edit self, value: Wide) {
   if @unit.grow_for(value) is some(shift) {
     (@sizes, @squares) = (@sizes.ldexp(shift), @squares.ldexp(2 * shift))
-    @largest = @largest.ldexp(shift)
   }
 
   size = @unit.measure(value).abs()
   @points += 1
   @sizes += size
   @squares += size * size
-  @largest = max(@largest, size)
+  @tail.add(value)
 }
 
 fn Heights.add(edit self, height: F64) {
@@ -96,8 +99,22 @@ fn Sighting.is_clear(self) -> Bool {
 // points would have added to the integral by landing there.
 fn Sighting.missed_top(self, all_points: Size) -> F64 {
   is_level = @scouted.highest - @scouted.lowest <= level_share * @scouted.highest.abs()
-  stands_out = @log_scouted_size > @unit.log_size(standing_out * @largest)
+  stands_out = @log_scouted_size > @tail.log_largest() + standing_out.ln()
   if is_level and stands_out { (@log_scouted_size - F64(all_points).ln()).exp() } else { 0.0 }
+}
+
+// A bell that has shrunk onto the middle of a ridge has a heavy tail, from the points that stray
+// along it. The ridge may be as long as it was named, and the rest of that counts twice, since a
+// bell that isn't yet tilted finds less than its width says.
+fn Sighting.missed_length(self, target: Target, grid: Grid, all_points: Size) -> F64 {
+  var narrowing = 1.0
+  for index, axis in grid.axes {
+    named_width = min(target.named.widths[index], axis.width())
+    narrowing = max(narrowing, named_width / target.learned.width(index))
+  }
+
+  if narrowing == 1.0 or @sizes == 0.0 or @tail.index() <= most_tail_index { return 0.0 }
+  (@unit.log_size(@sizes / F64(all_points)) + (2.0 * (narrowing - 1.0)).ln()).exp()
 }
 
 // What may have been missed at the peaks, by a run of this many measuring points. A peak that
@@ -105,7 +122,7 @@ fn Sighting.missed_top(self, all_points: Size) -> F64 {
 pub fn Sightings.missed(self, grid: Grid, all_points: Size) -> F64 {
   var total = 0.0
   for at, seen in @of_peaks {
-    total += seen.missed_top(all_points)
+    total += seen.missed_top(all_points) + seen.missed_length(grid.targets[at], grid, all_points)
     if not seen.is_clear() {
       total += seen.heights.most_held(grid.targets[at].named, grid)
     }

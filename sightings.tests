@@ -1,4 +1,4 @@
-import ./peak { Peak }
+import ./bell { Bell }
 
 // A peak's thousand points each have a weighted value of `scale`. Its scouts have a weight of 2.
 fn missed_with(scouted: [F64], scale: F64) -> F64 {
@@ -22,4 +22,25 @@ test "a level top that only the scouts found counts as one point there would" {
     ([0.0, 0.0], 0.0),
   )
   expect missed_with(scouted, each(1.0, -1e-300, 1e300)).is_near(weighted / 5_000.0, 1e-12)
+}
+
+test "a heavy tail at a peak that learning narrowed counts for twice the rest of its named width" {
+  (named_width, learned_width, index, missed_share) = each(
+    (0.1, 0.02, 0.46, 8.0),
+    (50.0, 0.25, 0.46, 6.0),
+    (0.1, 0.02, 0.44, 0.0),
+    (0.1, 0.2, 0.46, 0.0),
+  )
+  peak = Peak { position: [0.5; 2], widths: [0.01, named_width] }
+  learned = Bell { position: [0.5; 2], spreads: [0.01, learned_width] }
+  grid = Grid.uniform([(0.0, 1.0); 2]).with_peaks([peak]).with_learned([learned], [0.5])
+  scale = each(1.0, -1e-300, 1e300)
+  var sightings = Sightings.new(1), found = 0.0
+  for at in 0..1_000 {
+    size = if at < 31 { index.exp() } else { 1.0 }
+    sightings.add(Sample { point: [], bins: [], bell: 1 }, Wide.of(scale * size))
+    found += size / 5_000.0
+  }
+
+  expect (sightings.missed(grid, 5_000) / scale.abs()).is_near(missed_share * found, 1e-9)
 }

@@ -64,6 +64,9 @@ pub fn Tail.index(self) -> F64 {
   math.sum_of(top[1..], size => (size / top[0]).ln()) / F64(top.size - 1)
 }
 
+// The logarithm of the largest size.
+pub fn Tail.log_largest(self) -> F64 { @unit.log_size(@largest.unordered().max() else 0.0) }
+
 // Whether some values were 0, and the others didn't fade away to that, as a bell's do.
 pub fn Tail.drops_to_zero(self) -> Bool {
   @has_zero and @largest.unordered().all(size => size * F64.epsilon() < @smallest)

@@ -61,8 +61,8 @@ pub data Estimate {
   // function was always 0, if the error is over a tenth of the integral of |f|, if the largest
   // weighted values show a heavy tail, if a bin or a peak had more points than floats, if too much
   // lies beside a face of the box, at a steep corner or in a background that the points left out,
-  // or if a named peak was seen too poorly or its top was missed (see README.md). Each may mean
-  // that more of the integral was missed than the error says.
+  // or if a named peak was seen too poorly or only in part (see README.md). Each may mean that
+  // more of the integral was missed than the error says.
   verdict: Verdict,
 
   // What each measuring round found. The integral is their mean.
