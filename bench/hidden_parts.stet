@@ -239,10 +239,19 @@ fn any_background(edit rng: Rng) -> Trial {
 
 fn Bench.backgrounds(self) -> List<Bool> {
   decay = Trial { dimensions: 6, terms: [(0.1, :flat), (1.0, :decay(20.0))], exact: 1.1 }
+  gentle_decay = Trial {
+    dimensions: 12,
+    terms: [(0.034, :flat), (1.0, :decay(7.8))],
+    exact: 1.029094,
+    budget: 54_000,
+    options: Options { measuring_rounds: 2 },
+  }
+
   errors = @runs(bell_on(0.0), Options {}).map(found => found.standard_error).sorted()
   Console.print("a bell's median error is {errors[@seeds / 2].to_fixed(4)}")
   [0.1, 0.05, 0.01, -0.1].map(height => @is_honest("a bell on {height}", bell_on(height))) + [
     @is_honest("a decay on 0.1", decay),
+    @is_honest("a gentle decay on 0.034 in 12", gentle_decay),
     @is_honest("a bell by itself", bell_on(0.0), usually) and errors[@seeds / 2] <= 0.0018,
     @is_honest("a bell on 0.1 in 2", bell_on(0.1, 2), usually),
     @is_honest("a named bell on 0.1", Trial { ..bell_on(0.1), named: [(0.37, 0.05)] }, usually),
