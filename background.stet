@@ -14,9 +14,9 @@ const least_shortfall = 3.0
 const most_outposts = 30
 
 // A peak's own slopes keep falling. So there's only a background if this many of the lowest
-// outposts are within this share of the very lowest.
+// outposts rise above the very lowest by at most this many times its size.
 const level_outposts = 5
-const level_share = 0.5
+const most_rise = 3.0
 
 type Outpost { volume: F64, height: F64 }
 
@@ -72,5 +72,5 @@ fn Background.level(self) -> F64 {
   heights = @outposts.unordered().map(outpost => @tallest.sign() * outpost.height).sorted()
   higher = heights.get(level_outposts - 1) else return 0.0
   size = heights[0].abs()
-  if higher - heights[0] <= level_share * size { size } else { 0.0 }
+  if higher - heights[0] <= most_rise * size { size } else { 0.0 }
 }

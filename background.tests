@@ -13,7 +13,7 @@ fn missed_of(covered: F64, peak: F64, far_heights: [F64], side: F64 = 1.0) -> F6
 test "a level height counts for the volume that the points fall short by, at any scale" {
   (scale, side) = each((1.0, 1.0), (-1e300, 1e-300), (1e-300, 1e300))
   level = each(0.1, -0.1)
-  heights = [0.001, 0.0, 0.02, 0.04, 0.01, 5.0].map(rise => scale * (level + rise))
+  heights = [0.001, 0.0, 0.02, 0.29, 0.01, 5.0].map(rise => scale * (level + rise))
   expect missed_of(0.25, 100.0 * scale, heights, side).is_near(0.075, 1e-9)
 }
 
@@ -24,7 +24,7 @@ test "a shortfall that could be chance doesn't count" {
 }
 
 test "heights that keep falling, or fall to 0, are no background" {
-  heights = each([1.0, 1.2, 1.3, 1.4, 1.6], [0.0; 5], [1.0, 1.0, 1.0, 1.0, 100.0])
+  heights = each([1.0, 1.2, 1.3, 1.4, 4.1], [0.0; 5], [1.0, 1.0, 1.0, 1.0, 100.0])
   expect missed_of(0.25, 100.0, heights) == 0.0
 }
 
