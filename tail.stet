@@ -29,14 +29,19 @@ pub fn Tail.new() -> Tail { Tail {} }
 
 fn is_smaller(a: F64, b: F64) -> Bool { a < b }
 
-// A scout is one of the points, but its 0 says nothing of the function.
-pub fn Tail.add(edit self, number: Wide, is_scout: Bool = false) {
+// Records one of a run's measuring points. A scout is one, but its 0 says nothing of the function.
+pub fn Tail.add_point(edit self, number: Wide, is_scout: Bool) {
   claim @points == old @points + 1
 
-  @points += 1
-  if is_scout { return }
+  if is_scout { @points += 1 } else { @add(number) }
+}
+
+pub fn Tail.add(edit self, number: Wide) {
+  claim @points == old @points + 1
+
   if @unit.grow_for(number) is some(shift) { @rescale(shift) }
 
+  @points += 1
   size = @unit.measure(number).abs()
   if size == 0.0 { @has_zero = true } else if size < @smallest { @smallest = size }
   if @largest.size <= most_values {

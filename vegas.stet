@@ -176,7 +176,7 @@ pub fn integrate_from<E>(
 
   // The verdict also looks at the tail, the faces and the other clues, which are given no value
   // during learning.
-  claim before Tail.add(_, _) { learn returned _ } except [f]
+  claim before Tail.add_point(_, _, _) { learn returned _ } except [f]
   claim before Faces.add(_, _, _, _) { learn returned _ } except [f]
   claim before Clues.add(_, _, _) { learn returned _ } except [f]
 
@@ -327,11 +327,11 @@ fn measure<E>(
   claim cells.round_size == old cells.round_size
 
   // The tail is given each value that the round adds up, once.
-  claim before Tail.add(so_far, _) {
+  claim before Tail.add_point(so_far, _, _) {
     so_far.points + 1 == old tail.points + sampling.evaluate.calls.size
   } except [f]
 
-  claim before Tail.add(_, given) {
+  claim before Tail.add_point(_, given, _) {
     last Tally.add(_, counted) returned _ and identical(given, counted)
   } except [f]
 
@@ -355,7 +355,7 @@ fn measure<E>(
   claim if succeeds { sampling.evaluate.calls.size == cells.round_size } except [f]
 
   sample_round(f, fixed, has_scouts: true, edit cells, edit rng, (sample, value, _) => {
-    tail.add(value, sample.is_scout)
+    tail.add_point(value, sample.is_scout)
     faces.add(fixed, sample, value)
     clues.add(sample, value)
   })
