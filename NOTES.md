@@ -6,7 +6,14 @@
 3. What was seen while the grid was being learned never counts in my answer.
 4. If my function gives NaN or an infinity, it isn't called again, and I'm told the point.
 5. My function is only called inside my box.
-6. I'm told when the rounds disagree, and when the verdict is `:agree` the standard error is honest, as far as a sample can show. On correlated peaks, steep edges, and several separate bells if I named them all, at most five runs in a hundred agree while over five errors from the truth. That includes edges up to x^-0.8 under a cut on the other axes. This stops at what the points didn't show: a peak that they never came near, a lost one of several separate peaks that I didn't name, a tail that too few of them reached or that a large background hides, an edge steeper than x^-0.8 under such a cut, and the tip of a spike inside the box. README.md has the figures.
+6. I'm told when the rounds disagree, and when the verdict is `:agree` the standard error is honest, as far as a sample can show. At most five runs in a hundred agree while over five errors from the truth, with or without a wanted error, on correlated peaks, steep edges, steep corners, steps, a bell or decay over a flat background, and several separate bells if I named them all. That includes a correlated peak that I named exactly, also beside another or on a flat background, and edges up to x^-0.8 under a cut on the other axes. It stops at these, for which README.md has the figures:
+   - What the points didn't show: a peak that they never or hardly came near, as under a background, a lost one of several separate peaks that I didn't name, a named bump that every point missed, a tail that too few of them reached, a jump beyond the last of them, and the tip of a spike inside the box.
+   - A peak that I didn't name, with correlations of 0.99 or more, in a far wider box or with fewer measuring rounds or cells than the default.
+   - A thin ridge that I named only roughly, or whose correlations are over 1 - 1e-8.
+   - A peak that has moved since its grid was learned, if the run doesn't learn again.
+   - An edge steeper than x^-0.8 under a cut, or that varies along its face.
+   - A faint edge or corner beside something larger, such as a large background.
+   - A background that isn't flat, such as a wide bell under a narrow one.
 7. On a plain decay or bell, at most five runs in a hundred agree while over five errors from the truth, however small my budget or my rounds, and also when their grid is reused. A coarse grid that an earlier version saved is the one exception, and README.md gives that limit.
 8. A steep edge is judged alike at every face of my box.
 9. A peak that I named is never dropped, whatever was seen while learning, and also when its grid is saved or reused. Every round spends at least a twentieth of its points, split evenly and rounded down, around the peaks just as I named them, and at least one on each. The box as a whole keeps at least a tenth.
@@ -37,14 +44,14 @@
 - An integral that's too small for an F64 comes out as 0, with the verdict `:too_few_hits`. Any other has a standard error of at least 5e-324, the smallest F64 above 0.
 - Where the integral of |f| is too large for an F64, the verdict takes it to be the largest F64, which can only refuse more runs.
 - Points around a peak follow a logistic distribution on each axis, cut off at the box's faces, whose standard deviation before the cut is the peak's width. But that's never less than 16 epsilons of the coordinate's size, plus 16 times 5e-324.
-- Each round samples the peaks as named, then the peaks as learned, and then the box. A peak has at least two points as named and two as learned.
+- Each round samples the peaks as named, then the peaks as learned, and then the box. A peak has at least two points as named and two as learned, counting its scout.
 - Before any learning, half of a round's spare points go to the box, and half evenly to the peaks. Learning always leaves at least a fifth of them split that way.
 - With peaks, there's at most one cell for every four points of the box's tenth.
 - With peaks, the grid learns from what's left of |f| after taking away twice the peaks, each as large as its own points found it.
 - With peaks, a round's error has the integral of |f|, over the round's points, added in quadrature. That allows for a narrow peak's place, which the box's points may all miss.
 - A learned position is always in the box. On a face, the learned figures are those of the whole normal peak, and not of the part that's inside. A peak whose points all gave 0 stays as it was.
 - A peak that's seen poorly could hold the product of its named widths (each at most its side), times the lesser of two heights. One is 200^d times the geometric mean of the sizes of the values, other than 0, around it as named. The other is (10 + d)^d times the range of the values there. Here d is the number of axes.
-- In a measuring round, the first of each peak's points as learned is its scout, so a peak then has at least one other as learned. A scout counts toward the budget and the 1,000 measuring points. A NaN or an infinity from it stops the run, as any other does.
+- In a measuring round, the first of each peak's points as learned is its scout. A scout counts toward the budget and the 1,000 measuring points. A NaN or an infinity from it stops the run, as any other does.
 - The grid's points, and those of each peak as named and as learned, are judged apart at a face. A peak's are only judged if there are at least 300, and the nearest is under a tenth as far as the farthest of those used.
 - What may be missed at named peaks, in a background and at steep places is added up, against one limit of 2.5 errors. For steep places it's the larger of what the faces show and what the rule on corners does.
 - The rule on corners looks at the highest points wherever they are, so it can also refuse an edge, a spike inside the box or, at a small budget, a sharp peak.
