@@ -1,6 +1,6 @@
 // Named peaks, as a user of the package sees them. bench/peaks.stet counts over many seeds.
 
-import math { tau }
+import math { pi, tau }
 import random { Rng }
 import vegas {
   BadBox, BadPeak, BudgetTooSmall, Estimate, NotFinite, Options, Overflow, Peak, Verdict, integrate,
@@ -318,6 +318,19 @@ test "a spike that's named at its tip isn't called there, or taken for a ridge t
     edit rng,
   )
   expect found.verdict == :agree and is_right(found, 2.380077)
+}
+
+test "the random walk's integral comes out right, though it rounds to infinity near its tips" {
+  tips: List<List<F64>> = [[0.0, 0.0, 0.0], [pi, pi, 0.0], [pi, 0.0, pi], [0.0, pi, pi]]
+  var rng = random.new(1)
+  found = integrate_with_peaks(
+    x => 1.0 / (pi.powi(3) * (1.0 - x[0].cos() * x[1].cos() * x[2].cos())),
+    [(0.0, pi); 3],
+    tips.map(position => Peak { position, widths: [0.01; 3] }),
+    100_000,
+    edit rng,
+  )
+  expect found.verdict == :agree and is_right(found, 1.393204)
 }
 
 test "a wrong peak where the function is flat, faint or 0 doesn't keep a run from agreeing" {
