@@ -333,6 +333,40 @@ test "the random walk's integral comes out right, though it rounds to infinity n
   expect found.verdict == :agree and is_right(found, 1.393204)
 }
 
+// How far the point is from the tip on the axis where that's most, as a share of the side.
+fn sides_from(tip: [F64], point: [F64], box: [(F64, F64)]) -> F64 {
+  var most = 0.0
+  for axis, (low, high) in box {
+    most = max(most, (point[axis] - tip[axis]).abs() / (high - low))
+  }
+
+  most
+}
+
+// Each side has a size of its own. A tip may be on a face, or nearly so, and a width is from a
+// ten-thousandth of its side to ten sides.
+test "no run calls a spike where it rounds to infinity, in any box and wherever it's named" {
+  var rng = random.new(each(0..100))
+  var box = List<(F64, F64)>(), peak = named(0, 0.0, 0.0)
+  for _ in 0..2 + rng.below(6) {
+    side = 10.0.powi(rng.below(41) - 20)
+    low = side * [0.0, -0.5, -1.0, 30.0][rng.below(4)]
+    box.push((low, low + side))
+    peak.position.push(low + side * [0.0, 1.0, 1e-8, 1.0 - 1e-8, 0.5, rng.float()][rng.below(6)])
+    peak.widths.push(side * 10.0.powi(rng.below(6) - 4))
+  }
+
+  options = Options { learning_rounds: 2 * rng.below(2), measuring_rounds: 2 + rng.below(4) }
+  var grid = integrate_with_peaks(_ => 1.0, box, [peak], 100, edit rng, no_learning).grid
+  for _ in 0..2 {
+    grid = integrate_from(x => {
+      distance = sides_from(peak.position, x, box)
+      expect distance > 4e-8
+      1.0 / distance
+    }, grid, 300, edit rng, options).grid
+  }
+}
+
 test "a wrong peak where the function is flat, faint or 0 doesn't keep a run from agreeing" {
   (background, width) = each((1.0, 0.05), (0.0, 0.05), (0.0, 0.001))
   peaks = [named(4, 0.3, width), named(4, 0.9, 0.01)]
