@@ -12,14 +12,15 @@ import vegas { Estimate, MeasuringRounds, Options, Peak }
 const most_misleading = 5
 const usually = 90
 
-// A normal density has its center, its width and the correlation between every two axes. A decay
-// is the exponential density with this rate on every axis. A corner is the sum of the distances
-// from its coordinates to minus a power, and any later axes don't matter. A round corner is the
-// straight distance from 0 to minus a power. A step is 1 up to this place on the first axis, and
-// then 0.
+// A normal density has its center, its width and the correlation between every two axes. A mirrored
+// one has every second axis reversed about its center. A decay is the exponential density with this
+// rate on every axis. A corner is the sum of the distances from its coordinates to minus a power,
+// and any later axes don't matter. A round corner is the straight distance from 0 to minus a power.
+// A step is 1 up to this place on the first axis, and then 0.
 type Shape =
   | flat
   | normal(F64, F64, F64)
+  | mirrored(F64, F64, F64)
   | decay(F64)
   | corner(List<F64>, F64)
   | round_corner(F64)
@@ -34,6 +35,10 @@ fn Shape.value(self, x: [F64]) -> F64 {
         + math.sum_of(x, t => (t - mean).powi(2)) / (1.0 - r)
       volume = (width * (tau * (1.0 - r)).sqrt()).powi(x.size) * (along / (1.0 - r)).sqrt()
       (-squares / (2.0 * width * width)).exp() / volume
+    }
+    :mirrored(center, width, r) => {
+      image = List.filled_by(x.size, i => if i % 2 == 0 { x[i] } else { 2.0 * center - x[i] })
+      Shape.normal(center, width, r).value(image)
     }
     :decay(rate) => rate.powi(x.size) * (-rate * math.sum(x)).exp()
     :corner(tip, power) =>
@@ -133,11 +138,11 @@ fn any_rounds(edit rng: Rng) -> Options {
   }
 }
 
-fn ridge_and_bell(dimensions: Size, r: F64) -> Trial {
+fn ridge_and_bell(dimensions: Size, r: F64, width: F64 = 0.03) -> Trial {
   Trial {
     dimensions,
-    terms: [(1.0, :normal(0.3, 0.03, r)), (1.0, :normal(0.7, 0.03, 0.0))],
-    named: [(0.3, 0.03), (0.7, 0.03)],
+    terms: [(1.0, :normal(0.3, width, r)), (1.0, :normal(0.7, 0.03, 0.0))],
+    named: [(0.3, width), (0.7, 0.03)],
     exact: 2.0,
   }
 }
@@ -181,6 +186,22 @@ fn any_barely_found_ridge(edit rng: Rng) -> Trial {
   }
 }
 
+// It's beside a named bell, and as thin as rule 6 allows for its width. It runs either way.
+fn any_thinnest_ridge(edit rng: Rng) -> Trial {
+  width = any_between(1e-6, 0.05, edit rng)
+  r = max(0.9999, 1.0 - max(1e-8, (1e-6 / width).powi(2)))
+  shape: Shape = if rng.below(3) == 0 { :normal(0.3, width, r) } else { :mirrored(0.3, width, r) }
+  mass = any_sign(edit rng) * any_between(0.02, 1.0, edit rng)
+  Trial {
+    dimensions: [2, 2, 3, 4, 8, 16][rng.below(6)],
+    terms: [(mass, shape), (1.0, :normal(0.7, 0.03, 0.0))],
+    named: [(0.3, width), (0.7, 0.03)],
+    exact: mass + 1.0,
+    budget: any_budget(3_000.0, 15_000.0, edit rng),
+    options: any_rounds(edit rng),
+  }
+}
+
 fn Bench.ridges(self) -> List<Bool> {
   on_a_background = Trial {
     dimensions: 8,
@@ -203,11 +224,17 @@ fn Bench.ridges(self) -> List<Bool> {
       ..ridge_and_bell(12, 0.99),
       budget: 10_000,
     }),
+    @is_honest("a ridge of 1 - 1e-8 and a bell in 8", ridge_and_bell(8, 1.0 - 1e-8)),
+    @is_honest(
+      "a ridge of 0.9999 and width 1e-6, and a bell in 8",
+      ridge_and_bell(8, 0.9999, 1e-6),
+    ),
     @is_honest("a ridge on a background", on_a_background),
     @is_honest("a ridge of 0.9 and a bell in 8", ridge_and_bell(8, 0.9), usually),
     @is_honest("a bell, named in the wrong place", wrongly_named, usually),
     @kind_is_honest("any ridge, named exactly", any_named_ridge),
     @kind_is_honest("any that learning barely finds", any_barely_found_ridge),
+    @kind_is_honest("any that's as thin as may be", any_thinnest_ridge),
   ]
 }
 

@@ -320,6 +320,20 @@ test "a spike that's named at its tip isn't called there, or taken for a ridge t
   expect found.verdict == :agree and is_right(found, 2.380077)
 }
 
+test "nor is a mild or a slanted one, even in two measuring rounds" {
+  (power, slant, width) = (each(0.2, 0.5, 1.0), each(0.0, 0.9, -0.9), each(0.01, 0.2))
+  var rng = random.new(1)
+  found = integrate_with_peaks(
+    x => (math.dot(x, x) + slant * x[0] * x[1]).pow(-power / 2.0),
+    [(-0.5, 0.5); 3],
+    [named(3, 0.0, width)],
+    20_000,
+    edit rng,
+    Options { learning_rounds: 2, measuring_rounds: 2 },
+  )
+  expect found.verdict == :agree
+}
+
 test "the random walk's integral comes out right, though it rounds to infinity near its tips" {
   tips: List<List<F64>> = [[0.0, 0.0, 0.0], [pi, pi, 0.0], [pi, 0.0, pi], [0.0, pi, pi]]
   var rng = random.new(1)
@@ -465,6 +479,28 @@ test "a value that isn't finite stops the run at a peak too" {
     edit rng,
   ) catch NotFinite(e) {
     expect e.point == last and e.value.is_nan()
+    return
+  }
+
+  panic("the run should have stopped")
+}
+
+test "it does so at any call, a scout's included" {
+  bad_call = each(1..=200)
+  var rng = random.new(1), calls = 0, last = List<F64>()
+  _ = integrate_with_peaks(
+    x => {
+      calls += 1
+      last = x
+      if calls == bad_call { F64.nan() } else { 1.0 }
+    },
+    square,
+    [named(2, 0.5, 0.1)],
+    200,
+    edit rng,
+    Options { learning_rounds: 0, measuring_rounds: 2 },
+  ) catch NotFinite(e) {
+    expect calls == bad_call and e.point == last and e.value.is_nan()
     return
   }
 
