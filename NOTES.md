@@ -9,7 +9,7 @@
 6. I'm told when the rounds disagree, and when the verdict is `:agree` the standard error is honest, as far as a sample can show. At most five runs in a hundred agree while over five errors from the truth, with or without a wanted error, on correlated peaks, steep edges, steep corners, steps, a bell or decay over a flat background, and several separate bells if I named them all. That includes a correlated peak that I named exactly, also beside another or on a flat background, and edges up to x^-0.8 under a cut on the other axes. It stops at these, for which README.md has the figures:
    - What the points didn't show: a peak that they never or hardly came near, as under a background, a lost one of several separate peaks that I didn't name, a named bump that every point missed, a tail that too few of them reached, a jump beyond the last of them, and the tip of a spike inside the box.
    - A peak that I didn't name, with correlations of 0.99 or more, in a far wider box or with fewer measuring rounds or cells than the default.
-   - A thin ridge that I named only roughly, or whose correlations are over 1 - 1e-8.
+   - A thin ridge that I named only roughly, or whose correlations are over 1 - 1e-8. Also one that both has correlations over 0.9999 and is under a millionth of its side across, which is its width times the square root of 1 - r.
    - A peak that has moved since its grid was learned, if the run doesn't learn again.
    - An edge steeper than x^-0.8 under a cut, or that varies along its face.
    - A faint edge or corner beside something larger, such as a large background.
@@ -20,6 +20,7 @@
 10. Naming peaks, rightly or wrongly, never changes which integral is estimated, however narrow they are and wherever they lie. Every rule above also holds with peaks.
 11. A run that stops early has the verdict `:agree`, and a standard error within what I wanted. Every rule above also holds with a wanted error.
 12. A run that stops early gives just the numbers and the grid that the same seed gives with no wanted error, when it has that many measuring rounds of the same size.
+13. Within README.md's limits, naming a spike at its tip doesn't make my run fail, even if my formula rounds to infinity or NaN within about 1e-8 of the tip.
 
 ## Other rules
 - The random numbers come from a `random.Rng`, which the run advances. A seed repeats a run exactly.
@@ -52,6 +53,7 @@
 - A learned position is always in the box. On a face, the learned figures are those of the whole normal peak, and not of the part that's inside. A peak whose points all gave 0 stays as it was.
 - A peak that's seen poorly could hold the product of its named widths (each at most its side), times the lesser of two heights. One is 200^d times the geometric mean of the sizes of the values, other than 0, around it as named. The other is (10 + d)^d times the range of the values there. Here d is the number of axes.
 - In a measuring round, the first of each peak's points as learned is its scout. A scout counts toward the budget and the 1,000 measuring points. A NaN or an infinity from it stops the run, as any other does.
+- A scout's gap from the named position is the one in README.md, times 2^(i / d) on axis i of d, counting from 0. It's toward the farther face, or upward from the very middle. The first measuring round's scouts are at the gap, the second's at twice that, and so on in turn. Each strays from there as a point does from a peak whose width is a hundredth of that distance.
 - The grid's points, and those of each peak as named and as learned, are judged apart at a face. A peak's are only judged if there are at least 300, and the nearest is under a tenth as far as the farthest of those used.
 - What may be missed at named peaks, in a background and at steep places is added up, against one limit of 2.5 errors. For steep places it's the larger of what the faces show and what the rule on corners does.
 - The rule on corners looks at the highest points wherever they are, so it can also refuse an edge, a spike inside the box or, at a small budget, a sharp peak.

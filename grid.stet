@@ -156,7 +156,7 @@ internal data Sample {
   // Which of `Grid.bells` it was drawn from. It's none if the grid's bins placed it.
   bell: Int? = none,
 
-  // A scout looks at the very place where its peak was named. It adds nothing to the integral.
+  // A scout looks right beside the place where its peak was named. It adds nothing to the integral.
   is_scout: Bool = false,
 
   // One over the density of all the round's points there.

@@ -4,6 +4,7 @@ import random { Rng }
 import ./bell { Bell }
 import ./grid { Grid, Mapping, Sample }
 import ./mixture { Mixture }
+import ./peak { Scouting }
 import ./plan { Plan }
 import ./strata { Strata, cell_count, cell_number, first_cell, is_cell }
 import ./tally { Round, Tally }
@@ -23,12 +24,12 @@ pub fn evaluate<E>(f: fn([F64]) -> F64 fails E, point: [F64]) -> F64 fails NotFi
 }
 
 // Samples every bell and then every cell, and tells the strata how noisy each cell was. `observe`
-// is passed each sample, its weighted value and its share of its cell or bell. With `has_scouts`,
+// is passed each sample, its weighted value and its share of its cell or bell. With `scouting`,
 // each learned bell gives up its first point for a scout, whose weighted value is 0.
 pub fn sample_round<E>(
   f: fn([F64]) -> F64 fails E,
   grid: Grid,
-  has_scouts: Bool,
+  scouting: Scouting?,
   edit strata: Strata,
   edit rng: Rng,
   observe: fn(Sample, Wide, F64),
@@ -56,7 +57,7 @@ pub fn sample_round<E>(
   claim if succeeds { Strata.next_cell.calls.size == cell_count(strata.slices) } except [f, observe]
 
   plan = Plan.new(grid, strata.round_size)
-  placer = Placer.new(grid, plan, has_scouts, strata.slices)
+  placer = Placer.new(grid, plan, scouting, strata.slices)
   var tally = Tally.new(), sample = placer.mapping.blank_sample()
   var cell = List.filled(grid.dimensions(), 0), scratch = List.filled(grid.dimensions(), 0.0)
 
@@ -108,13 +109,13 @@ type Placer {
   slice_widths: List<F64>,
 }
 
-fn Placer.new(grid: Grid, plan: Plan, has_scouts: Bool, slices: [Int]) -> Placer {
+fn Placer.new(grid: Grid, plan: Plan, scouting: Scouting?, slices: [Int]) -> Placer {
   claim identical(result.mapping.grid, grid)
 
   (peaks, points) = (grid.targets.size, F64(plan.points()))
   scouts = List.filled_by(2 * peaks, at => {
-    if has_scouts and at >= peaks {
-      some(grid.targets[at - peaks].named.scout_bell())
+    if scouting is some(turn) and at >= peaks {
+      some(grid.targets[at - peaks].named.scout_bell(grid.axes, turn))
     } else {
       none
     }

@@ -14,12 +14,12 @@ import ./wide { Unit, Wide }
 const enough_points = 100.0
 const enough_share = 0.4
 
-// Scouts are on a level top if their heights are within this share of one another. On a spike they
-// aren't, and their heights then say nothing of how much it holds.
-const level_share = 0.01
-
 // Scouts stand out if they would have this many times the largest weighted value of their peak.
 const standing_out = 2.0
+
+// A spike rises by the same factor each time that the distance is halved, as it is from the far
+// scouts to the near ones. It takes fewer halvings than this to reach them from the named width.
+const halvings = 20.0
 
 // A peak's own tail has the limit that a run with peaks has for all its values.
 const most_tail_index = 0.45
@@ -96,11 +96,16 @@ fn Sighting.is_clear(self) -> Bool {
 }
 
 // If the scouts found a top that the peak's other points didn't, this is what one of the run's
-// points would have added to the integral by landing there.
+// points would have added to the integral by landing there. They have to stand out by more than a
+// spike would, since its height says nothing of how much it holds.
 fn Sighting.missed_top(self, all_points: Size) -> F64 {
-  is_level = @scouted.highest - @scouted.lowest <= level_share * @scouted.highest.abs()
-  stands_out = @log_scouted_size > @tail.log_largest() + standing_out.ln()
-  if is_level and stands_out { (@log_scouted_size - F64(all_points).ln()).exp() } else { 0.0 }
+  ratio = @scouted.highest / @scouted.lowest
+  have_one_sign = ratio > 0.0
+  if not have_one_sign { return 0.0 }
+
+  log_of_spike = @tail.log_largest() + halvings * ratio.ln().abs()
+  stands_out = @log_scouted_size > log_of_spike + standing_out.ln()
+  if stands_out { (@log_scouted_size - F64(all_points).ln()).exp() } else { 0.0 }
 }
 
 // A bell that has shrunk onto the middle of a ridge has a heavy tail, from the points that stray

@@ -13,11 +13,15 @@ fn missed_with(scouted: [F64], scale: F64) -> F64 {
   sightings.missed(grid, 5_000) / scale.abs()
 }
 
-test "a level top that only the scouts found counts as one point there would" {
+test "a top that only the scouts found counts as one point there would, unless it rises as a spike" {
   (scouted, weighted) = each(
     ([100.0, 99.5], 200.0),
     ([1.01, 1.01], 2.02),
-    ([100.0, 98.5], 0.0),
+    ([100.0, 80.0], 200.0),
+    ([100.0, 79.0], 0.0),
+    ([1e6, 5e5], 0.0),
+    ([100.0, -100.0], 0.0),
+    ([100.0, 0.0], 0.0),
     ([0.99, 0.99], 0.0),
     ([0.0, 0.0], 0.0),
   )

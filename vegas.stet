@@ -6,7 +6,7 @@ import random { Rng }
 import ./clues { Clues }
 import ./faces { Faces }
 import ./grid
-import ./peak
+import ./peak { Scouting }
 import ./peak_survey { PeakSurvey, first_masses }
 import ./plan { Plan, least_box_points, least_round_size }
 import ./progress { Progress }
@@ -228,7 +228,10 @@ pub fn integrate_from<E>(
       sample_round.calls[options.learning_rounds..].map(call => call.result),
     )
 
-    rounds.push(measure(f, learned, edit cells, edit rng, edit tail, edit faces, edit clues))
+    scouting: Scouting = if done % 2 == 0 { :near } else { :far }
+    rounds.push(
+      measure(f, learned, scouting, edit cells, edit rng, edit tail, edit faces, edit clues)
+    )
     if options.wanted_error is some(wanted)
         and can_stop(wanted, rounds, tail, faces, learned, clues, edit progress) {
       break
@@ -291,21 +294,14 @@ fn learn<E>(
 
     var survey = Survey.new(current)
     var peak_survey = PeakSurvey.new(current, Plan.new(current, cells.round_size))
-    _ = sample_round(
-      f,
-      current,
-      has_scouts: false,
-      edit cells,
-      edit rng,
-      (sample, value, share) => {
-        if start.targets.is_empty() { return survey.add(sample.bins, value, share) }
+    _ = sample_round(f, current, scouting: none, edit cells, edit rng, (sample, value, share) => {
+      if start.targets.is_empty() { return survey.add(sample.bins, value, share) }
 
-        peak_survey.add(sample, value)
-        if sample.bell is none {
-          survey.add(sample.bins, value.times(peak_survey.unexplained_share(sample)), share)
-        }
-      },
-    )
+      peak_survey.add(sample, value)
+      if sample.bell is none {
+        survey.add(sample.bins, value.times(peak_survey.unexplained_share(sample)), share)
+      }
+    })
 
     refitted = peak_survey.improve(edit masses)
     current = survey.improve(refitted, spare_bins)
@@ -318,6 +314,7 @@ fn learn<E>(
 fn measure<E>(
   f: fn([F64]) -> F64 fails E,
   fixed: Grid,
+  scouting: Scouting,
   edit cells: Strata,
   edit rng: Rng,
   edit tail: Tail,
@@ -354,7 +351,7 @@ fn measure<E>(
 
   claim if succeeds { sampling.evaluate.calls.size == cells.round_size } except [f]
 
-  sample_round(f, fixed, has_scouts: true, edit cells, edit rng, (sample, value, _) => {
+  sample_round(f, fixed, scouting, edit cells, edit rng, (sample, value, _) => {
     tail.add_point(value, sample.is_scout)
     faces.add(fixed, sample, value)
     clues.add(sample, value)

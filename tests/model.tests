@@ -141,13 +141,15 @@ test "with peaks, a round is the sum of each value over the density of all the p
 
   // The box keeps 22 points, and each peak five as named and two as learned. Of the other 183, the
   // box has half and each peak a quarter. The first of a peak's 48 as learned is its scout, which
-  // lies where the peak was named and doesn't count.
+  // lies where NOTES.md says and doesn't count.
   for at, round in found.rounds {
     var counted = copy calls[219 * at..219 * (at + 1)]
     for index, peak in reverse peaks {
       scout = counted.remove(10 + 48 * index)
       for axis, t in scout.point {
-        expect t.is_near(peak.position[axis], 2e-5 * peak.widths[axis])
+        (center, width) = (peak.position[axis], min(peak.widths[axis], 1.0))
+        gap = min(max(5e-8, 5e-6 * width), 5e-4 * width) * [1.0, 2.0.sqrt()][axis] * F64(at + 1)
+        expect t.is_near(if center <= 0.5 { center + gap } else { center - gap }, 0.2 * gap)
       }
     }
 

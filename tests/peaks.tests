@@ -334,6 +334,21 @@ test "nor is a mild or a slanted one, even in two measuring rounds" {
   expect found.verdict == :agree
 }
 
+test "a named peak isn't called on the diagonal, where a function may be infinite too" {
+  var rng = random.new(each(1, 2, 3))
+  _ = integrate_with_peaks(
+    x => {
+      expect not x[0].is_near(x[1], 1e-8)
+      (x[0] - x[1]).abs().pow(-0.2)
+    },
+    square,
+    [named(2, 0.5, 0.01)],
+    1_000,
+    edit rng,
+    no_learning,
+  )
+}
+
 test "the random walk's integral comes out right, though it rounds to infinity near its tips" {
   tips: List<List<F64>> = [[0.0, 0.0, 0.0], [pi, pi, 0.0], [pi, 0.0, pi], [0.0, pi, pi]]
   var rng = random.new(1)
