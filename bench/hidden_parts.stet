@@ -26,19 +26,21 @@ type Shape =
   | round_corner(F64)
   | step(F64)
 
+fn normal(x: [F64], center: F64, width: F64, r: F64) -> F64 {
+  (mean, along) = (math.sum(x) / F64(x.size), 1.0 + F64(x.size - 1) * r)
+  squares = F64(x.size) * (mean - center).powi(2) / along
+    + math.sum_of(x, t => (t - mean).powi(2)) / (1.0 - r)
+  volume = (width * (tau * (1.0 - r)).sqrt()).powi(x.size) * (along / (1.0 - r)).sqrt()
+  (-squares / (2.0 * width * width)).exp() / volume
+}
+
 fn Shape.value(self, x: [F64]) -> F64 {
   match self {
     :flat => 1.0
-    :normal(center, width, r) => {
-      (mean, along) = (math.sum(x) / F64(x.size), 1.0 + F64(x.size - 1) * r)
-      squares = F64(x.size) * (mean - center).powi(2) / along
-        + math.sum_of(x, t => (t - mean).powi(2)) / (1.0 - r)
-      volume = (width * (tau * (1.0 - r)).sqrt()).powi(x.size) * (along / (1.0 - r)).sqrt()
-      (-squares / (2.0 * width * width)).exp() / volume
-    }
+    :normal(center, width, r) => normal(x, center, width, r)
     :mirrored(center, width, r) => {
       image = List.filled_by(x.size, i => if i % 2 == 0 { x[i] } else { 2.0 * center - x[i] })
-      Shape.normal(center, width, r).value(image)
+      normal(image, center, width, r)
     }
     :decay(rate) => rate.powi(x.size) * (-rate * math.sum(x)).exp()
     :corner(tip, power) =>
