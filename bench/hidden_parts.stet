@@ -1,7 +1,8 @@
 // Integrates functions with a part that every round can miss alike. A run is misleading if its
 // verdict is :agree, and it's over five of its standard errors from the exact answer. Each trial is
 // run with no wanted error and with one of 0.01. This exits with 1 if too many runs mislead either
-// way, or too few agree on an easy trial. Its argument is the number of seeds.
+// way, or too few agree on an easy trial. Its arguments are the number of seeds, and `ridges` or
+// `others`.
 
 import cores
 import math { tau }
@@ -363,9 +364,14 @@ fn Bench.steps(self) -> List<Bool> {
 }
 
 fn main() -> u8 {
-  [argument] = Env.args() else panic("give the number of seeds")
-  bench = Bench { seeds: argument.to_int() else panic("not a number") }
-  passed = bench.ridges() + bench.backgrounds() + bench.corners() + bench.steps()
+  [seeds, trials] = Env.args() else panic("give the number of seeds, and which trials to run")
+  bench = Bench { seeds: seeds.to_int() else panic("not a number") }
+  passed = match trials {
+    "ridges" => bench.ridges()
+    "others" => bench.backgrounds() + bench.corners() + bench.steps()
+    else => panic("the trials are `ridges` or `others`")
+  }
+
   for at, has_passed in passed {
     if not has_passed { Log.line("line {at + 1} is outside its limits") }
   }

@@ -3,4 +3,5 @@
 set -e
 
 stet build bench/hidden_parts.stet -o tmp/hidden_parts
-tmp/hidden_parts 100
+tmp/hidden_parts 100 ridges
+tmp/hidden_parts 100 others
