@@ -4,20 +4,16 @@
 import math { tau }
 import random
 import vegas { Estimate, NotFinite, Options, Verdict, integrate, integrate_from }
+import ../bench/common/normal { normal }
 
 fn is_misleading(found: Estimate, exact: F64) -> Bool {
   found.verdict == :agree and not found.integral.is_near(exact, 5.0 * found.standard_error)
 }
 
-// The normal density in eight dimensions, with every correlation 0.9.
-fn correlated_peak(x: [F64]) -> F64 {
-  exponent = (math.sum_of(x, t => t * t) - 0.9 * math.sum(x).powi(2) / 7.3) / 0.2
-  (-exponent).exp() / (tau.powi(8) * 0.1.powi(7) * 7.3).sqrt()
-}
-
 test "a correlated peak doesn't mislead" {
   var rng = random.new(1)
-  expect not is_misleading(integrate(correlated_peak, [(-6.0, 6.0); 8], 100_000, edit rng), 1.0)
+  found = integrate(x => normal(x, 0.0, 1.0, 0.9), [(-6.0, 6.0); 8], 100_000, edit rng)
+  expect not is_misleading(found, 1.0)
 }
 
 test "a steep edge doesn't mislead" {
@@ -137,16 +133,7 @@ test "a step doesn't mislead in two measuring rounds, whichever side of it goes 
 test "a flat background under a bell isn't left out" {
   (seed, options) = each((3, Options {}), (2, Options { wanted_error: 0.01 }))
   var rng = random.new(seed)
-  found = integrate(
-    x => {
-      0.1 + (-200.0 * math.sum_of(x, t => (t - 0.37).powi(2))).exp() / (0.05 * tau.sqrt()).powi(6)
-    },
-    [(0.0, 1.0); 6],
-    100_000,
-    edit rng,
-    options,
-  )
-
+  found = integrate(x => 0.1 + normal(x, 0.37, 0.05), [(0.0, 1.0); 6], 100_000, edit rng, options)
   expect not is_misleading(found, 1.1)
 }
 

@@ -6,14 +6,10 @@ import vegas {
   BadBox, BadPeak, BudgetTooSmall, Estimate, NotFinite, Options, Overflow, Peak, Verdict, integrate,
   integrate_from, integrate_with_peaks,
 }
+import ../bench/common/normal { normal }
 
 const square = [(0.0, 1.0); 2]
 const no_learning = Options { learning_rounds: 0 }
-
-fn bell(x: [F64], center: F64, width: F64) -> F64 {
-  exponent = math.sum_of(x, t => ((t - center) / width).powi(2)) / 2.0
-  (-exponent).exp() / (width * tau.sqrt()).powi(x.size)
-}
 
 fn named(dimensions: Size, position: F64, width: F64) -> Peak {
   Peak { position: List.filled(dimensions, position), widths: List.filled(dimensions, width) }
@@ -27,7 +23,7 @@ test "two bells are both counted, and with no learning their peaks are used as g
   peaks = [named(6, 0.3, 0.05), named(6, 0.7, 0.05)]
   var rng = random.new(1)
   found = integrate_with_peaks(
-    x => bell(x, 0.3, 0.05) + bell(x, 0.7, 0.05),
+    x => normal(x, 0.3, 0.05) + normal(x, 0.7, 0.05),
     [(0.0, 1.0); 6],
     peaks,
     10_000,
@@ -128,7 +124,7 @@ test "a peak with fewer floats than points doesn't agree" {
   var rng = random.new(1)
   peaks = [named(1, center, 1e-15)]
   found = integrate_with_peaks(
-    x => bell(x, center, 1e-15),
+    x => normal(x, center, 1e-15),
     [(-1.0, 1.0)],
     peaks,
     10_000,
@@ -142,7 +138,8 @@ test "it takes 1,000 measuring points to agree with peaks too" {
   (budget, verdict) = each((999, Verdict.too_few_hits), (1_000, Verdict.agree))
   var rng = random.new(1)
   peaks = [named(2, 0.5, 0.1)]
-  found = integrate_with_peaks(x => bell(x, 0.5, 0.1), square, peaks, budget, edit rng, no_learning)
+  found =
+    integrate_with_peaks(x => normal(x, 0.5, 0.1), square, peaks, budget, edit rng, no_learning)
   expect found.verdict == verdict
 }
 
@@ -155,7 +152,7 @@ test "rough figures are learned, in order, inside the box and on its corner, at 
   var rng = random.new(1)
   found = integrate_with_peaks(
     x => {
-      height * math.sum_of(truth, ((center, width)) => bell(x.map(t => t / unit), center, width))
+      height * math.sum_of(truth, ((center, width)) => normal(x.map(t => t / unit), center, width))
     },
     [(0.0, unit); 2],
     peaks,
@@ -174,7 +171,7 @@ test "rough figures are learned, in order, inside the box and on its corner, at 
 test "a peak's tilt is learned, even where it runs out of the box" {
   var rng = random.new(1)
   found = integrate_with_peaks(
-    x => bell([x[0] + x[1]], 1.0, 0.01),
+    x => normal([x[0] + x[1]], 1.0, 0.01),
     square,
     [named(2, 0.5, 0.3)],
     20_000,
@@ -193,7 +190,7 @@ test "a larger peak gets more of the points" {
         hits[at] += Int(calls > 10_000 and x.all(t => t.is_near(center, 0.05)))
       }
 
-      bell(x, 0.3, 0.01) + 9.0 * bell(x, 0.7, 0.01)
+      normal(x, 0.3, 0.01) + 9.0 * normal(x, 0.7, 0.01)
     },
     square,
     [named(2, 0.3, 0.01), named(2, 0.7, 0.01)],
@@ -213,7 +210,7 @@ test "every round samples a peak where it was named, whatever was seen, and so d
     grid = integrate_from(x => {
       hits[calls / 400] += Int(x.all(t => t.is_near(0.6, 1e-5)))
       calls += 1
-      height * bell(x, 0.3, 0.1)
+      height * normal(x, 0.3, 0.1)
     }, grid, 8_000, edit rng).grid
 
     expect hits.all(count => count >= 400 / 20 / 2) and grid.named_peaks() == peaks
@@ -225,7 +222,7 @@ test "a peak that learning never saw still counts" {
   found = integrate_with_peaks(
     x => {
       calls += 1
-      bell(x, 0.3, 0.05) + if calls > 10_000 { bell(x, 0.7, 0.05) } else { 0.0 }
+      normal(x, 0.3, 0.05) + if calls > 10_000 { normal(x, 0.7, 0.05) } else { 0.0 }
     },
     [(0.0, 1.0); 6],
     [named(6, 0.3, 0.05), named(6, 0.7, 0.05)],
@@ -240,7 +237,7 @@ test "the grid finds a peak that wasn't named, even a narrower one" {
   width = each(0.05, 0.025)
   var rng = random.new(1)
   found = integrate_with_peaks(
-    x => bell(x, 0.3, 0.05) + bell(x, 0.7, width),
+    x => normal(x, 0.3, 0.05) + normal(x, 0.7, width),
     [(0.0, 1.0); 4],
     [named(4, 0.3, 0.05)],
     20_000,
@@ -254,7 +251,7 @@ test "a rough peak that the points haven't reached doesn't hide behind one that 
   height = each(1.0, -1e-250, 1e250)
   var rng = random.new(each(1, 2, 3))
   found = integrate_with_peaks(
-    x => height * (bell(x, 0.3, 0.01) + bell(x, 0.7, 0.01)),
+    x => height * (normal(x, 0.3, 0.01) + normal(x, 0.7, 0.01)),
     [(0.0, 1.0); 12],
     [named(12, 0.7, 0.01), rough],
     1_000,
@@ -264,18 +261,10 @@ test "a rough peak that the points haven't reached doesn't hide behind one that 
   expect found.verdict == :too_few_hits
 }
 
-// The normal density with this correlation between every two axes.
-fn ridge(x: [F64], center: F64, width: F64, r: F64) -> F64 {
-  mean = math.sum(x) / F64(x.size)
-  (along, across) = ((1.0 + F64(x.size - 1) * r).sqrt(), (1.0 - r).sqrt())
-  bell(x.map(t => (mean - center) / along + (t - mean) / across), 0.0, width)
-    / (along * across.powi(x.size - 1))
-}
-
 test "a thin ridge that's named exactly isn't lost beside another peak" {
   var rng = random.new(1)
   found = integrate_with_peaks(
-    x => ridge(x, 0.3, 0.03, 0.999) + bell(x, 0.7, 0.03),
+    x => normal(x, 0.3, 0.03, 0.999) + normal(x, 0.7, 0.03),
     [(0.0, 1.0); 8],
     [named(8, 0.3, 0.03), named(8, 0.7, 0.03)],
     100_000,
@@ -287,7 +276,7 @@ test "a thin ridge that's named exactly isn't lost beside another peak" {
 test "nor is it lost on a flat background" {
   var rng = random.new(each(1, 2, 3))
   found = integrate_with_peaks(
-    x => 1.0 + ridge(x, 0.3, 0.01, 0.999),
+    x => 1.0 + normal(x, 0.3, 0.01, 0.999),
     [(0.0, 1.0); 8],
     [named(8, 0.3, 0.01)],
     4_000,
@@ -299,7 +288,7 @@ test "nor is it lost on a flat background" {
 test "nor is most of it lost when learning has only found its middle" {
   var rng = random.new(each(1, 2, 3))
   found = integrate_with_peaks(
-    x => 0.1 * ridge(x, 0.3, 0.004, 0.985) + bell(x, 0.7, 0.03),
+    x => 0.1 * normal(x, 0.3, 0.004, 0.985) + normal(x, 0.7, 0.03),
     [(0.0, 1.0); 12],
     [named(12, 0.3, 0.004), named(12, 0.7, 0.03)],
     26_000,
@@ -401,7 +390,7 @@ test "a wrong peak where the function is flat, faint or 0 doesn't keep a run fro
   peaks = [named(4, 0.3, width), named(4, 0.9, 0.01)]
   var rng = random.new(1)
   found = integrate_with_peaks(
-    x => background + bell(x, 0.3, width),
+    x => background + normal(x, 0.3, width),
     [(0.0, 1.0); 4],
     peaks,
     10_000,
@@ -416,7 +405,7 @@ test "a peak on a corner isn't taken for a steep edge when it has few points" {
   for seed in 1..=20 {
     var rng = random.new(seed)
     found = integrate_with_peaks(
-      x => bell(x, 0.0, 0.01),
+      x => normal(x, 0.0, 0.01),
       [(0.0, 1.0); 8],
       [named(8, 0.0, 0.01)],
       2_000,

@@ -1,16 +1,13 @@
 import bytes { Bytes }
 import json { Json }
-import math { tau }
 import random
 import vegas { Grid, Options, Peak, integrate, integrate_from, integrate_with_peaks }
+import ../bench/common/normal { normal }
 
 const box = [(-1.0, 1.0), (0.0, 3.0), (-5.0, 5.0)]
 
 // Its integral over the box is 1.
-fn bell(x: [F64], width: F64) -> F64 {
-  exponent = math.sum_of(x, coordinate => ((coordinate - 0.5) / width).powi(2))
-  (-exponent / 2.0).exp() / (width * tau.sqrt()).powi(3)
-}
+fn bell(x: [F64], width: F64) -> F64 { normal(x, 0.5, width) }
 
 fn learned_grid() -> Grid {
   var rng = random.new(1)

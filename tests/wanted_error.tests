@@ -1,19 +1,17 @@
 // A wanted error, as a user of the package sees it.
 
 import json { Json }
-import math { tau }
 import random
 import vegas {
   BudgetTooSmall, Estimate, NotFinite, Options, Overflow, Peak, WantedError, integrate,
   integrate_from, integrate_with_peaks,
 }
+import ../bench/common/normal { normal }
 
 const square = [(0.0, 1.0); 2]
 const one_percent = Options { wanted_error: 0.01 }
 
-fn bell(x: [F64], center: F64 = 0.37) -> F64 {
-  (-200.0 * math.sum_of(x, t => (t - center).powi(2))).exp() / (0.05 * tau.sqrt()).powi(x.size)
-}
+fn bell(x: [F64], center: F64 = 0.37) -> F64 { normal(x, center, 0.05) }
 
 // Integrates the bell in four dimensions, and checks the count of its calls.
 fn run_bell(budget: Int, options: Options, scale: F64 = 1.0) -> Estimate {
