@@ -46,26 +46,22 @@ type Source {
   pairs: List<[Face; 2]>,
 }
 
-pub type Faces {
-  // How many points were added.
-  pub readonly points: Size = 0,
+pub type Faces { of_grid: Source, of_bells: List<Source>, bells: List<Bell> }
 
-  of_grid: Source,
-  of_bells: List<Source>,
-  bells: List<Bell>,
-}
+// How many points were added.
+pub spec fn Faces.count(self) -> Int { @of_grid.points + @of_bells.sum(source => source.points) }
 
-pub fn Faces.new(dimensions: Size, take bells: List<Bell> = []) -> Faces {
+pub fn Faces.new(dimensions: Size, take bells: List<Bell>) -> Faces {
+  claim result.count() == 0
+
   blank = Source { pairs: List.filled(dimensions, [Face {}, Face {}]) }
   Faces { of_grid: blank, of_bells: List.filled(bells.size, blank), bells }
 }
 
 // Records a point of this grid or one of its bells, and its weighted value.
 pub fn Faces.add(edit self, grid: Grid, sample: Sample, value: Wide) {
-  claim @points == old @points + 1
+  claim @count() == (old self).count() + 1
 
-  @points += 1
-  if sample.is_scout { return }
   if sample.bell is some(at) {
     @of_bells[at].add(grid, sample.point, value, index => {
       -@bells[at].log_density_along(index, grid.axes[index], sample.point[index])
@@ -105,10 +101,11 @@ fn Face.add(edit self, distance: F64, log_weight: F64, value: Wide) {
   }
 }
 
-// Estimates how much of the integral of |f| was missed beside the faces.
-pub fn Faces.missed(self) -> F64 {
-  @of_grid.missed(@points, _ => true) + math.sum_of(@of_bells, source => {
-    if source.points < least_bell_points { 0.0 } else { source.missed(@points, reach_the_face) }
+// Estimates how much of the integral of |f| was missed beside the faces, by a run of this many
+// measuring points.
+pub fn Faces.missed(self, all_points: Size) -> F64 {
+  @of_grid.missed(all_points, _ => true) + math.sum_of(@of_bells, source => {
+    if source.points < least_bell_points { 0.0 } else { source.missed(all_points, reach_the_face) }
   })
 }
 

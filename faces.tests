@@ -6,13 +6,13 @@ const count = 2_000
 fn missed_of(take edges: List<F64>, f: fn(F64) -> F64) -> F64 {
   grid = Grid.from_edges([edges])
   mapping = grid.mapping()
-  var faces = Faces.new(1), sample = mapping.blank_sample()
+  var faces = Faces.new(1, []), sample = mapping.blank_sample()
   for at in 0..count {
     weight = mapping.place([(F64(at * 7_919 % count) + 0.5) / F64(count)], edit sample)
     faces.add(grid, sample, weight.times(f(sample.point[0])))
   }
 
-  faces.missed()
+  faces.missed(count)
 }
 
 test "a power of the distance is followed to either face, on any bins and at any scale" {
@@ -34,7 +34,7 @@ test "a steep edge is judged alike at each face of each axis" {
   face = each(box[steep_axis].0, box[steep_axis].1)
   grid = Grid.uniform(box)
   mapping = grid.mapping()
-  var faces = Faces.new(dimensions), sample = mapping.blank_sample(), rng = random.new(1)
+  var faces = Faces.new(dimensions, []), sample = mapping.blank_sample(), rng = random.new(1)
   for at in 0..1_000 {
     var unit_point = List.filled_by(dimensions, _ => rng.float())
     unit_point[steep_axis] = (F64(at) + 0.5) / 1_000.0
@@ -43,7 +43,7 @@ test "a steep edge is judged alike at each face of each axis" {
   }
 
   // That's the integral up to the nearest point, less what a level height would give.
-  expect faces.missed().is_near(9.0 * 0.0005.pow(0.1), 1e-6)
+  expect faces.missed(1_000).is_near(9.0 * 0.0005.pow(0.1), 1e-6)
 }
 
 test "what the two faces miss is added up" {
@@ -104,7 +104,7 @@ test "a bell's points are judged by themselves, and count by their share" {
     faces.add(grid, Sample { point: [(face - distance / 1e3).abs()], bins: [0] }, Wide.of(1.0))
   }
 
-  expect faces.missed().is_near(9.0 * 5e-5.pow(0.1) / 2.0, 1e-6)
+  expect faces.missed(1_000).is_near(9.0 * 5e-5.pow(0.1) / 2.0, 1e-6)
 }
 
 test "the slope of a peak that's far from a face isn't taken for a steep edge" {
@@ -115,5 +115,5 @@ test "the slope of a peak that's far from a face isn't taken for a steep edge" {
     faces.add(grid, Sample { point: [x], bins: [0], bell: 0 }, Wide.exp(-100.0 * x))
   }
 
-  expect faces.missed() == 0.0
+  expect faces.missed(100) == 0.0
 }

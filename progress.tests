@@ -1,8 +1,7 @@
 import random
-import ./faces { Faces }
+import ./evidence { Evidence }
 import ./grid { Grid }
 import ./summary { summarize }
-import ./tail { Tail }
 
 test "the running sums follow the summary, and never look worse than it" (seed: Int) {
   var rng = random.new(seed), rounds = List<Round>(), progress = Progress.new()
@@ -20,7 +19,7 @@ test "the running sums follow the summary, and never look worse than it" (seed: 
     progress.catch_up(rounds)
     if rounds.size < 2 { continue }
 
-    found = summarize(rounds, Tail.new(), Faces.new(1), Grid.uniform([(0.0, 1.0)]))
+    found = summarize(rounds, Evidence.new(Grid.uniform([(0.0, 1.0)])))
     expect progress.integral().is_near(found.integral, 1e-13 * scale.abs())
     expect 0.999_99 < progress.standard_error() / found.standard_error < 1.0
     expect 0.999_99 < progress.relative_error() * 9.0 * scale.abs() / found.standard_error < 1.0

@@ -37,7 +37,6 @@ type Heights {
 type Sighting {
   // The sums are of the weighted values in both of the peak's bells.
   unit: Unit = Unit.new(),
-  points: Size = 0,
   sizes: F64 = 0.0,
   squares: F64 = 0.0,
   tail: Tail = Tail.new(),
@@ -77,7 +76,6 @@ fn Sighting.add(edit self, value: Wide) {
   }
 
   size = @unit.measure(value).abs()
-  @points += 1
   @sizes += size
   @squares += size * size
   @tail.add(value)
@@ -92,7 +90,7 @@ fn Heights.add(edit self, height: F64) {
 }
 
 fn Sighting.is_clear(self) -> Bool {
-  @sizes * @sizes >= @squares * min(enough_points, enough_share * F64(@points))
+  @sizes * @sizes >= @squares * min(enough_points, enough_share * F64(@tail.count))
 }
 
 // If the scouts found a top that the peak's other points didn't, this is what one of the run's
@@ -118,7 +116,7 @@ fn Sighting.missed_length(self, target: Target, grid: Grid, all_points: Size) ->
     narrowing = max(narrowing, named_width / target.learned.width(index))
   }
 
-  if narrowing == 1.0 or @sizes == 0.0 or @tail.index() <= most_tail_index { return 0.0 }
+  if narrowing == 1.0 or @sizes == 0.0 or @tail.index(@tail.count) <= most_tail_index { return 0.0 }
   (@unit.log_size(@sizes / F64(all_points)) + (2.0 * (narrowing - 1.0)).ln()).exp()
 }
 

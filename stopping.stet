@@ -4,12 +4,9 @@
 // stop whenever luck took it just inside them, which is also when it has missed the most. So it
 // doesn't stop on a narrow agreement. bench/honesty.stet checks the limits for that.
 
-import ./clues { Clues }
-import ./faces { Faces }
-import ./grid { Grid }
+import ./evidence { Evidence }
 import ./progress { Progress }
 import ./summary { could_agree, summarize }
-import ./tail { Tail }
 import ./tally { Round }
 
 // How many standard errors may have been missed.
@@ -27,10 +24,7 @@ const rounds_to_find_a_sliver = 8
 pub fn can_stop(
   wanted_error: F64,
   rounds: [Round],
-  tail: Tail,
-  faces: Faces,
-  grid: Grid,
-  clues: Clues,
+  evidence: Evidence,
   edit progress: Progress,
 ) -> Bool {
   if rounds.size < 2 { return false }
@@ -39,23 +33,23 @@ pub fn can_stop(
   (error, relative_error) = (progress.standard_error(), progress.relative_error())
   is_promising = error / progress.integral().abs() <= wanted_error
     and not progress.clearly_disagrees()
-    and could_agree(relative_error, tail, grid)
+    and could_agree(relative_error, evidence)
   if not is_promising { return false }
 
-  missed = clues.missed(faces, grid)
-  if is_narrow(rounds.size, relative_error, missed / error, tail) { return false }
+  if is_narrow(rounds.size, relative_error, evidence.missed() / error, evidence) { return false }
 
   // An overflow is left for the end of the run to report, as it is with no wanted error.
-  found = summarize(rounds, tail, faces, grid, clues) catch _ { return false }
+  found = summarize(rounds, evidence) catch _ { return false }
   found.meets(wanted_error)
 }
 
 // The relative error is the standard error over the integral of |f|.
-fn is_narrow(rounds: Size, relative_error: F64, missed_errors: F64, tail: Tail) -> Bool {
-  points = F64(tail.points)
+fn is_narrow(rounds: Size, relative_error: F64, missed_errors: F64, evidence: Evidence) -> Bool {
+  points = F64(evidence.points)
   missed_errors > most_missed_errors
-    or (relative_error * points.sqrt() > most_quiet_error and tail.index() > most_noisy_tail_index)
-    or (tail.drops_to_zero()
+    or (relative_error * points.sqrt() > most_quiet_error
+      and evidence.tail_index() > most_noisy_tail_index)
+    or (evidence.drops_to_zero()
       and relative_error * points < sliver_points
       and rounds < rounds_to_find_a_sliver)
 }

@@ -1,11 +1,9 @@
 // Combines the rounds that count, and judges whether they agree.
 
 import math
-import ./clues { Clues }
-import ./faces { Faces }
+import ./evidence { Evidence }
 import ./grid { Grid }
 import ./plan { Plan }
-import ./tail { Tail }
 import ./tally { Round }
 
 // With `too_few_hits`, a part of the integral rests on a handful of points, or on none. Such rounds
@@ -55,18 +53,11 @@ const most_missed_errors = 2.5
 // rounded to 0.
 pub const least_error = 5e-324
 
-// The tail, the faces and the clues have the values of the same rounds, and the grid placed
-// their points.
-pub fn summarize(
-  rounds: [Round],
-  tail: Tail,
-  faces: Faces,
-  grid: Grid,
-  clues: Clues = Clues.new(),
-) -> Summary fails Overflow {
+// The evidence is from the same rounds.
+pub fn summarize(rounds: [Round], evidence: Evidence) -> Summary fails Overflow {
   require rounds.size >= 2
 
-  claim if succeeds and result.verdict == :agree { tail.points >= 1_000 }
+  claim if succeeds and result.verdict == :agree { evidence.points >= 1_000 }
 
   var largest = 0.0
   for round in rounds {
@@ -101,28 +92,22 @@ pub fn summarize(
 
   // Points that share a float see nothing of what lies between floats. Their values tie as well,
   // which makes even the heaviest tail look light.
-  has_blind_spot = runs_out_of_floats(grid, tail.points)
-    or clues.missed(faces, grid) / largest > most_missed_errors * error
+  has_blind_spot = runs_out_of_floats(evidence.grid, evidence.points)
+    or evidence.missed() / largest > most_missed_errors * error
 
   Summary {
     integral: mean * largest,
     standard_error: error * largest,
     consistency,
-    verdict: verdict_for(
-      consistency,
-      error / magnitude,
-      tail,
-      has_blind_spot,
-      not grid.targets.is_empty(),
-    ),
+    verdict: verdict_for(consistency, error / magnitude, evidence, has_blind_spot),
   }
 }
 
 // Whether the verdict would be :agree, if the rounds were consistent and nothing was missed. The
 // relative error is the standard error over the integral of |f|.
-pub fn could_agree(relative_error: F64, tail: Tail, grid: Grid) -> Bool {
-  has_blind_spot = runs_out_of_floats(grid, tail.points)
-  verdict_for(1.0, relative_error, tail, has_blind_spot, not grid.targets.is_empty()) == :agree
+pub fn could_agree(relative_error: F64, evidence: Evidence) -> Bool {
+  has_blind_spot = runs_out_of_floats(evidence.grid, evidence.points)
+  verdict_for(1.0, relative_error, evidence, has_blind_spot) == :agree
 }
 
 fn runs_out_of_floats(grid: Grid, points: Size) -> Bool {
@@ -140,16 +125,17 @@ fn runs_out_of_floats(grid: Grid, points: Size) -> Bool {
 fn verdict_for(
   consistency: F64,
   relative_error: F64,
-  tail: Tail,
+  evidence: Evidence,
   has_blind_spot: Bool,
-  has_peaks: Bool,
 ) -> Verdict {
   if consistency < least_consistency { return :disagree }
-  if has_blind_spot or tail.points < least_measuring_points { return :too_few_hits }
+  if has_blind_spot or evidence.points < least_measuring_points { return :too_few_hits }
 
   // A peak that fits well would make the run look quiet, however badly the rest of it fits.
-  is_noisy = has_peaks or relative_error * F64(tail.points).sqrt() > most_quiet_error
-  has_light_tail = tail.index() <= if is_noisy { most_noisy_tail_index } else { most_tail_index }
+  has_peaks = not evidence.grid.targets.is_empty()
+  is_noisy = has_peaks or relative_error * F64(evidence.points).sqrt() > most_quiet_error
+  has_light_tail = evidence.tail_index()
+    <= if is_noisy { most_noisy_tail_index } else { most_tail_index }
   if relative_error <= most_relative_error and has_light_tail { :agree } else { :too_few_hits }
 }
 

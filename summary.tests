@@ -1,18 +1,8 @@
+import ./helpers { evidence_of, plain_grid, values_with }
 import ./peak { Peak }
-import ./wide { Wide }
 
-// About a thousand points, whose 31 largest give this index.
-fn tail_with(index: F64, points: Size = 1_000) -> Tail {
-  var tail = Tail.new()
-  for at in 0..points {
-    tail.add(Wide.of(if at < 31 { index.exp() } else { 1.0 }))
-  }
-
-  tail
-}
-
-fn plain_grid() -> Grid {
-  Grid.uniform([(0.0, 1.0)]) catch _ { panic("bad box") }
+fn evidence_with(grid: Grid, tail_index: F64 = 0.0, points: Size = 1_000) -> Evidence {
+  evidence_of(grid, values_with(tail_index, points))
 }
 
 // The rounds are of a function whose parts mostly cancel, unless a magnitude is given.
@@ -23,9 +13,7 @@ fn summary_of(
 ) -> Summary {
   summarize(
     rounds.map(((integral, standard_error)) => Round { integral, standard_error, magnitude }),
-    tail_with(tail_index),
-    Faces.new(1),
-    plain_grid(),
+    evidence_with(plain_grid(), tail_index),
   )
 }
 
@@ -80,7 +68,7 @@ test "the error is judged against the mean of the rounds' magnitudes" {
     Round { integral: 5.0, standard_error: 4.0, magnitude: second },
   ]
 
-  expect summarize(rounds, tail_with(0.0), Faces.new(1), plain_grid()).verdict == verdict
+  expect summarize(rounds, evidence_with(plain_grid())).verdict == verdict
 }
 
 test "the line between agreeing and disagreeing is at one in a hundred" {
@@ -109,7 +97,7 @@ test "rounds that agree had too few hits if they had under 1,000 points" {
     (999, 3.0, Verdict.disagree),
   )
   rounds = [1.0, second].map(integral => Round { integral, standard_error: 0.01, magnitude: 3.0 })
-  expect summarize(rounds, tail_with(0.0, points), Faces.new(1), plain_grid()).verdict == verdict
+  expect summarize(rounds, evidence_with(plain_grid(), points: points)).verdict == verdict
 }
 
 test "disagreeing comes before a heavy tail" {
@@ -125,22 +113,20 @@ test "rounds that agree had too few hits if any axis has fewer floats than point
   var box = [(0.0, 1.0); 2]
   box[each(0, 1)] = (1.0, 1.0 + floats * F64.epsilon())
   rounds = [1.0, second].map(integral => Round { integral, standard_error: 0.01, magnitude: 3.0 })
-  expect summarize(rounds, tail_with(0.0), Faces.new(1), Grid.uniform(box)).verdict == verdict
+  expect summarize(rounds, evidence_with(Grid.uniform(box))).verdict == verdict
 }
 
 test "rounds that agree had too few hits if over 2.5 errors were missed beside a face" {
   (errors, verdict) = each((2.49, Verdict.agree), (2.51, Verdict.too_few_hits))
   grid = plain_grid()
-  mapping = grid.mapping()
-  var faces = Faces.new(1), sample = mapping.blank_sample()
-  for at in 1..900 {
-    weight = mapping.place([F64(at) / 900.0], edit sample)
-    faces.add(grid, sample, weight.times(sample.point[0].pow(-0.9)))
-  }
 
-  standard_error = faces.missed() / errors * 2.0
+  // The edge has just the hundred nearest points. The rest are higher, which keeps the tail light.
+  edge = List.filled_by(100, at => (F64(at) + 0.5).pow(-0.9))
+  evidence = evidence_of(grid, edge + List.filled(900, 2.0))
+  missed = 9.0 * 0.0005 * edge[0]
+  standard_error = missed / errors * 2.0
   rounds = [Round { integral: 1e3, standard_error, magnitude: 1e3 }; 4]
-  expect summarize(rounds, tail_with(0.0), faces, grid).verdict == verdict
+  expect summarize(rounds, evidence).verdict == verdict
 }
 
 expect summary_of([(0.0, 0.0), (0.0, 0.0)], 0.0).verdict == :too_few_hits
@@ -165,5 +151,5 @@ test "a run with peaks has the noisy run's limit on its tail, however quiet it i
   (index, verdict) = each((0.44, Verdict.agree), (0.46, Verdict.too_few_hits))
   grid = plain_grid().with_peaks([Peak { position: [0.5], widths: [0.1] }])
   rounds = [Round { integral: 1.0, standard_error: 1e-6, magnitude: 1.0 }; 2]
-  expect summarize(rounds, tail_with(index), Faces.new(1), grid).verdict == verdict
+  expect summarize(rounds, evidence_with(grid, index)).verdict == verdict
 }

@@ -12,7 +12,7 @@ const most_values = 100
 
 pub type Tail {
   // How many values were added, zeros included.
-  pub readonly points: Size = 0,
+  pub readonly count: Size = 0,
 
   unit: Unit = Unit.new(),
 
@@ -29,19 +29,12 @@ pub fn Tail.new() -> Tail { Tail {} }
 
 fn is_smaller(a: F64, b: F64) -> Bool { a < b }
 
-// Records one of a run's measuring points. A scout is one, but its 0 says nothing of the function.
-pub fn Tail.add_point(edit self, number: Wide, is_scout: Bool) {
-  claim @points == old @points + 1
-
-  if is_scout { @points += 1 } else { @add(number) }
-}
-
 pub fn Tail.add(edit self, number: Wide) {
-  claim @points == old @points + 1
+  claim @count == old @count + 1
 
   if @unit.grow_for(number) is some(shift) { @rescale(shift) }
 
-  @points += 1
+  @count += 1
   size = @unit.measure(number).abs()
   if size == 0.0 { @has_zero = true } else if size < @smallest { @smallest = size }
   if @largest.size <= most_values {
@@ -59,11 +52,11 @@ fn Tail.rescale(edit self, shift: Int) {
 // Hill's estimate of the tail index: the mean logarithm of the largest sizes over the next one.
 // With an index of k, a value that's n times as rare is n^k times as large. So the variance is
 // infinite from 1/2 up, and the mean from 1 up. It's infinite if there aren't two values to
-// compare.
-pub fn Tail.index(self) -> F64 {
+// compare. The values were found with this many points.
+pub fn Tail.index(self, points: Size) -> F64 {
   // Only a few of a short run's values are in its tail.
   sizes = @largest.unordered().filter(size => size > 0.0).sorted()
-  top = sizes.last_items(@points.isqrt() + 1)
+  top = sizes.last_items(points.isqrt() + 1)
   if top.size < 2 { return F64.infinity() }
 
   math.sum_of(top[1..], size => (size / top[0]).ln()) / F64(top.size - 1)

@@ -3,8 +3,8 @@ import random
 fn index_of(values: [F64], scale: F64 = 1.0) -> F64 {
   var tail = Tail.new()
   for value in values { tail.add(Wide.of(value).times(scale)) }
-  expect tail.points == values.size
-  tail.index()
+  expect tail.count == values.size
+  tail.index(values.size)
 }
 
 test "the index of a power law is its power" {

@@ -3,8 +3,7 @@
 pub module
 
 import random { Rng }
-import ./clues { Clues }
-import ./faces { Faces }
+import ./evidence { Evidence }
 import ./grid
 import ./peak { Scouting }
 import ./peak_survey { PeakSurvey, first_masses }
@@ -15,7 +14,6 @@ import ./stopping { can_stop }
 import ./strata { Strata, least_points }
 import ./summary { Summary, summarize }
 import ./survey { Survey }
-import ./tail { Tail }
 import ./tally { Tally }
 
 pub type Grid = grid.Grid
@@ -174,19 +172,14 @@ pub fn integrate_from<E>(
 
   claim if succeeds and options.learning_rounds == 0 { identical(result.grid, start) }
 
-  // The verdict also looks at the tail, the faces and the other clues, which are given no value
-  // during learning.
-  claim before Tail.add_point(_, _, _) { learn returned _ } except [f]
-  claim before Faces.add(_, _, _, _) { learn returned _ } except [f]
-  claim before Clues.add(_, _, _) { learn returned _ } except [f]
+  // The verdict also looks at the evidence, which is given no value during learning.
+  claim before Evidence.add(_, _, _) { learn returned _ } except [f]
 
-  // And by the end, the first two have had every value of the measuring rounds.
+  // And by the end, it has had every value of the measuring rounds.
   spec per_round = budget / (options.learning_rounds + options.measuring_rounds)
 
   claim if succeeds {
-    last summarize(_, seen, near, _, _) returned _
-      and seen.points == result.rounds.size * per_round
-      and near.points == seen.points
+    last summarize(_, seen) returned _ and seen.points == result.rounds.size * per_round
   } except [f]
 
   // The rounds keep their size, however many are run.
@@ -194,10 +187,11 @@ pub fn integrate_from<E>(
     result.evaluations == (options.learning_rounds + result.rounds.size) * per_round
   }
 
-  // The result's numbers and its verdict are those of these rounds, with this tail, faces and grid.
+  // The result's numbers and its verdict are those of these rounds, with this evidence and grid.
   claim if succeeds {
-    last summarize(_, seen, near, _, gathered) returned _
-      and identical(summarize(result.rounds, seen, near, result.grid, gathered), Summary {
+    last summarize(_, seen) returned _
+      and identical(seen.grid, result.grid)
+      and identical(summarize(result.rounds, seen), Summary {
         integral: result.integral,
         standard_error: result.standard_error,
         consistency: result.consistency,
@@ -216,29 +210,24 @@ pub fn integrate_from<E>(
   most_cells = least_box_points(round_size, start.targets.size) / (2 * least_points)
   var cells = Strata.new(start.dimensions(), round_size, min(most_cells, options.max_cells))
   learned = learn(f, start, options.learning_rounds, edit cells, edit rng)
-  var rounds = List<Round>(), tail = Tail.new()
-  var faces = Faces.new(start.dimensions(), learned.bells())
-  var clues = Clues.new(start.targets.size, start.volume()), progress = Progress.new()
+  var rounds = List<Round>(), evidence = Evidence.new(learned), progress = Progress.new()
   for done in 0..options.measuring_rounds {
     invariant sampling.evaluate.calls.size == (options.learning_rounds + done) * round_size
     invariant sample_round.calls.size == options.learning_rounds + done
-    invariant tail.points == done * round_size and faces.points == tail.points
+    invariant evidence.points == done * round_size
     invariant identical(
       rounds.map(round => some(round)),
       sample_round.calls[options.learning_rounds..].map(call => call.result),
     )
 
     scouting: Scouting = if done % 2 == 0 { :near } else { :far }
-    rounds.push(
-      measure(f, learned, scouting, edit cells, edit rng, edit tail, edit faces, edit clues)
-    )
-    if options.wanted_error is some(wanted)
-        and can_stop(wanted, rounds, tail, faces, learned, clues, edit progress) {
+    rounds.push(measure(f, learned, scouting, edit cells, edit rng, edit evidence))
+    if options.wanted_error is some(wanted) and can_stop(wanted, rounds, evidence, edit progress) {
       break
     }
   }
 
-  found = summarize(rounds, tail, faces, learned, clues)
+  found = summarize(rounds, evidence)
   Summary { integral, standard_error, consistency, verdict } = found
   evaluations = round_size * (options.learning_rounds + rounds.size)
   met_wanted_error = options.wanted_error is some(wanted) and found.meets(wanted)
@@ -317,43 +306,26 @@ fn measure<E>(
   scouting: Scouting,
   edit cells: Strata,
   edit rng: Rng,
-  edit tail: Tail,
-  edit faces: Faces,
-  edit clues: Clues,
+  edit evidence: Evidence,
 ) -> Round fails NotFinite | E {
   claim cells.round_size == old cells.round_size
 
-  // The tail is given each value that the round adds up, once.
-  claim before Tail.add_point(so_far, _, _) {
-    so_far.points + 1 == old tail.points + sampling.evaluate.calls.size
+  // The evidence is given each value that the round adds up, once.
+  claim before Evidence.add(so_far, _, _) {
+    so_far.points + 1 == old evidence.points + sampling.evaluate.calls.size
   } except [f]
 
-  claim before Tail.add_point(_, given, _) {
+  claim before Evidence.add(_, _, given) {
     last Tally.add(_, counted) returned _ and identical(given, counted)
   } except [f]
 
   claim if succeeds {
-    tail.points == old tail.points + sampling.evaluate.calls.size
-  } except [f]
-
-  // So are the faces.
-  claim before Faces.add(so_far, _, _, _) {
-    so_far.points + 1 == old faces.points + sampling.evaluate.calls.size
-  } except [f]
-
-  claim before Faces.add(_, _, _, given) {
-    last Tally.add(_, counted) returned _ and identical(given, counted)
-  } except [f]
-
-  claim if succeeds {
-    faces.points == old faces.points + sampling.evaluate.calls.size
+    evidence.points == old evidence.points + sampling.evaluate.calls.size
   } except [f]
 
   claim if succeeds { sampling.evaluate.calls.size == cells.round_size } except [f]
 
   sample_round(f, fixed, scouting, edit cells, edit rng, (sample, value, _) => {
-    tail.add_point(value, sample.is_scout)
-    faces.add(fixed, sample, value)
-    clues.add(sample, value)
+    evidence.add(sample, value)
   })
 }
