@@ -27,41 +27,6 @@ internal fn Peak.fits(self, axes: [Axis]) -> Bool {
 
 internal fn Peak.bell(self) -> Bell { Bell { position: @position, spreads: @widths } }
 
-// The thinnest ridge that scouts have to find is this share of a side across. But that's kept
-// between these shares of its width, which are what correlations of 1 - 1e-8 and of 0.9999 leave.
-const ridge_in_sides = 1e-6
-const least_ridge_in_widths = 1e-4
-const most_ridge_in_widths = 1e-2
-
-// Measuring rounds take turns to send their scouts to two places, whose gaps from the named
-// position are shares of that ridge. Much nearer, and a formula such as 1 / (1 - cos x) rounds to
-// infinity. Both are in one line with the position, so a spike of any shape rises from one to the
-// other.
-pub table Scouting | gap: F64 {
-  near             | 0.05
-  far              | 0.1
-}
-
-// A scout strays by this share of its gap, so that no one point is in every run.
-const scout_jitter = 0.01
-
-internal fn Peak.scout_bell(self, axes: [Axis], scouting: Scouting) -> Bell {
-  var position = List<F64>(), spreads = List<F64>()
-  for index, axis in axes {
-    (place, width) = (@position[index], min(@widths[index], axis.width()))
-    (thinnest, thickest) = (least_ridge_in_widths * width, most_ridge_in_widths * width)
-    ridge = (ridge_in_sides * axis.width()).clamp(thinnest, thickest)
-
-    // Like axes get unlike gaps, since a function may also be infinite all along x = y.
-    gap = scouting.gap * ridge * (F64(index) / F64(axes.size)).exp2()
-    has_more_room_above = axis.high() - place >= place - axis.low()
-    position.push(if has_more_room_above { place + gap } else { place - gap })
-    spreads.push(scout_jitter * gap)
-  }
-
-  Bell { position, spreads }
-}
-
 // A peak that a grid aims points at. Some always go around it as it was named, and others around it
 // as it was learned.
 pub data Target {

@@ -4,8 +4,8 @@ import random { Rng }
 import ./bell { Bell }
 import ./grid { Grid, Mapping, Sample }
 import ./mixture { Mixture }
-import ./peak { Scouting }
 import ./plan { Plan }
+import ./scouts { Scouts }
 import ./strata { Strata, cell_count, cell_number, first_cell, is_cell }
 import ./tally { Round, Tally }
 import ./wide { Wide }
@@ -24,12 +24,12 @@ pub fn evaluate<E>(f: fn([F64]) -> F64 fails E, point: [F64]) -> F64 fails NotFi
 }
 
 // Samples every bell and then every cell, and tells the strata how noisy each cell was. `observe`
-// is passed each sample, its weighted value and its share of its cell or bell. With `scouting`,
-// each learned bell gives up its first point for a scout, whose weighted value is 0.
+// is passed each sample, its weighted value and its share of its cell or bell. A scout takes
+// the first point of its peak's learned bell, and has a weighted value of 0.
 pub fn sample_round<E>(
   f: fn([F64]) -> F64 fails E,
   grid: Grid,
-  scouting: Scouting?,
+  scouts: Scouts,
   edit strata: Strata,
   edit rng: Rng,
   observe: fn(Sample, Wide, F64),
@@ -57,7 +57,7 @@ pub fn sample_round<E>(
   claim if succeeds { Strata.next_cell.calls.size == cell_count(strata.slices) } except [f, observe]
 
   plan = Plan.new(grid, strata.round_size)
-  placer = Placer.new(grid, plan, scouting, strata.slices)
+  placer = Placer.new(grid, plan, scouts, strata.slices)
   var tally = Tally.new(), sample = placer.mapping.blank_sample()
   var cell = List.filled(grid.dimensions(), 0), scratch = List.filled(grid.dimensions(), 0.0)
 
@@ -109,25 +109,18 @@ type Placer {
   slice_widths: List<F64>,
 }
 
-fn Placer.new(grid: Grid, plan: Plan, scouting: Scouting?, slices: [Int]) -> Placer {
+fn Placer.new(grid: Grid, plan: Plan, scouts: Scouts, slices: [Int]) -> Placer {
   claim identical(result.mapping.grid, grid)
 
   (peaks, points) = (grid.targets.size, F64(plan.points()))
-  scouts = List.filled_by(2 * peaks, at => {
-    if scouting is some(turn) and at >= peaks {
-      some(grid.targets[at - peaks].named.scout_bell(grid.axes, turn))
-    } else {
-      none
-    }
-  })
-
+  scout_bells = List.filled_by(2 * peaks, at => scouts.bells.get(at - peaks).map(bell => bell))
   shares =
-    List.filled_by(2 * peaks, at => F64(plan.bells[at] - Int(scouts[at] is not none)) / points)
+    List.filled_by(2 * peaks, at => F64(plan.bells[at] - Int(scout_bells[at] is not none)) / points)
   Placer {
     mapping: grid.mapping(),
     mixture: Mixture.new(grid, F64(plan.box) / points, shares),
     bells: grid.bells(),
-    scouts,
+    scouts: scout_bells,
     slice_widths: slices.map(count => 1.0 / F64(count)),
   }
 }

@@ -5,11 +5,12 @@ pub module
 import random { Rng }
 import ./evidence { Evidence }
 import ./grid
-import ./peak { Scouting }
+import ./peak
 import ./peak_survey { PeakSurvey, first_masses }
 import ./plan { Plan, least_box_points, least_round_size }
 import ./progress { Progress }
 import ./sampling { sample_round }
+import ./scouts { Scouts }
 import ./stopping { can_stop }
 import ./strata { Strata, least_points }
 import ./summary { Summary, summarize }
@@ -220,8 +221,8 @@ pub fn integrate_from<E>(
       sample_round.calls[options.learning_rounds..].map(call => call.result),
     )
 
-    scouting: Scouting = if done % 2 == 0 { :near } else { :far }
-    rounds.push(measure(f, learned, scouting, edit cells, edit rng, edit evidence))
+    scouts = Scouts.for_measuring(learned, done)
+    rounds.push(measure(f, learned, scouts, edit cells, edit rng, edit evidence))
     if options.wanted_error is some(wanted) and can_stop(wanted, rounds, evidence, edit progress) {
       break
     }
@@ -270,6 +271,7 @@ fn learn<E>(
   if rounds == 0 { return start }
 
   var current = start.with_bins(bins_for(cells.round_size)), masses = first_masses(start)
+  scouts = Scouts.for_learning()
   for done in 0..rounds {
     // A round never changes the box, or the size of the next round.
     invariant cells.round_size == old cells.round_size and current.has_box_of(start)
@@ -283,7 +285,7 @@ fn learn<E>(
 
     var survey = Survey.new(current)
     var peak_survey = PeakSurvey.new(current, Plan.new(current, cells.round_size))
-    _ = sample_round(f, current, scouting: none, edit cells, edit rng, (sample, value, share) => {
+    _ = sample_round(f, current, scouts, edit cells, edit rng, (sample, value, share) => {
       if start.targets.is_empty() { return survey.add(sample.bins, value, share) }
 
       peak_survey.add(sample, value)
@@ -303,7 +305,7 @@ fn learn<E>(
 fn measure<E>(
   f: fn([F64]) -> F64 fails E,
   fixed: Grid,
-  scouting: Scouting,
+  scouts: Scouts,
   edit cells: Strata,
   edit rng: Rng,
   edit evidence: Evidence,
@@ -325,7 +327,7 @@ fn measure<E>(
 
   claim if succeeds { sampling.evaluate.calls.size == cells.round_size } except [f]
 
-  sample_round(f, fixed, scouting, edit cells, edit rng, (sample, value, _) => {
+  sample_round(f, fixed, scouts, edit cells, edit rng, (sample, value, _) => {
     evidence.add(sample, value)
   })
 }
