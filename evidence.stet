@@ -42,23 +42,24 @@ pub fn Evidence.new(grid: Grid) -> Evidence {
 // Records a sample and its weighted value.
 pub inline fn Evidence.add(edit self, sample: Sample, value: Wide) {
   // The tail and the faces are given this value once, unless it's a scout's.
-  claim @points == old @points + 1 and @scouts == old @scouts + Int(sample.is_scout)
+  claim @points == old @points + 1
+  claim @scouts == old @scouts + Int(sample.origin is :scout(_))
   claim before Tail.add(_, given) { identical(given, value) }
   claim before Faces.add(_, _, _, given) { identical(given, value) }
 
   @points += 1
-  @sightings.add(sample, value)
 
   // A scout was aimed at one spot, so it says nothing of the function as a whole.
-  if sample.is_scout {
+  if sample.origin is :scout(peak) {
     @scouts += 1
-    return
+    return @sightings.add_scout(peak, sample)
   }
 
   @tail.add(value)
   @faces.add(@grid, sample, value)
   @summit.add(sample)
   @background.add(sample)
+  @sightings.add(sample, value)
 }
 
 pub fn Evidence.tail_index(self) -> F64 { @tail.index(@points) }

@@ -7,6 +7,7 @@
 import math
 import ./bell { Bell }
 import ./grid { Grid, Sample }
+import ./per_bell { PerBell }
 import ./wide { Wide }
 
 // With fewer, the power is too noisy. With more, it takes in points from beyond a steep edge.
@@ -46,25 +47,29 @@ type Source {
   pairs: List<[Face; 2]>,
 }
 
-pub type Faces { of_grid: Source, of_bells: List<Source>, bells: List<Bell> }
+pub type Faces { of_grid: Source, of_bells: PerBell<Source>, bells: PerBell<Bell> }
 
 // How many points were added.
-pub spec fn Faces.count(self) -> Int { @of_grid.points + @of_bells.sum(source => source.points) }
+pub spec fn Faces.count(self) -> Int {
+  @of_grid.points
+    + @of_bells.named.sum(source => source.points)
+    + @of_bells.learned.sum(source => source.points)
+}
 
-pub fn Faces.new(dimensions: Size, take bells: List<Bell>) -> Faces {
+pub fn Faces.new(dimensions: Size, take bells: PerBell<Bell>) -> Faces {
   claim result.count() == 0
 
   blank = Source { pairs: List.filled(dimensions, [Face {}, Face {}]) }
-  Faces { of_grid: blank, of_bells: List.filled(bells.size, blank), bells }
+  Faces { of_grid: blank, of_bells: PerBell.filled_by(bells.named.size, _ => blank), bells }
 }
 
 // Records a point of this grid or one of its bells, and its weighted value.
 pub fn Faces.add(edit self, grid: Grid, sample: Sample, value: Wide) {
   claim @count() == (old self).count() + 1
 
-  if sample.bell is some(at) {
-    @of_bells[at].add(grid, sample.point, value, index => {
-      -@bells[at].log_density_along(index, grid.axes[index], sample.point[index])
+  if sample.origin is :bell(id) {
+    @of_bells.of(id).add(grid, sample.point, value, index => {
+      -@bells.of(id).log_density_along(index, grid.axes[index], sample.point[index])
     })
   } else {
     @of_grid.add(grid, sample.point, value, index => {
@@ -104,7 +109,8 @@ fn Face.add(edit self, distance: F64, log_weight: F64, value: Wide) {
 // Estimates how much of the integral of |f| was missed beside the faces, by a run of this many
 // measuring points.
 pub fn Faces.missed(self, all_points: Size) -> F64 {
-  @of_grid.missed(all_points, _ => true) + math.sum_of(@of_bells, source => {
+  @of_grid.missed(all_points, _ => true) + math.sum_of(@of_bells.ids(), id => {
+    source = @of_bells.of(id)
     if source.points < least_bell_points { 0.0 } else { source.missed(all_points, reach_the_face) }
   })
 }

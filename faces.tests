@@ -1,12 +1,15 @@
 import random
+import ./grid { Origin }
+import ./per_bell { BellId }
 
 const count = 2_000
+const as_named = Origin.bell(BellId { role: :named, peak: 0 })
 
 // Spreads points evenly over the bins of one axis, in a mixed order.
 fn missed_of(take edges: List<F64>, f: fn(F64) -> F64) -> F64 {
   grid = Grid.from_edges([edges])
   mapping = grid.mapping()
-  var faces = Faces.new(1, []), sample = mapping.blank_sample()
+  var faces = Faces.new(1, grid.bells()), sample = mapping.blank_sample()
   for at in 0..count {
     weight = mapping.place([(F64(at * 7_919 % count) + 0.5) / F64(count)], edit sample)
     faces.add(grid, sample, weight.times(f(sample.point[0])))
@@ -34,7 +37,9 @@ test "a steep edge is judged alike at each face of each axis" {
   face = each(box[steep_axis].0, box[steep_axis].1)
   grid = Grid.uniform(box)
   mapping = grid.mapping()
-  var faces = Faces.new(dimensions, []), sample = mapping.blank_sample(), rng = random.new(1)
+  var faces = Faces.new(dimensions, grid.bells())
+  var sample = mapping.blank_sample()
+  var rng = random.new(1)
   for at in 0..1_000 {
     var unit_point = List.filled_by(dimensions, _ => rng.float())
     unit_point[steep_axis] = (F64(at) + 0.5) / 1_000.0
@@ -93,12 +98,16 @@ test "a bell's points are judged by themselves, and count by their share" {
   face = each(0.0, 1.0)
   grid = Grid.uniform([(0.0, 1.0)])
   bell = Bell { position: [face], spreads: [0.01] }
-  var faces = Faces.new(1, [bell])
+  var faces = Faces.new(1, PerBell.filled_by(1, _ => bell))
   for at in 0..500 {
     distance = (F64(at) + 0.5) / 1e4
     x = (face - distance).abs()
     weight = Wide.exp(-bell.log_density_along(0, grid.axes[0], x))
-    faces.add(grid, Sample { point: [x], bins: [0], bell: 0 }, weight.times(distance.pow(-0.9)))
+    faces.add(
+      grid,
+      Sample { point: [x], bins: [0], origin: as_named },
+      weight.times(distance.pow(-0.9)),
+    )
 
     // The grid's points are nearer, and level.
     faces.add(grid, Sample { point: [(face - distance / 1e3).abs()], bins: [0] }, Wide.of(1.0))
@@ -109,10 +118,10 @@ test "a bell's points are judged by themselves, and count by their share" {
 
 test "the slope of a peak that's far from a face isn't taken for a steep edge" {
   grid = Grid.uniform([(0.0, 1.0)])
-  var faces = Faces.new(1, [Bell { position: [0.5], spreads: [0.1] }])
+  var faces = Faces.new(1, PerBell.filled_by(1, _ => Bell { position: [0.5], spreads: [0.1] }))
   for at in 0..100 {
     x = 0.4 + F64(at) / 500.0
-    faces.add(grid, Sample { point: [x], bins: [0], bell: 0 }, Wide.exp(-100.0 * x))
+    faces.add(grid, Sample { point: [x], bins: [0], origin: as_named }, Wide.exp(-100.0 * x))
   }
 
   expect faces.missed(100) == 0.0

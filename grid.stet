@@ -5,6 +5,7 @@ import random { Rng }
 import ./axis { Axis, are_edges, can_span }
 import ./bell { Bell }
 import ./peak { BadPeak, Peak, Target, rows_per_target }
+import ./per_bell { BellId, PerBell }
 import ./wide { Wide }
 
 pub type Grid { internal readonly axes: List<Axis>, internal readonly targets: List<Target> = [] }
@@ -87,15 +88,18 @@ internal fn Grid.with_learned(self, bells: [Bell], shares: [F64]) -> Grid {
   Grid { ..self, targets }
 }
 
-// The bell of each peak as it was named, and then that of each as it was learned.
-internal fn Grid.bells(self) -> List<Bell> {
-  claim result.size == 2 * @targets.size and every i, target in @targets {
-    identical(result[i].position, target.named.position)
-      and identical(result[i].spreads, target.named.widths)
-      and result[i].tilt.is_empty()
+internal fn Grid.bells(self) -> PerBell<Bell> {
+  claim result.named.size == @targets.size and result.learned.size == @targets.size
+  claim every i, target in @targets {
+    identical(result.named[i].position, target.named.position)
+      and identical(result.named[i].spreads, target.named.widths)
+      and result.named[i].tilt.is_empty()
   }
 
-  @targets.map(target => target.named.bell()) + @targets.map(target => target.learned)
+  PerBell {
+    named: @targets.map(target => target.named.bell()),
+    learned: @targets.map(target => target.learned),
+  }
 }
 
 // JSON and other formats hold a grid as rows of numbers: each axis's edges, and then any peaks.
@@ -148,16 +152,14 @@ internal fn Grid.with_bins(self, bins: Int) -> Grid {
   Grid { ..self, axes }
 }
 
+// A point is placed in a cell by the grid's bins, or drawn from a bell, or is the scout of a peak.
+internal type Origin = cell | bell(BellId) | scout(Size)
+
 // A point in the box, and the bin that it's in on each axis.
 internal data Sample {
   point: List<F64>,
   bins: List<Int>,
-
-  // Which of `Grid.bells` it was drawn from. It's none if the grid's bins placed it.
-  bell: Int? = none,
-
-  // A scout looks right beside the place where its peak was named. It adds nothing to the integral.
-  is_scout: Bool = false,
+  origin: Origin = :cell,
 
   // One over the density of all the round's points there.
   weight: Wide = Wide.of(1.0),

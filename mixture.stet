@@ -5,6 +5,7 @@
 
 import ./bell { Bell }
 import ./grid { Grid }
+import ./per_bell { PerBell }
 import ./wide { Wide }
 
 // A density whose logarithm is this far below another's is lost in rounding their sum.
@@ -14,12 +15,15 @@ type Part { bell: Bell, log_share: F64, log_ceiling: F64 }
 
 pub type Mixture { grid: read Grid, log_box_share: F64, parts: List<Part> }
 
-// The shares are of the points. There's one for each of `Grid.bells`.
-pub fn Mixture.new(grid: Grid, box_share: F64, shares: [F64]) -> Mixture {
-  var parts = List<Part>()
-  for at, bell in grid.bells() {
-    parts.push(Part { bell, log_share: shares[at].ln(), log_ceiling: bell.log_ceiling(grid.axes) })
-  }
+// The shares are of the points.
+pub fn Mixture.new(grid: Grid, box_share: F64, shares: PerBell<F64>) -> Mixture {
+  from grid
+
+  bells = grid.bells()
+  parts = bells.ids().map(id => {
+    bell = bells.of(id)
+    Part { bell, log_share: shares.of(id).ln(), log_ceiling: bell.log_ceiling(grid.axes) }
+  })
 
   Mixture { grid, log_box_share: box_share.ln(), parts }
 }

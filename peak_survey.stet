@@ -11,6 +11,7 @@ import ./fit { Hit, fitted }
 import ./grid { Grid, Sample, first_share }
 import ./mixture { Mixture }
 import ./peak { Target }
+import ./per_bell { BellId, PerBell, Role }
 import ./plan { Plan }
 import ./wide { Unit, Wide }
 
@@ -44,7 +45,7 @@ pub type PeakSurvey {
   plan: Plan,
   unit: Unit = Unit.new(),
   of_grid: Cloud = Cloud {},
-  of_bells: List<Cloud>,
+  of_bells: PerBell<Cloud>,
 
   // The bells, each with as much of the integral as its points found.
   found: Mixture? = none,
@@ -56,7 +57,7 @@ pub fn PeakSurvey.new(grid: Grid, take plan: Plan) -> PeakSurvey {
   PeakSurvey {
     grid,
     offsets: List.filled(grid.dimensions(), 0.0),
-    of_bells: List.filled(plan.bells.size, Cloud {}),
+    of_bells: PerBell.filled_by(grid.targets.size, _ => Cloud {}),
     plan,
   }
 }
@@ -66,12 +67,12 @@ pub fn PeakSurvey.add(edit self, sample: Sample, value: Wide) {
   if @unit.grow_for(value) is some(shift) { @rescale(shift) }
 
   size = @unit.measure(value).abs()
-  edit cloud = if sample.bell is some(at) { @of_bells[at] } else { @of_grid }
+  edit cloud = if sample.origin is :bell(id) { @of_bells.of(id) } else { @of_grid }
   cloud.points += 1
   cloud.sizes += size
   cloud.squares += size * size
-  if sample.bell is some(at)
-      and cloud.points % stride(@plan.bells[at]) == 0
+  if sample.origin is :bell(id)
+      and cloud.points % stride(@plan.bells.of(id)) == 0
       and sample.height != 0.0 {
     cloud.kept.push(sample)
   }
@@ -81,11 +82,15 @@ fn stride(points: Int) -> Int { points.ceil_div(most_hits) }
 
 fn PeakSurvey.rescale(edit self, shift: Int) {
   @of_grid.rescale(shift)
-  for edit cloud in @of_bells { cloud.rescale(shift) }
+  for id in @of_bells.ids() { @of_bells.of(id).rescale(shift) }
 }
 
 fn Cloud.rescale(edit self, shift: Int) {
   (@sizes, @squares) = (@sizes.ldexp(shift), @squares.ldexp(2 * shift))
+}
+
+fn PeakSurvey.sizes(self) -> PerBell<F64> {
+  PerBell.filled_by(@grid.targets.size, id => @of_bells.of(id).sizes)
 }
 
 // The share of a sample's value that the bells don't account for. All of their points have to have
@@ -93,7 +98,7 @@ fn Cloud.rescale(edit self, shift: Int) {
 pub fn PeakSurvey.unexplained_share(edit self, sample: Sample) -> F64 {
   if sample.height == 0.0 { return 0.0 }
   if @found is none {
-    @found = Mixture.new(@grid, 1.0, @of_bells.map(cloud => cloud.sizes))
+    @found = Mixture.new(@grid, 1.0, @sizes())
     @log_found_unit = @unit.log_size(margin / F64(@plan.points()))
   }
 
@@ -107,16 +112,14 @@ pub fn PeakSurvey.unexplained_share(edit self, sample: Sample) -> F64 {
 pub fn PeakSurvey.improve(self, edit masses: [F64]) -> Grid {
   claim identical(result.axes, @grid.axes) and result.has_peaks_of(@grid)
 
-  total_size = @of_grid.sizes + math.sum_of(@of_bells, cloud => cloud.sizes)
+  total_size = @of_grid.sizes + math.sum(@sizes().in_order())
   if total_size == 0.0 { return @grid }  // Zeros say nothing about the peaks.
 
   model = model_of(@grid, masses)
   var bells = List<Bell>()
   log_magnitude = @unit.log_size(total_size / F64(@plan.points()))
   for at, target in @grid.targets {
-    hits = @hits(at, named_part * masses[at], model)
-      + @hits(@grid.targets.size + at, (1.0 - named_part) * masses[at], model)
-
+    hits = Role.all.flat_map(role => @hits(BellId { role, peak: at }, masses[at], model))
     mass = math.sum_of(hits, hit => (hit.log_size - log_magnitude).exp())
     masses[at] = mass.clamp(least_mass, 1.0)
 
@@ -133,18 +136,24 @@ pub fn first_masses(grid: Grid) -> List<F64> {
   List.filled(grid.targets.size, first_share / F64(grid.targets.size))
 }
 
+table part_for(role: Role) -> F64 {
+  :named   => named_part
+  :learned => 1.0 - named_part
+}
+
 fn model_of(grid: Grid, masses: [F64]) -> Mixture {
   background = max(1.0 - math.sum(masses), least_background)
-  parts = masses.map(mass => named_part * mass) + masses.map(mass => (1.0 - named_part) * mass)
+  parts = PerBell.filled_by(masses.size, id => part_for(id.role) * masses[id.peak])
   Mixture.new(grid, background, parts)
 }
 
 // A bell's points, whose sizes add up to the part of the integral that the model credits to it.
-fn PeakSurvey.hits(self, bell: Size, mass: F64, model: Mixture) -> List<Hit> {
+fn PeakSurvey.hits(self, bell: BellId, peak_mass: F64, model: Mixture) -> List<Hit> {
+  mass = part_for(bell.role) * peak_mass
   volume = @grid.volume()
   var offsets = List.filled(@grid.dimensions(), 0.0)
-  points = @plan.bells[bell] / stride(@plan.bells[bell])
-  @of_bells[bell].kept.map(sample => {
+  points = @plan.bells.of(bell) / stride(@plan.bells.of(bell))
+  @of_bells.of(bell).kept.map(sample => {
     size = model.weight(sample.point, volume, edit offsets)
       .times(sample.height)
       .times(mass / F64(points))
@@ -155,7 +164,7 @@ fn PeakSurvey.hits(self, bell: Size, mass: F64, model: Mixture) -> List<Hit> {
 // By Kleiss and Pittau's rule, which sends points to where they lower the variance most.
 fn PeakSurvey.shares(self) -> List<F64> {
   peaks = @grid.targets.size
-  needs = List.filled_by(peaks, at => need(@of_bells[at], @of_bells[peaks + at]))
+  needs = List.filled_by(peaks, at => need(@of_bells.named[at], @of_bells.learned[at]))
   total_need = math.sum(needs) + need(@of_grid, Cloud {})
   List.filled_by(peaks, at => {
     even_share * first_share / F64(peaks)

@@ -2,10 +2,10 @@
 
 import math
 import ./grid { Grid }
+import ./per_bell { PerBell }
 import ./strata { Strata, cell_count, least_points, share_out }
 
-// `bells` has a count for each of `Grid.bells`.
-pub data Plan { box: Int, bells: List<Int> }
+pub data Plan { box: Int, bells: PerBell<Int> }
 
 // A peak needs two points for each of its bells, and one more keeps the box its tenth.
 pub fn least_round_size(peaks: Size) -> Int { least_points + (2 * least_points + 1) * peaks }
@@ -18,32 +18,39 @@ pub fn least_box_points(round_size: Int, peaks: Size) -> Int {
 pub fn Plan.new(grid: Grid, round_size: Int) -> Plan {
   require round_size >= least_round_size(grid.targets.size)
 
-  claim result.box + result.bells.sum() == round_size and result.bells.size == 2 * grid.targets.size
+  claim result.points() == round_size
+  claim result.bells.named.size == grid.targets.size
+  claim result.bells.learned.size == grid.targets.size
   claim result.box >= 2 and 10 * result.box >= round_size
-  claim every count in result.bells { count >= 2 }
-  claim every i in 0..grid.targets.size { result.bells[i] >= round_size / 20 / grid.targets.size }
+  claim every count in result.bells.in_order() { count >= 2 }
+  claim every count in result.bells.named { count >= round_size / 20 / grid.targets.size }
 
   peaks = grid.targets.size
-  if peaks == 0 { return Plan { box: round_size, bells: [] } }
+  if peaks == 0 {
+    return Plan { box: round_size, bells: PerBell { named: [], learned: [] } }
+  }
 
   named = List.filled(peaks, max(least_points, round_size / 20 / peaks))
   kept_for_box = least_box_points(round_size, peaks) - least_points
   shares = grid.targets.map(target => target.share)
   weights = ([1.0 - math.sum(shares)] + shares).map(weight_of)
   counts = share_out(round_size - named.sum() - kept_for_box, weights)
-  Plan { box: kept_for_box + counts[0], bells: named + counts[1..] }
+  Plan { box: kept_for_box + counts[0], bells: PerBell { named, learned: counts[1..] } }
 }
 
-pub fn Plan.points(self) -> Int { @box + @bells.sum() }
+pub fn Plan.points(self) -> Int { @box + @bells.named.sum() + @bells.learned.sum() }
 
 // How many points each bell gets, and then each cell.
 pub fn Plan.counts(self, strata: Strata) -> List<Int> {
-  proved require every count in @bells { count >= 2 }
+  proved require every count in @bells.in_order() { count >= 2 }
 
-  claim result.size == @bells.size + cell_count(strata.slices) and result[..@bells.size] == @bells
-  claim result.sum() == @box + @bells.sum() and every count in result { count >= 2 }
+  spec of_bells = @bells.in_order()
 
-  @bells + strata.allocate(@box)
+  claim result.size == of_bells.size + cell_count(strata.slices)
+  claim result[..of_bells.size] == of_bells
+  claim result.sum() == @points() and every count in result { count >= 2 }
+
+  @bells.in_order() + strata.allocate(@box)
 }
 
 fn weight_of(share: F64) -> Int {

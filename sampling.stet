@@ -4,6 +4,7 @@ import random { Rng }
 import ./bell { Bell }
 import ./grid { Grid, Mapping, Sample }
 import ./mixture { Mixture }
+import ./per_bell { PerBell }
 import ./plan { Plan }
 import ./scouts { Scouts }
 import ./strata { Strata, cell_count, cell_number, first_cell, is_cell }
@@ -24,8 +25,8 @@ pub fn evaluate<E>(f: fn([F64]) -> F64 fails E, point: [F64]) -> F64 fails NotFi
 }
 
 // Samples every bell and then every cell, and tells the strata how noisy each cell was. `observe`
-// is passed each sample, its weighted value and its share of its cell or bell. A scout takes
-// the first point of its peak's learned bell, and has a weighted value of 0.
+// is passed each sample, its weighted value and its share of its cell or bell. A scout's
+// weighted value is 0.
 pub fn sample_round<E>(
   f: fn([F64]) -> F64 fails E,
   grid: Grid,
@@ -61,7 +62,8 @@ pub fn sample_round<E>(
   var tally = Tally.new(), sample = placer.mapping.blank_sample()
   var cell = List.filled(grid.dimensions(), 0), scratch = List.filled(grid.dimensions(), 0.0)
 
-  bells = plan.bells.size
+  bell_ids = plan.bells.ids()
+  bells = bell_ids.size
   counts = plan.counts(strata)
   points_per_cell = F64(plan.box) / F64(strata.cells())
   proof first_cell(cell, strata.slices)
@@ -70,16 +72,15 @@ pub fn sample_round<E>(
     invariant Strata.next_cell.calls.size == max(at - bells, 0) and is_cell(cell, strata.slices)
     invariant at == counts.size or cell_number(cell, strata.slices) == max(at - bells, 0)
 
-    sample.bell = if at < bells { at } else { none }
     share = 1.0 / F64(count)
     sample.stands_for = if at < bells { 1.0 } else { share * points_per_cell }
     for done in 0..count {
       invariant evaluate.calls.size == counts[..at].sum() + done
 
-      sample.is_scout = done == 0 and at < bells and placer.scouts[at] is not none
+      sample.origin = if at < bells { scouts.origin_in(bell_ids[at], done) } else { :cell }
       sample.weight = placer.place(cell, edit rng, edit sample, edit scratch)
       sample.height = evaluate(f, sample.point)
-      value = sample.weight.times(if sample.is_scout { 0.0 } else { sample.height })
+      value = sample.weight.times(if sample.origin is :scout(_) { 0.0 } else { sample.height })
       tally.add(value, sample.height)
       observe(sample, value, share)
     }
@@ -101,26 +102,24 @@ pub fn sample_round<E>(
 type Placer {
   mapping: Mapping,
   mixture: Mixture,
-  bells: List<Bell>,
-
-  // What each bell's scout is drawn from, if it has one.
-  scouts: List<Bell?>,
-
+  bells: PerBell<Bell>,
+  scouts: Scouts,
   slice_widths: List<F64>,
 }
 
 fn Placer.new(grid: Grid, plan: Plan, scouts: Scouts, slices: [Int]) -> Placer {
   claim identical(result.mapping.grid, grid)
 
-  (peaks, points) = (grid.targets.size, F64(plan.points()))
-  scout_bells = List.filled_by(2 * peaks, at => scouts.bells.get(at - peaks).map(bell => bell))
-  shares =
-    List.filled_by(2 * peaks, at => F64(plan.bells[at] - Int(scout_bells[at] is not none)) / points)
+  points = F64(plan.points())
+  shares = PerBell.filled_by(grid.targets.size, id => {
+    F64(plan.bells.of(id) - scouts.taken_from(id)) / points
+  })
+
   Placer {
     mapping: grid.mapping(),
     mixture: Mixture.new(grid, F64(plan.box) / points, shares),
     bells: grid.bells(),
-    scouts: scout_bells,
+    scouts,
     slice_widths: slices.map(count => 1.0 / F64(count)),
   }
 }
@@ -134,7 +133,7 @@ inline fn Placer.place(
   edit scratch: [F64],
 ) -> Wide {
   claim @mapping.grid.encloses(sample.point)
-  claim if old sample.bell is none {
+  claim if old sample.origin is :cell {
     last Mapping.place(used, _, placed) returned _
       and identical(used.grid, @mapping.grid)
       and identical(placed.point, sample.point)
@@ -144,18 +143,19 @@ inline fn Placer.place(
       and identical(placed.point, sample.point)
   }
 
-  grid_weight = if sample.bell is some(at) {
-    bell = if sample.is_scout and @scouts[at] is some(scout) { scout } else { @bells[at] }
-    @mapping.draw(bell, edit rng, edit scratch, edit sample)
-  } else {
-    for axis, edit position in scratch {
-      position = (F64(cell[axis]) + rng.float()) * @slice_widths[axis]
-    }
+  grid_weight = match sample.origin {
+    :bell(id) => @mapping.draw(@bells.of(id), edit rng, edit scratch, edit sample)
+    :scout(peak) => @mapping.draw(@scouts.bells[peak], edit rng, edit scratch, edit sample)
+    :cell => {
+      for axis, edit position in scratch {
+        position = (F64(cell[axis]) + rng.float()) * @slice_widths[axis]
+      }
 
-    @mapping.place(scratch, edit sample)
+      @mapping.place(scratch, edit sample)
+    }
   }
 
-  if @bells.is_empty() {
+  if @bells.named.is_empty() {
     grid_weight
   } else {
     @mixture.weight(sample.point, grid_weight, edit scratch)

@@ -6,8 +6,9 @@
 
 import ./axis { Axis }
 import ./bell { Bell }
-import ./grid { Grid }
+import ./grid { Grid, Origin }
 import ./peak { Peak }
+import ./per_bell { BellId }
 
 // The thinnest ridge that scouts have to find is this share of a side across. But that's kept
 // between these shares of its width, which are what correlations of 1 - 1e-8 and of 0.9999 leave.
@@ -35,6 +36,16 @@ pub fn Scouts.for_learning() -> Scouts { Scouts { bells: [] } }
 pub fn Scouts.for_measuring(grid: Grid, rounds_done: Size) -> Scouts {
   gap = if rounds_done % 2 == 0 { near_gap } else { far_gap }
   Scouts { bells: grid.targets.map(target => bell_beside(target.named, grid.axes, gap)) }
+}
+
+// How many of this bell's points are given up for scouts.
+pub fn Scouts.taken_from(self, bell: BellId) -> Int {
+  Int(bell.role == :learned and not @bells.is_empty())
+}
+
+// The origin of a bell's point that comes after this many others. A scout goes first.
+pub fn Scouts.origin_in(self, bell: BellId, done: Size) -> Origin {
+  if done < @taken_from(bell) { :scout(bell.peak) } else { :bell(bell) }
 }
 
 fn bell_beside(peak: Peak, axes: [Axis], gap_in_ridges: F64) -> Bell {

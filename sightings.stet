@@ -56,18 +56,16 @@ pub fn Sightings.new(peaks: Size) -> Sightings {
 }
 
 pub inline fn Sightings.add(edit self, sample: Sample, value: Wide) {
-  bell = sample.bell else return
-  peaks = @of_peaks.size
-  edit seen = @of_peaks[bell % peaks]
-  if sample.is_scout { return seen.add_scout(sample) }
-
+  :bell(id) = sample.origin else return
+  edit seen = @of_peaks[id.peak]
   seen.add(value)
-  if bell < peaks { seen.heights.add(sample.height) }
+  if id.role == :named { seen.heights.add(sample.height) }
 }
 
-fn Sighting.add_scout(edit self, scout: Sample) {
-  @scouted.add(scout.height)
-  @log_scouted_size = max(@log_scouted_size, scout.weight.times(scout.height).log_size())
+pub fn Sightings.add_scout(edit self, peak: Size, scout: Sample) {
+  edit seen = @of_peaks[peak]
+  seen.scouted.add(scout.height)
+  seen.log_scouted_size = max(seen.log_scouted_size, scout.weight.times(scout.height).log_size())
 }
 
 fn Sighting.add(edit self, value: Wide) {

@@ -114,12 +114,8 @@ fn runs_out_of_floats(grid: Grid, points: Size) -> Bool {
   if grid.axes.any(axis => axis.runs_out_of_floats(points)) { return true }
   if grid.targets.is_empty() { return false }
 
-  plan = Plan.new(grid, points)
-  for at, bell in grid.bells() {
-    if bell.runs_out_of_floats(plan.bells[at]) { return true }
-  }
-
-  false
+  (bells, plan) = (grid.bells(), Plan.new(grid, points))
+  bells.ids().any(id => bells.of(id).runs_out_of_floats(plan.bells.of(id)))
 }
 
 fn verdict_for(

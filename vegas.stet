@@ -289,7 +289,7 @@ fn learn<E>(
       if start.targets.is_empty() { return survey.add(sample.bins, value, share) }
 
       peak_survey.add(sample, value)
-      if sample.bell is none {
+      if sample.origin is :cell {
         survey.add(sample.bins, value.times(peak_survey.unexplained_share(sample)), share)
       }
     })
