@@ -4,7 +4,7 @@
 // A grid that has crowded onto a peak seldom puts a point far from it on several axes at once, yet
 // that's where most of the box is. The points' volumes then add up to less than the box's.
 
-import ./grid { Sample }
+import ./sample { Sample }
 import ./wide { Unit, Wide }
 
 // A shortfall in the volume counts if it's this many of its standard errors.

@@ -1,10 +1,12 @@
+import ./helpers { sample_with }
+
 // The box is the unit interval times `side`. A thousand points stand for this share of it, and the
 // last of them, which have the largest volumes, have these heights. The rest have the peak's.
 fn missed_of(covered: F64, peak: F64, far_heights: [F64], side: F64 = 1.0) -> F64 {
   var background = Background.new(Wide.of(side))
   for at, height in List.filled(1_000 - far_heights.size, peak) + far_heights {
     weight = Wide.of(side).times(covered * (1.0 + (F64(at) - 499.5) / 1e6))
-    background.add(Sample { point: [], bins: [], weight, height })
+    background.add(sample_with(weight, height))
   }
 
   background.missed(1_000)

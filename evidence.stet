@@ -3,7 +3,8 @@
 
 import ./background { Background }
 import ./faces { Faces }
-import ./grid { Grid, Sample }
+import ./grid { Grid }
+import ./sample { Sample }
 import ./sightings { Sightings }
 import ./summit { Summit }
 import ./tail { Tail }

@@ -6,8 +6,9 @@
 
 import math
 import ./bell { Bell }
-import ./grid { Grid, Sample }
+import ./grid { Grid }
 import ./per_bell { PerBell }
+import ./sample { Sample }
 import ./wide { Wide }
 
 // With fewer, the power is too noisy. With more, it takes in points from beyond a steep edge.

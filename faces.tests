@@ -1,6 +1,7 @@
 import random
-import ./grid { Origin }
+import ./helpers { sample_at }
 import ./per_bell { BellId }
+import ./sample { Origin }
 
 const count = 2_000
 const as_named = Origin.bell(BellId { role: :named, peak: 0 })
@@ -9,10 +10,10 @@ const as_named = Origin.bell(BellId { role: :named, peak: 0 })
 fn missed_of(take edges: List<F64>, f: fn(F64) -> F64) -> F64 {
   grid = Grid.from_edges([edges])
   mapping = grid.mapping()
-  var faces = Faces.new(1, grid.bells()), sample = mapping.blank_sample()
+  var faces = Faces.new(1, grid.bells()), location = mapping.blank_location()
   for at in 0..count {
-    weight = mapping.place([(F64(at * 7_919 % count) + 0.5) / F64(count)], edit sample)
-    faces.add(grid, sample, weight.times(f(sample.point[0])))
+    weight = mapping.place([(F64(at * 7_919 % count) + 0.5) / F64(count)], edit location)
+    faces.add(grid, sample_at(location.point, location.bins), weight.times(f(location.point[0])))
   }
 
   faces.missed(count)
@@ -38,13 +39,17 @@ test "a steep edge is judged alike at each face of each axis" {
   grid = Grid.uniform(box)
   mapping = grid.mapping()
   var faces = Faces.new(dimensions, grid.bells())
-  var sample = mapping.blank_sample()
+  var location = mapping.blank_location()
   var rng = random.new(1)
   for at in 0..1_000 {
     var unit_point = List.filled_by(dimensions, _ => rng.float())
     unit_point[steep_axis] = (F64(at) + 0.5) / 1_000.0
-    weight = mapping.place(unit_point, edit sample)
-    faces.add(grid, sample, weight.times((sample.point[steep_axis] - face).abs().pow(-0.9)))
+    weight = mapping.place(unit_point, edit location)
+    faces.add(
+      grid,
+      sample_at(location.point, location.bins),
+      weight.times((location.point[steep_axis] - face).abs().pow(-0.9)),
+    )
   }
 
   // That's the integral up to the nearest point, less what a level height would give.
@@ -103,14 +108,10 @@ test "a bell's points are judged by themselves, and count by their share" {
     distance = (F64(at) + 0.5) / 1e4
     x = (face - distance).abs()
     weight = Wide.exp(-bell.log_density_along(0, grid.axes[0], x))
-    faces.add(
-      grid,
-      Sample { point: [x], bins: [0], origin: as_named },
-      weight.times(distance.pow(-0.9)),
-    )
+    faces.add(grid, sample_at([x], [0], as_named), weight.times(distance.pow(-0.9)))
 
     // The grid's points are nearer, and level.
-    faces.add(grid, Sample { point: [(face - distance / 1e3).abs()], bins: [0] }, Wide.of(1.0))
+    faces.add(grid, sample_at([(face - distance / 1e3).abs()], [0]), Wide.of(1.0))
   }
 
   expect faces.missed(1_000).is_near(9.0 * 5e-5.pow(0.1) / 2.0, 1e-6)
@@ -121,7 +122,7 @@ test "the slope of a peak that's far from a face isn't taken for a steep edge" {
   var faces = Faces.new(1, PerBell.filled_by(1, _ => Bell { position: [0.5], spreads: [0.1] }))
   for at in 0..100 {
     x = 0.4 + F64(at) / 500.0
-    faces.add(grid, Sample { point: [x], bins: [0], origin: as_named }, Wide.exp(-100.0 * x))
+    faces.add(grid, sample_at([x], [0], as_named), Wide.exp(-100.0 * x))
   }
 
   expect faces.missed(100) == 0.0

@@ -5,7 +5,7 @@ import random { Rng }
 import ./axis { Axis, are_edges, can_span }
 import ./bell { Bell }
 import ./peak { BadPeak, Peak, Target, rows_per_target }
-import ./per_bell { BellId, PerBell }
+import ./per_bell { PerBell }
 import ./wide { Wide }
 
 pub type Grid { internal readonly axes: List<Axis>, internal readonly targets: List<Target> = [] }
@@ -152,27 +152,8 @@ internal fn Grid.with_bins(self, bins: Int) -> Grid {
   Grid { ..self, axes }
 }
 
-// A point is placed in a cell by the grid's bins, or drawn from a bell, or is the scout of a peak.
-internal type Origin = cell | bell(BellId) | scout(Size)
-
 // A point in the box, and the bin that it's in on each axis.
-internal data Sample {
-  point: List<F64>,
-  bins: List<Int>,
-  origin: Origin = :cell,
-
-  // One over the density of all the round's points there.
-  weight: Wide = Wide.of(1.0),
-
-  // How many points it stands for. That's under 1 in a cell that has more than its share of them.
-  stands_for: F64 = 1.0,
-
-  // What the function gave there.
-  height: F64 = 0.0,
-}
-
-// The mean of this over a round's points estimates the volume of the box.
-internal inline fn Sample.volume(self) -> Wide { @weight.times(@stands_for) }
+internal data Location { point: List<F64>, bins: List<Int> }
 
 // Turns points of the unit cube into points of the box.
 internal type Mapping { internal readonly grid: read Grid, bin_combinations: Wide }
@@ -183,46 +164,46 @@ internal fn Grid.mapping(self) -> Mapping {
   Mapping { grid: self, bin_combinations }
 }
 
-internal fn Mapping.blank_sample(self) -> Sample {
-  Sample { point: List.filled(@grid.dimensions(), 0.0), bins: List.filled(@grid.dimensions(), 0) }
+internal fn Mapping.blank_location(self) -> Location {
+  Location { point: List.filled(@grid.dimensions(), 0.0), bins: List.filled(@grid.dimensions(), 0) }
 }
 
-// Moves the sample to the image of a point in the unit cube. Returns its weight, which is one over
-// the density of samples there.
-internal inline fn Mapping.place(self, unit_point: [F64], edit sample: Sample) -> Wide {
-  require sample.point.size == @grid.dimensions()
+// Moves the location to the image of a point in the unit cube. Returns its weight, which is one
+// over the density of samples there.
+internal inline fn Mapping.place(self, unit_point: [F64], edit location: Location) -> Wide {
+  require location.point.size == @grid.dimensions()
 
-  claim @grid.encloses(sample.point)
+  claim @grid.encloses(location.point)
 
   var weight = @bin_combinations
   for index, axis in @grid.axes {
     spot = axis.locate(unit_point[index])
-    sample.point[index] = spot.coordinate
-    sample.bins[index] = spot.bin
+    location.point[index] = spot.coordinate
+    location.bins[index] = spot.bin
     weight = weight.times(spot.bin_width)
   }
 
   weight
 }
 
-// Moves the sample to a point that's drawn from a bell. Returns the weight that `place` gives
+// Moves the location to a point that's drawn from a bell. Returns the weight that `place` gives
 // there.
 internal fn Mapping.draw(
   self,
   bell: Bell,
   edit rng: Rng,
   edit offsets: [F64],
-  edit sample: Sample,
+  edit location: Location,
 ) -> Wide {
-  require sample.point.size == @grid.dimensions()
+  require location.point.size == @grid.dimensions()
 
-  claim @grid.encloses(sample.point)
+  claim @grid.encloses(location.point)
 
-  bell.draw(@grid.axes, edit rng, edit offsets, edit sample.point)
+  bell.draw(@grid.axes, edit rng, edit offsets, edit location.point)
   var weight = @bin_combinations
   for index, axis in @grid.axes {
-    sample.bins[index] = axis.bin_at(sample.point[index])
-    weight = weight.times(axis.bin_width(sample.bins[index]))
+    location.bins[index] = axis.bin_at(location.point[index])
+    weight = weight.times(axis.bin_width(location.bins[index]))
   }
 
   weight

@@ -5,9 +5,9 @@ import json { Json }
 test "a uniform grid stretches the unit cube over the box, and weighs points by its volume" {
   grid = Grid.uniform([(0.0, 4.0), (-3.0, 3.0)])
   mapping = grid.mapping()
-  var sample = mapping.blank_sample()
-  expect mapping.place([0.25, 0.75], edit sample) == Wide.of(24.0)
-  expect sample.point == [1.0, 1.5]
+  var location = mapping.blank_location()
+  expect mapping.place([0.25, 0.75], edit location) == Wide.of(24.0)
+  expect location.point == [1.0, 1.5]
 }
 
 test "a bad box is refused, with the axis that's at fault" {

@@ -8,11 +8,12 @@
 import math
 import ./bell { Bell }
 import ./fit { Hit, fitted }
-import ./grid { Grid, Sample, first_share }
+import ./grid { Grid, first_share }
 import ./mixture { Mixture }
 import ./peak { Target }
 import ./per_bell { BellId, PerBell, Role }
 import ./plan { Plan }
+import ./sample { Sample }
 import ./wide { Unit, Wide }
 
 // A bell keeps at most this many of a round's points, so that a larger budget takes no more memory.
@@ -37,8 +38,10 @@ const least_mass = 1e-6
 // The bells account for a value that's up to this many times their height there.
 const margin = 2.0
 
+type Kept { point: List<F64>, height: F64 }
+
 // The points of one bell, or those of the grid. The sums are of their weighted values.
-type Cloud { points: Size = 0, sizes: F64 = 0.0, squares: F64 = 0.0, kept: List<Sample> = [] }
+type Cloud { points: Size = 0, sizes: F64 = 0.0, squares: F64 = 0.0, kept: List<Kept> = [] }
 
 pub type PeakSurvey {
   grid: read Grid,
@@ -74,7 +77,7 @@ pub fn PeakSurvey.add(edit self, sample: Sample, value: Wide) {
   if sample.origin is :bell(id)
       and cloud.points % stride(@plan.bells.of(id)) == 0
       and sample.height != 0.0 {
-    cloud.kept.push(sample)
+    cloud.kept.push(Kept { point: sample.point, height: sample.height })
   }
 }
 
@@ -153,11 +156,10 @@ fn PeakSurvey.hits(self, bell: BellId, peak_mass: F64, model: Mixture) -> List<H
   volume = @grid.volume()
   var offsets = List.filled(@grid.dimensions(), 0.0)
   points = @plan.bells.of(bell) / stride(@plan.bells.of(bell))
-  @of_bells.of(bell).kept.map(sample => {
-    size = model.weight(sample.point, volume, edit offsets)
-      .times(sample.height)
-      .times(mass / F64(points))
-    Hit { point: sample.point, log_size: size.log_size() }
+  @of_bells.of(bell).kept.map(kept => {
+    size =
+      model.weight(kept.point, volume, edit offsets).times(kept.height).times(mass / F64(points))
+    Hit { point: kept.point, log_size: size.log_size() }
   })
 }
 

@@ -2,10 +2,11 @@
 
 import random { Rng }
 import ./bell { Bell }
-import ./grid { Grid, Mapping, Sample }
+import ./grid { Grid, Location, Mapping }
 import ./mixture { Mixture }
 import ./per_bell { PerBell }
 import ./plan { Plan }
+import ./sample { Origin, Sample }
 import ./scouts { Scouts }
 import ./strata { Strata, cell_count, cell_number, first_cell, is_cell }
 import ./tally { Round, Tally }
@@ -25,8 +26,7 @@ pub fn evaluate<E>(f: fn([F64]) -> F64 fails E, point: [F64]) -> F64 fails NotFi
 }
 
 // Samples every bell and then every cell, and tells the strata how noisy each cell was. `observe`
-// is passed each sample, its weighted value and its share of its cell or bell. A scout's
-// weighted value is 0.
+// is passed each sample, its weighted value and its share of its cell or bell.
 pub fn sample_round<E>(
   f: fn([F64]) -> F64 fails E,
   grid: Grid,
@@ -44,7 +44,7 @@ pub fn sample_round<E>(
 
   // The function is given the point that this grid has just placed, or drawn from one of its bells.
   claim before evaluate(_, point) {
-    last Placer.place(placer, _, _, placed) returned _
+    last Placer.place(placer, _, _, _, placed) returned _
       and identical(placer.mapping.grid, grid)
       and identical(placed.point, point)
   } except [f, observe]
@@ -59,7 +59,7 @@ pub fn sample_round<E>(
 
   plan = Plan.new(grid, strata.round_size)
   placer = Placer.new(grid, plan, scouts, strata.slices)
-  var tally = Tally.new(), sample = placer.mapping.blank_sample()
+  var tally = Tally.new(), location = placer.mapping.blank_location()
   var cell = List.filled(grid.dimensions(), 0), scratch = List.filled(grid.dimensions(), 0.0)
 
   bell_ids = plan.bells.ids()
@@ -73,15 +73,24 @@ pub fn sample_round<E>(
     invariant at == counts.size or cell_number(cell, strata.slices) == max(at - bells, 0)
 
     share = 1.0 / F64(count)
-    sample.stands_for = if at < bells { 1.0 } else { share * points_per_cell }
+    stands_for = if at < bells { 1.0 } else { share * points_per_cell }
     for done in 0..count {
       invariant evaluate.calls.size == counts[..at].sum() + done
 
-      sample.origin = if at < bells { scouts.origin_in(bell_ids[at], done) } else { :cell }
-      sample.weight = placer.place(cell, edit rng, edit sample, edit scratch)
-      sample.height = evaluate(f, sample.point)
-      value = sample.weight.times(if sample.origin is :scout(_) { 0.0 } else { sample.height })
-      tally.add(value, sample.height)
+      origin: Origin = if at < bells { scouts.origin_in(bell_ids[at], done) } else { :cell }
+      weight = placer.place(origin, cell, edit rng, edit location, edit scratch)
+      height = evaluate(f, location.point)
+      sample = Sample {
+        origin,
+        point: location.point,
+        bins: location.bins,
+        weight,
+        stands_for,
+        height,
+      }
+
+      value = sample.value()
+      tally.add(value, height)
       observe(sample, value, share)
     }
 
@@ -124,40 +133,41 @@ fn Placer.new(grid: Grid, plan: Plan, scouts: Scouts, slices: [Int]) -> Placer {
   }
 }
 
-// Moves the sample to a random point of its bell, or else of this cell. Returns its weight.
+// Moves the location to a random point of its bell, or else of this cell. Returns its weight.
 inline fn Placer.place(
   self,
+  origin: Origin,
   cell: [Int],
   edit rng: Rng,
-  edit sample: Sample,
+  edit location: Location,
   edit scratch: [F64],
 ) -> Wide {
-  claim @mapping.grid.encloses(sample.point)
-  claim if old sample.origin is :cell {
+  claim @mapping.grid.encloses(location.point)
+  claim if origin is :cell {
     last Mapping.place(used, _, placed) returned _
       and identical(used.grid, @mapping.grid)
-      and identical(placed.point, sample.point)
+      and identical(placed.point, location.point)
   } else {
     last Mapping.draw(used, _, _, _, placed) returned _
       and identical(used.grid, @mapping.grid)
-      and identical(placed.point, sample.point)
+      and identical(placed.point, location.point)
   }
 
-  grid_weight = match sample.origin {
-    :bell(id) => @mapping.draw(@bells.of(id), edit rng, edit scratch, edit sample)
-    :scout(peak) => @mapping.draw(@scouts.bells[peak], edit rng, edit scratch, edit sample)
+  grid_weight = match origin {
+    :bell(id) => @mapping.draw(@bells.of(id), edit rng, edit scratch, edit location)
+    :scout(peak) => @mapping.draw(@scouts.bells[peak], edit rng, edit scratch, edit location)
     :cell => {
       for axis, edit position in scratch {
         position = (F64(cell[axis]) + rng.float()) * @slice_widths[axis]
       }
 
-      @mapping.place(scratch, edit sample)
+      @mapping.place(scratch, edit location)
     }
   }
 
   if @bells.named.is_empty() {
     grid_weight
   } else {
-    @mixture.weight(sample.point, grid_weight, edit scratch)
+    @mixture.weight(location.point, grid_weight, edit scratch)
   }
 }

@@ -6,9 +6,10 @@
 
 import ./axis { Axis }
 import ./bell { Bell }
-import ./grid { Grid, Origin }
+import ./grid { Grid }
 import ./peak { Peak }
 import ./per_bell { BellId }
+import ./sample { Origin }
 
 // The thinnest ridge that scouts have to find is this share of a side across. But that's kept
 // between these shares of its width, which are what correlations of 1 - 1e-8 and of 0.9999 leave.

@@ -5,8 +5,9 @@
 // Around a thin ridge they may not even be on its slopes, so scouts look at where it was named.
 
 import math
-import ./grid { Grid, Sample }
+import ./grid { Grid }
 import ./peak { Peak, Target }
+import ./sample { Sample }
 import ./tail { Tail }
 import ./wide { Unit, Wide }
 

@@ -1,17 +1,17 @@
 import ./bell { Bell }
-import ./grid { Origin }
+import ./helpers { sample_at, sample_with }
 import ./per_bell { BellId }
+import ./sample { Origin }
 
 const as_learned = Origin.bell(BellId { role: :learned, peak: 0 })
 
 // A peak's thousand points each have a weighted value of `scale`. Its scouts have a weight of 2.
 fn missed_with(scouted: [F64], scale: F64) -> F64 {
   grid = Grid.uniform([(0.0, 1.0)]).with_peaks([Peak { position: [0.5], widths: [0.1] }])
-  var sightings = Sightings.new(1), sample = Sample { point: [0.5], bins: [0], origin: as_learned }
-  for _ in 0..1_000 { sightings.add(sample, Wide.of(scale)) }
+  var sightings = Sightings.new(1)
+  for _ in 0..1_000 { sightings.add(sample_at([], [], as_learned), Wide.of(scale)) }
   for height in scouted {
-    scout = Sample { ..sample, origin: :scout(0), weight: Wide.of(2.0), height: scale * height }
-    sightings.add_scout(0, scout)
+    sightings.add_scout(0, sample_with(Wide.of(2.0), scale * height))
   }
 
   sightings.missed(grid, 5_000) / scale.abs()
@@ -46,7 +46,7 @@ test "a heavy tail at a peak that learning narrowed counts for twice the rest of
   var sightings = Sightings.new(1), found = 0.0
   for at in 0..1_000 {
     size = if at < 31 { index.exp() } else { 1.0 }
-    sightings.add(Sample { point: [], bins: [], origin: as_learned }, Wide.of(scale * size))
+    sightings.add(sample_at([], [], as_learned), Wide.of(scale * size))
     found += size / 5_000.0
   }
 

@@ -5,7 +5,7 @@
 // the height goes on rising as a steep power of that volume, much is left in what no point reached.
 
 import math
-import ./grid { Sample }
+import ./sample { Sample }
 import ./wide { Unit, Wide }
 
 // The power is measured from the tip, which is this many of the highest points, to the foot.

@@ -1,13 +1,15 @@
+import ./helpers { sample_with }
+
 // The points stand for equal parts of a box, and come in a mixed order. f is given the share of the
 // box in which it's at least as high.
 fn missed_of(count: Size, box: F64, f: fn(F64) -> F64) -> F64 {
   var summit = Summit.new()
   for at in 0..count {
     height = f(F64(at * 7_919 % count + 1) / F64(count))
-    summit.add(Sample { point: [], bins: [], weight: Wide.of(box), height })
+    summit.add(sample_with(Wide.of(box), height))
 
     // This one is in a bin of no width.
-    summit.add(Sample { point: [], bins: [], weight: Wide.of(0.0), height: F64.max_value() })
+    summit.add(sample_with(Wide.of(0.0), F64.max_value()))
   }
 
   summit.missed(count)
