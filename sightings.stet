@@ -8,7 +8,7 @@ import math
 import ./grid { Grid }
 import ./peak { Peak, Target }
 import ./sample { Sample }
-import ./tail { Tail }
+import ./tail { Tail, most_noisy_tail_index }
 import ./wide { Unit, Wide }
 
 // A peak was seen well if its values are worth this many equal ones, or this share of their number.
@@ -21,9 +21,6 @@ const standing_out = 2.0
 // A spike rises by the same factor each time that the distance is halved, as it is from the far
 // scouts to the near ones. It takes fewer halvings than this to reach them from the named width.
 const halvings = 20.0
-
-// A peak's own tail has the limit that a run with peaks has for all its values.
-const most_tail_index = 0.45
 
 // What the function gave at some points.
 type Heights {
@@ -115,7 +112,10 @@ fn Sighting.missed_length(self, target: Target, grid: Grid, all_points: Size) ->
     narrowing = max(narrowing, named_width / target.learned.width(index))
   }
 
-  if narrowing == 1.0 or @sizes == 0.0 or @tail.index(@tail.count) <= most_tail_index { return 0.0 }
+  if narrowing == 1.0 or @sizes == 0.0 or @tail.index(@tail.count) <= most_noisy_tail_index {
+    return 0.0
+  }
+
   (@unit.log_size(@sizes / F64(all_points)) + (2.0 * (narrowing - 1.0)).ln()).exp()
 }
 

@@ -6,15 +6,17 @@
 
 import ./evidence { Evidence }
 import ./progress { Progress }
-import ./summary { could_agree, summarize }
+import ./summary { summarize }
 import ./tally { Round }
+import ./verdict { has_sound_error }
 
-// How many standard errors may have been missed.
-const most_missed_errors = 0.5
+// An agreement is narrow if over this many standard errors may have been missed.
+const narrow_missed_errors = 0.5
 
-// If one point's error is over this many times the integral of |f|, the tail has to be this light.
-const most_quiet_error = 1.0
-const most_noisy_tail_index = 0.25
+// It's also narrow if one point's error is over this many times the integral of |f|, and the tail
+// index is over this.
+const narrow_point_error = 1.0
+const narrow_tail_index = 0.25
 
 // Where f drops to 0, a sliver of it may lie in a wide bin, which a few rounds can all miss. That
 // only matters if the error is under this many points' share of the integral of |f|.
@@ -33,7 +35,7 @@ pub fn can_stop(
   (error, relative_error) = (progress.standard_error(), progress.relative_error())
   is_promising = error / progress.integral().abs() <= wanted_error
     and not progress.clearly_disagrees()
-    and could_agree(relative_error, evidence)
+    and has_sound_error(relative_error, evidence)
   if not is_promising { return false }
 
   if is_narrow(rounds.size, relative_error, evidence.missed() / error, evidence) { return false }
@@ -46,9 +48,9 @@ pub fn can_stop(
 // The relative error is the standard error over the integral of |f|.
 fn is_narrow(rounds: Size, relative_error: F64, missed_errors: F64, evidence: Evidence) -> Bool {
   points = F64(evidence.points)
-  missed_errors > most_missed_errors
-    or (relative_error * points.sqrt() > most_quiet_error
-      and evidence.tail_index() > most_noisy_tail_index)
+  missed_errors > narrow_missed_errors
+    or (relative_error * points.sqrt() > narrow_point_error
+      and evidence.tail_index() > narrow_tail_index)
     or (evidence.drops_to_zero()
       and relative_error * points < sliver_points
       and rounds < rounds_to_find_a_sliver)

@@ -1,14 +1,9 @@
-// Combines the rounds that count, and judges whether they agree.
+// Combines the rounds that count, into an answer and its verdict.
 
 import math
 import ./evidence { Evidence }
-import ./grid { Grid }
-import ./plan { Plan }
 import ./tally { Round }
-
-// With `too_few_hits`, a part of the integral rests on a handful of points, or on none. Such rounds
-// tend to agree, since their errors are huge or since all of them miss the same part.
-pub type Verdict = agree | disagree | too_few_hits
+import ./verdict { Pooled, Verdict, verdict_for }
 
 pub data Summary { integral: F64, standard_error: F64, consistency: F64, verdict: Verdict }
 
@@ -24,31 +19,6 @@ pub Overflow is Shown {
   fn text(self) -> Text { "the integral or its error is too large for an F64" }
 }
 
-// Rounds with honest errors score less than this in one run out of a hundred.
-const least_consistency = 0.01
-
-// A good grid leaves nearly all the variance in a few of its bins. Fewer measuring points than this
-// can miss those bins altogether, and then report far too small an error.
-const least_measuring_points = 1_000
-
-// An error of this share of the integral of |f| is what a hundred equal hits would give.
-const most_relative_error = 0.1
-
-// A tail index of 1/2, as 1 / sqrt(x) has, still gives an honest error. This allows for chance in
-// measuring it.
-const most_tail_index = 0.63
-
-// A run is noisy if one point's error is over this many times the integral of |f|. The grid then
-// fits badly, and may have shrunk to the middle of a ridge, where the tail looks lighter than it
-// is. So a noisy run has a lower limit. bench/honesty.stet and bench/calibration.stet check all
-// three.
-const most_quiet_error = 2.0
-const most_noisy_tail_index = 0.45
-
-// How many standard errors may have been missed. It's half of what would mislead, since the
-// estimate of that is rough.
-const most_missed_errors = 2.5
-
 // The smallest F64 above 0. An integral near that is rounded coarsely, and its error would be
 // rounded to 0.
 pub const least_error = 5e-324
@@ -59,6 +29,16 @@ pub fn summarize(rounds: [Round], evidence: Evidence) -> Summary fails Overflow 
 
   claim if succeeds and result.verdict == :agree { evidence.points >= 1_000 }
 
+  pooled = pool(rounds)
+  Summary {
+    integral: pooled.integral * pooled.unit,
+    standard_error: pooled.error * pooled.unit,
+    consistency: pooled.consistency,
+    verdict: verdict_for(pooled, evidence),
+  }
+}
+
+fn pool(rounds: [Round]) -> Pooled fails Overflow {
   var largest = 0.0
   for round in rounds {
     largest = max(largest, max(round.integral.abs(), round.standard_error))
@@ -66,7 +46,7 @@ pub fn summarize(rounds: [Round], evidence: Evidence) -> Summary fails Overflow 
 
   if not largest.is_finite() { fail Overflow {} }
   if largest == 0.0 {
-    return Summary { integral: 0.0, standard_error: 0.0, consistency: 1.0, verdict: :too_few_hits }
+    return Pooled { unit: 0.0, integral: 0.0, error: 0.0, magnitude: 0.0, consistency: 1.0 }
   }
 
   // Scaling keeps the squares below in range. A magnitude can overflow where its parts cancel, and
@@ -89,50 +69,7 @@ pub fn summarize(rounds: [Round], evidence: Evidence) -> Summary fails Overflow 
 
   magnitude = math.sum_of(scaled, round => round.magnitude) / count
   consistency = chi_squared_tail(chi_squared(scaled), rounds.size - 1)
-
-  // Points that share a float see nothing of what lies between floats. Their values tie as well,
-  // which makes even the heaviest tail look light.
-  has_blind_spot = runs_out_of_floats(evidence.grid, evidence.points)
-    or evidence.missed() / largest > most_missed_errors * error
-
-  Summary {
-    integral: mean * largest,
-    standard_error: error * largest,
-    consistency,
-    verdict: verdict_for(consistency, error / magnitude, evidence, has_blind_spot),
-  }
-}
-
-// Whether the verdict would be :agree, if the rounds were consistent and nothing was missed. The
-// relative error is the standard error over the integral of |f|.
-pub fn could_agree(relative_error: F64, evidence: Evidence) -> Bool {
-  has_blind_spot = runs_out_of_floats(evidence.grid, evidence.points)
-  verdict_for(1.0, relative_error, evidence, has_blind_spot) == :agree
-}
-
-fn runs_out_of_floats(grid: Grid, points: Size) -> Bool {
-  if grid.axes.any(axis => axis.runs_out_of_floats(points)) { return true }
-  if grid.targets.is_empty() { return false }
-
-  (bells, plan) = (grid.bells(), Plan.new(grid, points))
-  bells.ids().any(id => bells.of(id).runs_out_of_floats(plan.bells.of(id)))
-}
-
-fn verdict_for(
-  consistency: F64,
-  relative_error: F64,
-  evidence: Evidence,
-  has_blind_spot: Bool,
-) -> Verdict {
-  if consistency < least_consistency { return :disagree }
-  if has_blind_spot or evidence.points < least_measuring_points { return :too_few_hits }
-
-  // A peak that fits well would make the run look quiet, however badly the rest of it fits.
-  has_peaks = not evidence.grid.targets.is_empty()
-  is_noisy = has_peaks or relative_error * F64(evidence.points).sqrt() > most_quiet_error
-  has_light_tail = evidence.tail_index()
-    <= if is_noisy { most_noisy_tail_index } else { most_tail_index }
-  if relative_error <= most_relative_error and has_light_tail { :agree } else { :too_few_hits }
+  Pooled { unit: largest, integral: mean, error, magnitude, consistency }
 }
 
 // How far the rounds are from the value that fits them best, each by its own error. Their numbers

@@ -1,3 +1,4 @@
+import ./grid { Grid }
 import ./helpers { evidence_of, plain_grid, values_with }
 import ./peak { Peak }
 

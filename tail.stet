@@ -10,6 +10,15 @@ import ./wide { Unit, Wide }
 // With fewer, the index is too noisy. With more, it takes in values from beyond a steep edge.
 const most_values = 100
 
+// A tail index of 1/2, as 1 / sqrt(x) has, still gives an honest error. This allows for chance in
+// measuring it.
+pub const most_tail_index = 0.63
+
+// In a noisy run, the grid fits badly and may have shrunk to the middle of a ridge, where the tail
+// looks lighter than it is. So may a peak's bell, so its own tail has this lower limit too.
+// bench/honesty.stet and bench/calibration.stet check both limits, and what counts as noisy.
+pub const most_noisy_tail_index = 0.45
+
 pub type Tail {
   // How many values were added, zeros included.
   pub readonly count: Size = 0,

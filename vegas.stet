@@ -16,6 +16,7 @@ import ./strata { Strata, least_points }
 import ./summary { Summary, summarize }
 import ./survey { Survey }
 import ./tally { Tally }
+import ./verdict
 
 pub type Grid = grid.Grid
 pub type Peak = peak.Peak
@@ -24,7 +25,7 @@ pub type BadPeak = peak.BadPeak
 pub type NotFinite = sampling.NotFinite
 pub type Overflow = summary.Overflow
 pub type Round = tally.Round
-pub type Verdict = summary.Verdict
+pub type Verdict = verdict.Verdict
 
 // It takes two rounds to tell whether they agree.
 pub type MeasuringRounds = Size where it >= 2
