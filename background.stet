@@ -4,6 +4,7 @@
 // A grid that has crowded onto a peak seldom puts a point far from it on several axes at once, yet
 // that's where most of the box is. The points' volumes then add up to less than the box's.
 
+import ./extremes { Extremes, Ranked }
 import ./sample { Sample }
 import ./wide { Unit, Wide }
 
@@ -20,7 +21,9 @@ const most_rise = 3.0
 
 type Outpost { volume: F64, height: F64 }
 
-fn is_smaller(a: Outpost, b: Outpost) -> Bool { a.volume < b.volume }
+Outpost is Ranked {
+  fn rank(self) -> F64 { @volume }
+}
 
 pub type Background {
   // The volumes are in this unit, which is about the size of the box.
@@ -29,10 +32,7 @@ pub type Background {
   volumes: F64 = 0.0,
   squares: F64 = 0.0,
 
-  outposts: Heap<Outpost> = Heap(),
-
-  // A point's volume has to be over this for it to be kept.
-  least_volume: F64 = 0.0,
+  outposts: Extremes<Outpost> = Extremes.new(most_outposts, above: 0.0),
 
   // The height of the largest size, whose sign says which way the peak points.
   tallest: F64 = 0.0,
@@ -49,14 +49,7 @@ pub inline fn Background.add(edit self, sample: Sample) {
   @volumes += volume
   @squares += volume * volume
   if sample.height.abs() > @tallest.abs() { @tallest = sample.height }
-  if volume > @least_volume { @keep(Outpost { volume, height: sample.height }) }
-}
-
-fn Background.keep(edit self, outpost: Outpost) {
-  @outposts.push(outpost, is_smaller)
-  if @outposts.size > most_outposts and @outposts.pop(is_smaller) is some(dropped) {
-    @least_volume = dropped.volume
-  }
+  if @outposts.wants(volume) { @outposts.add(Outpost { volume, height: sample.height }) }
 }
 
 // What the background holds in the volume that a run of this many measuring points left out.

@@ -6,6 +6,7 @@
 
 import math
 import ./bell { Bell }
+import ./extremes { Extremes, Ranked }
 import ./grid { Grid }
 import ./per_bell { PerBell }
 import ./sample { Sample }
@@ -30,14 +31,11 @@ const least_fall = 14.0
 // A point's height estimates the integral of |f| over the other axes, at its distance from a face.
 type Probe { distance: F64, log_height: F64 }
 
-fn is_farther(a: Probe, b: Probe) -> Bool { a.distance > b.distance }
-
-type Face {
-  nearest: Heap<Probe> = Heap(),
-
-  // A point has to be nearer than this to be kept.
-  reach: F64 = F64.infinity(),
+Probe is Ranked {
+  fn rank(self) -> F64 { -@distance }
 }
+
+type Face { nearest: Extremes<Probe> = Extremes.new(most_probes, above: -F64.infinity()) }
 
 // The points that the grid placed, or those of one bell. Each covers its own part of the integral,
 // and is judged by itself, so a bell that crowds one spot on a face can't hide the rest of it.
@@ -92,8 +90,8 @@ inline fn Source.add(
   for index, axis in grid.axes {
     (below, above) = (point[index] - axis.low(), axis.high() - point[index])
     edit pair = @pairs[index]
-    if below < pair[0].reach { pair[0].add(below, log_weight(index), value) }
-    if above < pair[1].reach { pair[1].add(above, log_weight(index), value) }
+    if pair[0].nearest.wants(-below) { pair[0].add(below, log_weight(index), value) }
+    if pair[1].nearest.wants(-above) { pair[1].add(above, log_weight(index), value) }
   }
 }
 
@@ -101,10 +99,7 @@ fn Face.add(edit self, distance: F64, log_weight: F64, value: Wide) {
   // A bin of no width gives every value a weight of 0, which says nothing of the height.
   if log_weight == -F64.infinity() { return }
 
-  @nearest.push(Probe { distance, log_height: value.log_size() - log_weight }, is_farther)
-  if @nearest.size > most_probes and @nearest.pop(is_farther) is some(dropped) {
-    @reach = dropped.distance
-  }
+  @nearest.add(Probe { distance, log_height: value.log_size() - log_weight })
 }
 
 // Estimates how much of the integral of |f| was missed beside the faces, by a run of this many
@@ -128,7 +123,7 @@ fn Source.missed(self, all_points: Size, can_judge: fn([Probe]) -> Bool) -> F64 
   var total = 0.0
   for pair in @pairs {
     for face in pair {
-      probes = face.nearest.unordered().sorted_by(probe => probe.distance)
+      probes = face.nearest.highest_first()
       if can_judge(probes) { total += missed_beyond(probes) }
     }
   }

@@ -5,6 +5,7 @@
 // the height goes on rising as a steep power of that volume, much is left in what no point reached.
 
 import math
+import ./extremes { Extremes, Ranked }
 import ./sample { Sample }
 import ./wide { Unit, Wide }
 
@@ -28,34 +29,27 @@ const allowance = 5.0
 
 type Point { size: F64, volume: Wide }
 
-fn is_lower(a: Point, b: Point) -> Bool { a.size < b.size }
-
-pub type Summit {
-  highest: Heap<Point> = Heap(),
-
-  // A point has to be higher than this to be kept.
-  least_size: F64 = 0.0,
+Point is Ranked {
+  fn rank(self) -> F64 { @size }
 }
+
+pub type Summit { highest: Extremes<Point> = Extremes.new(most_foot_points, above: 0.0) }
 
 pub fn Summit.new() -> Summit { Summit {} }
 
 pub inline fn Summit.add(edit self, sample: Sample) {
-  if sample.height.abs() > @least_size { @keep(sample) }
-}
+  size = sample.height.abs()
 
-fn Summit.keep(edit self, sample: Sample) {
-  if sample.weight.is_zero() { return }  // It's in a bin of no width.
-
-  @highest.push(Point { size: sample.height.abs(), volume: sample.volume() }, is_lower)
-  if @highest.size > most_foot_points and @highest.pop(is_lower) is some(dropped) {
-    @least_size = dropped.size
+  // A point with no weight is in a bin of no width.
+  if @highest.wants(size) and not sample.weight.is_zero() {
+    @highest.add(Point { size, volume: sample.volume() })
   }
 }
 
 // Follows the power up from the tip, for a run of this many measuring points. What it adds to a
 // mild power, times the allowance, may have been missed.
 pub fn Summit.missed(self, all_points: Size) -> F64 {
-  points = @highest.unordered().sorted_by(point => -point.size)
+  points = @highest.highest_first()
   foot = points.first_items(all_points / 10)
   if foot.size <= tip_points { return 0.0 }
 

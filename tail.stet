@@ -5,6 +5,7 @@
 // What gives that away is that the largest values are far apart, with no sign of leveling off.
 
 import math
+import ./extremes { Extremes }
 import ./wide { Unit, Wide }
 
 // With fewer, the index is too noisy. With more, it takes in values from beyond a steep edge.
@@ -26,7 +27,7 @@ pub type Tail {
   unit: Unit = Unit.new(),
 
   // The largest sizes, with one more than `most_values` for the others to be measured against.
-  largest: Heap<F64> = Heap(),
+  largest: Extremes<F64> = Extremes.new(most_values + 1, above: 0.0),
 
   has_zero: Bool = false,
 
@@ -36,8 +37,6 @@ pub type Tail {
 
 pub fn Tail.new() -> Tail { Tail {} }
 
-fn is_smaller(a: F64, b: F64) -> Bool { a < b }
-
 pub fn Tail.add(edit self, number: Wide) {
   claim @count == old @count + 1
 
@@ -46,16 +45,12 @@ pub fn Tail.add(edit self, number: Wide) {
   @count += 1
   size = @unit.measure(number).abs()
   if size == 0.0 { @has_zero = true } else if size < @smallest { @smallest = size }
-  if @largest.size <= most_values {
-    @largest.push(size, is_smaller)
-  } else if @largest.peek() is some(least) and size > least {
-    @largest.replace_first(size, is_smaller)
-  }
+  if @largest.wants(size) { @largest.add(size) }
 }
 
 fn Tail.rescale(edit self, shift: Int) {
   @smallest = @smallest.ldexp(shift)
-  @largest = Heap.of(@largest.unordered().map(size => size.ldexp(shift)), is_smaller)
+  extremes.rescale(edit @largest, shift)
 }
 
 // Hill's estimate of the tail index: the mean logarithm of the largest sizes over the next one.
