@@ -6,6 +6,7 @@
 
 import math
 import ./grid { Grid }
+import ./heights { Heights }
 import ./peak { Peak, Target }
 import ./sample { Sample }
 import ./tail { Tail, most_noisy_tail_index }
@@ -22,10 +23,9 @@ const standing_out = 2.0
 // scouts to the near ones. It takes fewer halvings than this to reach them from the named width.
 const halvings = 20.0
 
-// What the function gave at some points.
-type Heights {
-  lowest: F64 = F64.infinity(),
-  highest: F64 = -F64.infinity(),
+// What the function gave around a peak as it was named.
+type Surroundings {
+  heights: Heights = Heights {},
 
   // How many weren't 0, and the sum of the logarithms of their sizes.
   hits: Size = 0,
@@ -39,8 +39,7 @@ type Sighting {
   squares: F64 = 0.0,
   tail: Tail = Tail.new(),
 
-  // Those of the points around the peak as it was named.
-  heights: Heights = Heights {},
+  surroundings: Surroundings = Surroundings {},
 
   // The scouts' heights, and the logarithm of the largest weighted value that one would have had.
   scouted: Heights = Heights {},
@@ -57,7 +56,7 @@ pub inline fn Sightings.add(edit self, sample: Sample, value: Wide) {
   :bell(id) = sample.origin else return
   edit seen = @of_peaks[id.peak]
   seen.add(value)
-  if id.role == :named { seen.heights.add(sample.height) }
+  if id.role == :named { seen.surroundings.add(sample.height) }
 }
 
 pub fn Sightings.add_scout(edit self, peak: Size, scout: Sample) {
@@ -77,8 +76,8 @@ fn Sighting.add(edit self, value: Wide) {
   @tail.add(value)
 }
 
-fn Heights.add(edit self, height: F64) {
-  (@lowest, @highest) = (min(@lowest, height), max(@highest, height))
+fn Surroundings.add(edit self, height: F64) {
+  @heights.add(height)
   if height == 0.0 { return }
 
   @hits += 1
@@ -126,7 +125,7 @@ pub fn Sightings.missed(self, grid: Grid, all_points: Size) -> F64 {
   for at, seen in @of_peaks {
     total += seen.missed_top(all_points) + seen.missed_length(grid.targets[at], grid, all_points)
     if not seen.is_clear() {
-      total += seen.heights.most_held(grid.targets[at].named, grid)
+      total += seen.surroundings.most_held(grid.targets[at].named, grid)
     }
   }
 
@@ -136,14 +135,14 @@ pub fn Sightings.missed(self, grid: Grid, all_points: Size) -> F64 {
 // The most that a normal peak could hold, if it gave these heights and was named this roughly. The
 // worst is one of half the width that's a width away, whose typical height is e^-4 of its top for
 // each axis. It holds that height times 68 named widths for each axis, and 200 allows for chance.
-fn Heights.most_held(self, peak: Peak, grid: Grid) -> F64 {
+fn Surroundings.most_held(self, peak: Peak, grid: Grid) -> F64 {
   if @hits == 0 { return 0.0 }
 
   dimensions = F64(grid.dimensions())
   by_typical = @log_sum / F64(@hits) + dimensions * 200.0.ln()
 
   // The highest point is much nearer to the top, and a flat background adds nothing to the range.
-  by_range = (@highest - @lowest).ln() + dimensions * (10.0 + dimensions).ln()
+  by_range = (@heights.highest - @heights.lowest).ln() + dimensions * (10.0 + dimensions).ln()
   log_volume =
     math.sum_of_pairs(peak.widths, grid.axes, (width, axis) => min(width, axis.width()).ln())
   (min(by_typical, by_range) + log_volume).exp()

@@ -3,6 +3,7 @@
 // count for as many cells as have that many points on average.
 
 import math
+import ./heights { Heights }
 import ./wide { Unit, Wide }
 
 // What one round found.
@@ -13,9 +14,6 @@ pub data Round {
   // The integral of |f|, which tells a small integral from a large one that cancels out.
   magnitude: F64,
 }
-
-// The lowest and the highest that the function itself was in a cell.
-type Heights { low: F64 = F64.infinity(), high: F64 = -F64.infinity() }
 
 pub type Tally {
   unit: Unit = Unit.new(),
@@ -67,7 +65,7 @@ pub inline fn Tally.add(edit self, number: Wide, height: F64) {
   @mean += deviation / F64(@count)
   @squared_deviations += deviation * (value - @mean)
   @absolute_sum += value.abs()
-  @heights = Heights { low: min(@heights.low, height), high: max(@heights.high, height) }
+  @heights.add(height)
 }
 
 fn Tally.rescale(edit self, shift: Int) {
@@ -129,12 +127,12 @@ fn Tally.error_at_step(self) -> F64 {
 // The gap between two cells' heights, less how far each ranges, as a share of the largest size.
 // This is 0 or less if there's no step.
 fn step_between(a: Heights, b: Heights) -> F64 {
-  (lower, upper) = if a.low < b.low { (a, b) } else { (b, a) }
-  if upper.low <= lower.high { return 0.0 }
+  (lower, upper) = if a.lowest < b.lowest { (a, b) } else { (b, a) }
+  if upper.lowest <= lower.highest { return 0.0 }
 
   // Each is divided first, since their differences could overflow.
-  size = max(upper.high, -lower.low)
-  2.0 * (upper.low / size - lower.high / size) - (upper.high / size - lower.low / size)
+  size = max(upper.highest, -lower.lowest)
+  2.0 * (upper.lowest / size - lower.highest / size) - (upper.highest / size - lower.lowest / size)
 }
 
 // A bell takes its place out of the cells' values. If it's so narrow that their points all miss it,
