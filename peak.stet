@@ -25,6 +25,11 @@ internal fn Peak.fits(self, axes: [Axis]) -> Bool {
   @widths.all(width => width.is_finite() and width > 0.0)
 }
 
+// The named widths, each of which counts for its side at most.
+internal fn Peak.widths_within(self, axes: [Axis]) -> List<F64> {
+  List.filled_by(axes.size, index => min(@widths[index], axes[index].width()))
+}
+
 internal fn Peak.bell(self) -> Bell { Bell { position: @position, spreads: @widths } }
 
 // A peak that a grid aims points at. Some always go around it as it was named, and others around it

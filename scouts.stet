@@ -51,8 +51,9 @@ pub fn Scouts.origin_in(self, bell: BellId, done: Size) -> Origin {
 
 fn bell_beside(peak: Peak, axes: [Axis], gap_in_ridges: F64) -> Bell {
   var position = List<F64>(), spreads = List<F64>()
-  for index, axis in axes {
-    (place, width) = (peak.position[index], min(peak.widths[index], axis.width()))
+  for index, width in peak.widths_within(axes) {
+    axis = axes[index]
+    place = peak.position[index]
     (thinnest, thickest) = (least_ridge_in_widths * width, most_ridge_in_widths * width)
     ridge = (ridge_in_sides * axis.width()).clamp(thinnest, thickest)
 

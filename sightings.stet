@@ -106,8 +106,7 @@ fn Sighting.missed_top(self, all_points: Size) -> F64 {
 // bell that isn't yet tilted finds less than its width says.
 fn Sighting.missed_length(self, target: Target, grid: Grid, all_points: Size) -> F64 {
   var narrowing = 1.0
-  for index, axis in grid.axes {
-    named_width = min(target.named.widths[index], axis.width())
+  for index, named_width in target.named.widths_within(grid.axes) {
     narrowing = max(narrowing, named_width / target.learned.width(index))
   }
 
@@ -143,7 +142,6 @@ fn Surroundings.most_held(self, peak: Peak, grid: Grid) -> F64 {
 
   // The highest point is much nearer to the top, and a flat background adds nothing to the range.
   by_range = (@heights.highest - @heights.lowest).ln() + dimensions * (10.0 + dimensions).ln()
-  log_volume =
-    math.sum_of_pairs(peak.widths, grid.axes, (width, axis) => min(width, axis.width()).ln())
+  log_volume = math.sum_of(peak.widths_within(grid.axes), width => width.ln())
   (min(by_typical, by_range) + log_volume).exp()
 }
