@@ -34,7 +34,7 @@ pub fn Evidence.new(grid: Grid) -> Evidence {
 
   Evidence {
     grid,
-    faces: Faces.new(grid.dimensions(), grid.bells()),
+    faces: Faces.new(grid, grid.bells()),
     background: Background.new(grid.volume()),
     sightings: Sightings.new(grid.targets.size),
   }

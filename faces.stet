@@ -35,7 +35,10 @@ Probe is Ranked {
   fn rank(self) -> F64 { -@distance }
 }
 
-type Face { nearest: Extremes<Probe> = Extremes.new(most_probes, above: -F64.infinity()) }
+type Face {
+  coordinate: F64,
+  nearest: Extremes<Probe> = Extremes.new(most_probes, above: -F64.infinity()),
+}
 
 // The points that the grid placed, or those of one bell. Each covers its own part of the integral,
 // and is judged by itself, so a bell that crowds one spot on a face can't hide the rest of it.
@@ -55,10 +58,11 @@ pub spec fn Faces.count(self) -> Int {
     + @of_bells.learned.sum(source => source.points)
 }
 
-pub fn Faces.new(dimensions: Size, take bells: PerBell<Bell>) -> Faces {
+pub fn Faces.new(grid: Grid, take bells: PerBell<Bell>) -> Faces {
   claim result.count() == 0
 
-  blank = Source { pairs: List.filled(dimensions, [Face {}, Face {}]) }
+  pairs = grid.axes.map(axis => [Face { coordinate: axis.low() }, Face { coordinate: axis.high() }])
+  blank = Source { pairs }
   Faces { of_grid: blank, of_bells: PerBell.filled_by(bells.named.size, _ => blank), bells }
 }
 
@@ -67,11 +71,11 @@ pub fn Faces.add(edit self, grid: Grid, sample: Sample, value: Wide) {
   claim @count() == (old self).count() + 1
 
   if sample.origin is :bell(id) {
-    @of_bells.of(id).add(grid, sample.point, value, index => {
+    @of_bells.of(id).add(sample.point, value, index => {
       -@bells.of(id).log_density_along(index, grid.axes[index], sample.point[index])
     })
   } else {
-    @of_grid.add(grid, sample.point, value, index => {
+    @of_grid.add(sample.point, value, index => {
       axis = grid.axes[index]
       axis.bin_width(sample.bins[index]).ln() + F64(axis.bins()).ln()
     })
@@ -79,17 +83,10 @@ pub fn Faces.add(edit self, grid: Grid, sample: Sample, value: Wide) {
 }
 
 // `log_weight` gives the logarithm of the part of the point's weight that's due to one axis.
-inline fn Source.add(
-  edit self,
-  grid: Grid,
-  point: [F64],
-  value: Wide,
-  log_weight: fn(Size) -> F64,
-) {
+inline fn Source.add(edit self, point: [F64], value: Wide, log_weight: fn(Size) -> F64) {
   @points += 1
-  for index, axis in grid.axes {
-    (below, above) = (point[index] - axis.low(), axis.high() - point[index])
-    edit pair = @pairs[index]
+  for index, edit pair in @pairs {
+    (below, above) = (point[index] - pair[0].coordinate, pair[1].coordinate - point[index])
     if pair[0].nearest.wants(-below) { pair[0].add(below, log_weight(index), value) }
     if pair[1].nearest.wants(-above) { pair[1].add(above, log_weight(index), value) }
   }

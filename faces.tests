@@ -10,7 +10,7 @@ const as_named = Origin.bell(BellId { role: :named, peak: 0 })
 fn missed_of(take edges: List<F64>, f: fn(F64) -> F64) -> F64 {
   grid = Grid.from_edges([edges])
   mapping = grid.mapping()
-  var faces = Faces.new(1, grid.bells()), location = mapping.blank_location()
+  var faces = Faces.new(grid, grid.bells()), location = mapping.blank_location()
   for at in 0..count {
     weight = mapping.place([(F64(at * 7_919 % count) + 0.5) / F64(count)], edit location)
     faces.add(grid, sample_at(location.point, location.bins), weight.times(f(location.point[0])))
@@ -38,7 +38,7 @@ test "a steep edge is judged alike at each face of each axis" {
   face = each(box[steep_axis].0, box[steep_axis].1)
   grid = Grid.uniform(box)
   mapping = grid.mapping()
-  var faces = Faces.new(dimensions, grid.bells())
+  var faces = Faces.new(grid, grid.bells())
   var location = mapping.blank_location()
   var rng = random.new(1)
   for at in 0..1_000 {
@@ -103,7 +103,7 @@ test "a bell's points are judged by themselves, and count by their share" {
   face = each(0.0, 1.0)
   grid = Grid.uniform([(0.0, 1.0)])
   bell = Bell { position: [face], spreads: [0.01] }
-  var faces = Faces.new(1, PerBell.filled_by(1, _ => bell))
+  var faces = Faces.new(grid, PerBell.filled_by(1, _ => bell))
   for at in 0..500 {
     distance = (F64(at) + 0.5) / 1e4
     x = (face - distance).abs()
@@ -119,7 +119,7 @@ test "a bell's points are judged by themselves, and count by their share" {
 
 test "the slope of a peak that's far from a face isn't taken for a steep edge" {
   grid = Grid.uniform([(0.0, 1.0)])
-  var faces = Faces.new(1, PerBell.filled_by(1, _ => Bell { position: [0.5], spreads: [0.1] }))
+  var faces = Faces.new(grid, PerBell.filled_by(1, _ => Bell { position: [0.5], spreads: [0.1] }))
   for at in 0..100 {
     x = 0.4 + F64(at) / 500.0
     faces.add(grid, sample_at([x], [0], as_named), Wide.exp(-100.0 * x))
