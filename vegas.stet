@@ -322,6 +322,11 @@ fn measure<E>(
     last Tally.add(_, counted) returned _ and identical(given, counted)
   } except [f]
 
+  claim if succeeds { Evidence.add.calls.size == sampling.evaluate.calls.size } except [f]
+  claim if succeeds {
+    evidence.points == old evidence.points + Evidence.add.calls.size
+  } except [f]
+
   claim if succeeds {
     evidence.points == old evidence.points + sampling.evaluate.calls.size
   } except [f]
