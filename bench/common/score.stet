@@ -1,0 +1,43 @@
+// Counts how a trial's runs ended, and holds the counts to their limits.
+
+import vegas { Estimate }
+
+// A run misleads if its verdict is :agree, and it's over five of its standard errors from the exact
+// answer.
+pub fn misleads(found: Estimate, exact: F64) -> Bool {
+  found.verdict == :agree and not found.integral.is_near(exact, 5.0 * found.standard_error)
+}
+
+// The counts are out of a hundred runs.
+pub data Limits { most_misleading: Int = 5, most_failed: Int = 0, least_agreed: Int = 0 }
+
+pub const usually = 90
+
+// Refusing every run would mislead nobody, so an easy trial has to keep its verdict.
+pub const easy = Limits { least_agreed: usually }
+
+// A run fails if the function gives NaN or an infinity.
+pub data Score { runs: Int = 0, failed: Int = 0, agreed: Int = 0, misleading: Int = 0 }
+
+pub fn Score.add(edit self, found: Estimate, exact: F64) {
+  @runs += 1
+  @agreed += Int(found.verdict == :agree)
+  @misleading += Int(misleads(found, exact))
+}
+
+pub fn Score.add_failure(edit self) {
+  @runs += 1
+  @failed += 1
+}
+
+pub fn Score.is_within(self, limits: Limits) -> Bool {
+  100 * @misleading <= limits.most_misleading * @runs
+    and 100 * @failed <= limits.most_failed * @runs
+    and 100 * @agreed >= limits.least_agreed * @runs
+}
+
+pub Score is Shown {
+  fn text(self) -> Text {
+    "{@agreed} agreed, {@misleading} misleading, {@failed} failed, of {@runs}"
+  }
+}
