@@ -3,4 +3,4 @@
 set -e
 
 stet build bench/hidden_parts.stet -o tmp/hidden_parts
-tmp/hidden_parts 20 others
+tmp/hidden_parts 20

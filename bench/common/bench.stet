@@ -1,6 +1,7 @@
 // Runs trials with many seeds, and prints a line for each.
 
 import cores
+import random { Rng }
 import vegas { Estimate, NotFinite }
 import ./score { Limits, Score }
 import ./trial { Trial }
@@ -55,6 +56,24 @@ pub fn report(title: Str, score: Score, limits: Limits = Limits {}) -> Bool {
 
 pub fn Bench.holds(self, title: Str, trial: Trial, limits: Limits = Limits {}) -> Bool {
   report(title, @score(trial), limits)
+}
+
+// Draws this many trials. The limits hold for each by itself, since a mean over the kind would hide
+// a bad one.
+pub fn Bench.kind_holds(self, title: Str, trials: Size, draw: fn(edit Rng) -> Trial) -> Bool {
+  var rng = random.new(0), worst = 0, all_hold = true
+  for _ in 0..trials {
+    trial = draw(edit rng)
+    score = @score(trial)
+    worst = max(worst, score.misleading)
+    if not score.is_within(Limits {}) {
+      Log.line("{trial}: {score}")
+      all_hold = false
+    }
+  }
+
+  Console.print("{title.pad_end(52)} at worst {worst} misleading, of {@seeds}")
+  all_hold
 }
 
 // Each of `passed` is for one line that was printed.
