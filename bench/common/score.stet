@@ -8,8 +8,18 @@ pub fn misleads(found: Estimate, exact: F64) -> Bool {
   found.verdict == :agree and not found.integral.is_near(exact, 5.0 * found.standard_error)
 }
 
+// A run is precise if it agrees, with a standard error under 1% of the exact answer.
+pub fn is_precise(found: Estimate, exact: F64) -> Bool {
+  found.verdict == :agree and found.standard_error < 0.01 * exact.abs()
+}
+
 // The counts are out of a hundred runs.
-pub data Limits { most_misleading: Int = 5, most_failed: Int = 0, least_agreed: Int = 0 }
+pub data Limits {
+  most_misleading: Int = 5,
+  most_failed: Int = 0,
+  least_agreed: Int = 0,
+  least_precise: Int = 0,
+}
 
 pub const usually = 90
 
@@ -17,11 +27,18 @@ pub const usually = 90
 pub const easy = Limits { least_agreed: usually }
 
 // A run fails if the function gives NaN or an infinity.
-pub data Score { runs: Int = 0, failed: Int = 0, agreed: Int = 0, misleading: Int = 0 }
+pub data Score {
+  runs: Int = 0,
+  failed: Int = 0,
+  agreed: Int = 0,
+  precise: Int = 0,
+  misleading: Int = 0,
+}
 
 pub fn Score.add(edit self, found: Estimate, exact: F64) {
   @runs += 1
   @agreed += Int(found.verdict == :agree)
+  @precise += Int(is_precise(found, exact))
   @misleading += Int(misleads(found, exact))
 }
 
@@ -34,10 +51,11 @@ pub fn Score.is_within(self, limits: Limits) -> Bool {
   100 * @misleading <= limits.most_misleading * @runs
     and 100 * @failed <= limits.most_failed * @runs
     and 100 * @agreed >= limits.least_agreed * @runs
+    and 100 * @precise >= limits.least_precise * @runs
 }
 
 pub Score is Shown {
   fn text(self) -> Text {
-    "{@agreed} agreed, {@misleading} misleading, {@failed} failed, of {@runs}"
+    "{@agreed} agreed, {@precise} within 1%, {@misleading} misleading, {@failed} failed, of {@runs}"
   }
 }

@@ -11,6 +11,8 @@ pub type Shape =
   | mirrored(F64, F64, F64)
   // The exponential density with this rate on every axis.
   | decay(F64)
+  // The size of the coordinate on this axis, to minus a power.
+  | edge(Size, F64)
   // The sum of the distances from these coordinates, to minus a power. Later axes don't matter.
   | corner(List<F64>, F64)
   // The straight distance from 0, to minus this power.
@@ -34,6 +36,7 @@ pub fn Shape.value(self, x: [F64]) -> F64 {
       normal(image, center, width, r)
     }
     :decay(rate) => rate.powi(x.size) * (-rate * math.sum(x)).exp()
+    :edge(axis, power) => x[axis].abs().pow(-power)
     :corner(tip, power) =>
       math.sum_of_pairs(x[..tip.size], tip, (t, end) => (t - end).abs()).pow(-power)
     :round_corner(power) => math.dot(x, x).pow(-power / 2.0)

@@ -18,6 +18,9 @@ pub data Trial {
   budget: Int = 100_000,
   options: Options = Options {},
 
+  // For this many calls, the function is just its first term.
+  hidden_calls: Int = 0,
+
   // With this, it's a second run that's judged, from the first one's grid.
   reuse: Reuse? = none,
 }
@@ -39,13 +42,26 @@ pub fn named(dimensions: Size, figures: [(F64, F64)]) -> List<Peak> {
   })
 }
 
-pub fn Trial.value(self, x: [F64]) -> F64 {
-  math.sum_of(@terms, ((factor, shape)) => factor * shape.value(x))
+pub fn Trial.value(self, x: [F64]) -> F64 { sum_of(@terms, x) }
+
+fn sum_of(terms: [(F64, Shape)], x: [F64]) -> F64 {
+  math.sum_of(terms, ((factor, shape)) => factor * shape.value(x))
 }
 
 pub fn Trial.run(self, seed: Int) -> Estimate {
-  var rng = random.new(seed)
-  first = vegas.integrate_with_peaks(x => @value(x), @box, @peaks, @budget, edit rng, @options)
+  var rng = random.new(seed), calls = 0
+  first = vegas.integrate_with_peaks(
+    x => {
+      calls += 1
+      if calls <= @hidden_calls { sum_of(@terms[..1], x) } else { @value(x) }
+    },
+    @box,
+    @peaks,
+    @budget,
+    edit rng,
+    @options,
+  )
+
   second = @reuse else return first
   grid = match second.saved_as {
     :edges => Grid.from_edges(first.grid.edges())
