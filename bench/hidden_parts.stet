@@ -5,7 +5,7 @@
 
 import random { Rng }
 import vegas { MeasuringRounds, Options }
-import ./common/bench { Bench, exit_code, seeds_from_arguments }
+import ./common/runner { Bench, exit_code, seeds_from_arguments }
 import ./common/draw { any_between, any_count, any_scale, any_sign }
 import ./common/score { Limits, easy }
 import ./common/shape { Shape, bell }

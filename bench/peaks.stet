@@ -7,7 +7,7 @@ import cores
 import json
 import random { Rng }
 import vegas { Estimate, Grid, Options }
-import ./common/bench { Bench, exit_code, report, score_of, seeds_from_arguments }
+import ./common/runner { Bench, exit_code, report, score_of, seeds_from_arguments }
 import ./common/draw { any_between, any_count }
 import ./common/score { Limits, Score, is_precise, usually }
 import ./common/shape { Shape, bell }

@@ -4,7 +4,7 @@
 
 import random { Rng }
 import vegas { Options }
-import ./common/bench { Bench, exit_code, seeds_from_arguments }
+import ./common/runner { Bench, exit_code, seeds_from_arguments }
 import ./common/draw { any_between, any_count, any_sign }
 import ./common/score { easy }
 import ./common/shape { Shape, bell }

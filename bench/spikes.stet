@@ -4,7 +4,7 @@
 
 import math { pi }
 import vegas { Options, Peak }
-import ./common/bench { Bench, exit_code, seeds_from_arguments }
+import ./common/runner { Bench, exit_code, seeds_from_arguments }
 import ./common/score { Limits, usually }
 import ./common/trial { Reuse, Trial, cube, named }
 

@@ -19,6 +19,9 @@ pub data Limits {
   most_failed: Int = 0,
   least_agreed: Int = 0,
   least_precise: Int = 0,
+
+  // The typical error has to be under this.
+  allowed_error: F64? = none,
 }
 
 pub const usually = 90
@@ -33,6 +36,7 @@ pub data Score {
   agreed: Int = 0,
   precise: Int = 0,
   misleading: Int = 0,
+  squared_errors: F64 = 0.0,
 }
 
 pub fn Score.add(edit self, found: Estimate, exact: F64) {
@@ -40,6 +44,7 @@ pub fn Score.add(edit self, found: Estimate, exact: F64) {
   @agreed += Int(found.verdict == :agree)
   @precise += Int(is_precise(found, exact))
   @misleading += Int(misleads(found, exact))
+  @squared_errors += ((found.integral - exact) / exact).powi(2)
 }
 
 pub fn Score.add_failure(edit self) {
@@ -47,15 +52,20 @@ pub fn Score.add_failure(edit self) {
   @failed += 1
 }
 
+// The root mean square of every answer's relative error, whatever its verdict.
+fn Score.typical_error(self) -> F64 { (@squared_errors / F64(@runs - @failed)).sqrt() }
+
 pub fn Score.is_within(self, limits: Limits) -> Bool {
   100 * @misleading <= limits.most_misleading * @runs
     and 100 * @failed <= limits.most_failed * @runs
     and 100 * @agreed >= limits.least_agreed * @runs
     and 100 * @precise >= limits.least_precise * @runs
+    and if limits.allowed_error is some(allowed) { @typical_error() < allowed } else { true }
 }
 
 pub Score is Shown {
   fn text(self) -> Text {
-    "{@agreed} agreed, {@precise} within 1%, {@misleading} misleading, {@failed} failed, of {@runs}"
+    "error {@typical_error().to_fixed(4)}, {@agreed} agreed, {@precise} within 1%, "
+      + "{@misleading} misleading, {@failed} failed, of {@runs}"
   }
 }

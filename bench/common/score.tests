@@ -32,3 +32,11 @@ test "one run in twenty may mislead, and none may fail" {
 
 expect Score { runs: 20, agreed: 18 }.is_within(easy)
 expect not Score { runs: 20, agreed: 17 }.is_within(easy)
+
+test "a typical error counts the runs that were refused too" {
+  var score = Score {}
+  score.add(estimate_of(2.0, :agree), 2.0)
+  score.add(estimate_of(4.0, :too_few_hits), 2.0)
+  expect score.is_within(Limits { allowed_error: 0.71 })
+  expect not score.is_within(Limits { allowed_error: 0.7 })
+}

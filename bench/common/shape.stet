@@ -13,6 +13,10 @@ pub type Shape =
   | decay(F64)
   // The size of the coordinate on this axis, to minus a power.
   | edge(Size, F64)
+  // An edge on the first axis where the cut keeps the point, and 0 elsewhere.
+  | cut_edge(Cut, F64)
+  // An edge on the first axis, but 0 at its very tip.
+  | spike(F64)
   // The sum of the distances from these coordinates, to minus a power. Later axes don't matter.
   | corner(List<F64>, F64)
   // The straight distance from 0, to minus this power.
@@ -24,6 +28,18 @@ pub type Shape =
   | lattice
   // One over the distance from this tip, with the square multiplied out.
   | inverse_distance(List<F64>)
+
+pub table Cut | dimensions: Size | kept_share: F64 {
+  half        | 3                | 0.5
+  corner      | 4                | 1.0 / 6.0
+}
+
+fn Cut.keeps(self, x: [F64]) -> Bool {
+  match self {
+    :half => x[1] > x[2]
+    :corner => x[1] + x[2] + x[3] < 1.0
+  }
+}
 
 pub fn bell(center: F64, width: F64) -> Shape { :normal(center, width, 0.0) }
 
@@ -37,6 +53,8 @@ pub fn Shape.value(self, x: [F64]) -> F64 {
     }
     :decay(rate) => rate.powi(x.size) * (-rate * math.sum(x)).exp()
     :edge(axis, power) => x[axis].abs().pow(-power)
+    :cut_edge(cut, power) => if cut.keeps(x) { x[0].pow(-power) } else { 0.0 }
+    :spike(power) => if x[0] == 0.0 { 0.0 } else { x[0].abs().pow(-power) }
     :corner(tip, power) =>
       math.sum_of_pairs(x[..tip.size], tip, (t, end) => (t - end).abs()).pow(-power)
     :round_corner(power) => math.dot(x, x).pow(-power / 2.0)

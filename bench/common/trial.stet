@@ -81,7 +81,9 @@ pub fn Trial.hurried(self) -> Trial {
 
 pub Trial is Shown {
   fn text(self) -> Text {
-    var text = "{@terms} in {@box.size}, {plan_of(@budget, @options)}"
+    terms =
+      @terms.map(((factor, shape)) => if factor == 1.0 { "{shape}" } else { "{factor} {shape}" })
+    var text = "{terms.join(" + ")} in {@box.size}, {plan_of(@budget, @options)}"
     if @reuse is some(second) { text += ", then {plan_of(second.budget, second.options)}" }
     text
   }
