@@ -11,6 +11,10 @@ pub type Shape =
   | mirrored(F64, F64, F64)
   // The exponential density with this rate on every axis.
   | decay(F64)
+  // These two have a top of 1, and only vary along one axis. After the axis comes the decay's rate,
+  // or the bell's center and width.
+  | decay_along(Size, F64)
+  | bell_along(Size, F64, F64)
   // The size of the coordinate on this axis, to minus a power.
   | edge(Size, F64)
   // An edge on the first axis where the cut keeps the point, and 0 elsewhere.
@@ -52,6 +56,8 @@ pub fn Shape.value(self, x: [F64]) -> F64 {
       normal(image, center, width, r)
     }
     :decay(rate) => rate.powi(x.size) * (-rate * math.sum(x)).exp()
+    :decay_along(axis, rate) => (-rate * x[axis]).exp()
+    :bell_along(axis, center, width) => (-((x[axis] - center) / width).powi(2) / 2.0).exp()
     :edge(axis, power) => x[axis].abs().pow(-power)
     :cut_edge(cut, power) => if cut.keeps(x) { x[0].pow(-power) } else { 0.0 }
     :spike(power) => if x[0] == 0.0 { 0.0 } else { x[0].abs().pow(-power) }
