@@ -1,9 +1,11 @@
 // Integrates hard functions with many seeds, and checks the errors against the exact answers. It
 // exits with 1 if any is less accurate, or less honest about its error, than it should be.
 
-import math { pi, tau }
+import math { pi }
 import random
 import vegas
+import ./common/normal { normal }
+import ./common/runner { exit_code }
 
 const runs = 100
 const budget = 100_000
@@ -42,10 +44,6 @@ fn Problem.value(self, x: [F64]) -> F64 {
 
 fn squared_distance(x: [F64], center: F64) -> F64 { math.sum_of(x, t => (t - center).powi(2)) }
 
-fn normal(x: [F64], center: F64, width: F64) -> F64 {
-  (-squared_distance(x, center) / (2.0 * width * width)).exp() / (width * tau.sqrt()).powi(x.size)
-}
-
 fn product(x: [F64], factor: fn(F64) -> F64) -> F64 {
   var result = 1.0
   for t in x { result *= factor(t) }
@@ -81,8 +79,4 @@ fn passes(problem: Problem) -> Bool {
     and gave_up <= 6
 }
 
-fn main() -> u8 {
-  failed = Problem.all.filter(problem => not passes(problem))
-  for problem in failed { Log.line("{problem.name} is outside its limits") }
-  if failed.is_empty() { 0 } else { 1 }
-}
+fn main() -> u8 { exit_code(Problem.all.map(passes)) }

@@ -2,15 +2,14 @@
 // case's runs end as they should.
 
 import cores
-import math { tau }
 import random
 import vegas { Estimate, NotFinite, Options, Peak, WantedError }
+import ./common/normal { normal }
+import ./common/runner { Bench, exit_code }
 
 const one_percent = Options { wanted_error: 0.01 }
 
-fn bell(x: [F64], center: F64 = 0.37) -> F64 {
-  (-200.0 * math.sum_of(x, t => (t - center).powi(2))).exp() / (0.05 * tau.sqrt()).powi(x.size)
-}
+fn bell(x: [F64], center: F64 = 0.37) -> F64 { normal(x, center, 0.05) }
 
 // These are data and not closures, since the package's claims are proved again for each closure.
 type Shape = bell | constant(F64) | two_bells | canceling_bells | bell_then_nan
@@ -115,9 +114,9 @@ fn holds(title: Str, least: Int, outcomes: [Bool]) -> Bool {
 }
 
 fn main() -> u8 {
-  seeds = List.filled_by(100, at => at + 1)
+  seeds = Bench {}.all_seeds()
   canceled = cores.map(seeds, canceling_bells)
-  passed = [
+  exit_code([
     holds("the bell meets 1% in five rounds", 90, cores.map(seeds, stops_soon)),
     holds("it meets 0.1% in 10 to 30", 90, cores.map(seeds, stops_later)),
     holds("it never meets a millionth", 100, cores.map(seeds, never_stops)),
@@ -133,7 +132,5 @@ fn main() -> u8 {
     holds("a reused grid stops early", 90, cores.map(seeds, stops_from_a_grid)),
     holds("1% stops before a late NaN", 90, cores.map(seeds, seed => not reaches_nan(0.01, seed))),
     holds("a millionth reports it", 100, cores.map(seeds, seed => reaches_nan(0.000001, seed))),
-  ]
-
-  if passed.has(false) { 1 } else { 0 }
+  ])
 }
