@@ -2,14 +2,11 @@
 
 import json { Json }
 import random
-import vegas { Estimate, Grid, Options, Peak, integrate, integrate_from, integrate_with_peaks }
+import vegas { Estimate, Grid, Options, integrate, integrate_from, integrate_with_peaks }
 import ../bench/common/normal { normal }
+import ./helpers { named }
 
 fn bell(x: [F64], center: F64) -> F64 { normal(x, center, 0.05) }
-
-fn named(dimensions: Size, position: F64, width: F64) -> Peak {
-  Peak { position: List.filled(dimensions, position), widths: List.filled(dimensions, width) }
-}
 
 fn answer_of(found: Estimate) -> Text {
   "{found.integral.to_fixed(6)} ± {found.standard_error.to_fixed(6)}"
