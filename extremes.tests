@@ -1,6 +1,6 @@
 type Capacity = Int where 1 <= it <= 5
 
-test "it keeps the highest few above the first bar, whenever the scale changes" (
+test "the highest few above the first bar are kept, also when the scale changes" (
   capacity: Capacity,
   earlier: List<i8>,
   later: List<i8>,

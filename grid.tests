@@ -69,7 +69,7 @@ test "a saved peak with a number that makes no sense is refused" {
   expect is_refused(rows)
 }
 
-test "so is one with too many numbers or too few" {
+test "a saved peak with too many numbers or too few is refused" {
   row = each(2..9)
   var longer = copy tilted_rows
   longer[row].push(0.5)
@@ -77,7 +77,7 @@ test "so is one with too many numbers or too few" {
   expect row == 2 or is_refused(tilted_rows[..row])
 }
 
-test "so are peaks that share out more than all the points" {
+test "saved peaks that share out more than all the points are refused" {
   expect is_refused(tilted_rows + tilted_rows[2..])
 }
 

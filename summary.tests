@@ -1,3 +1,5 @@
+// These also test verdict.stet, since they give `summarize` each reason to refuse a run.
+
 import ./grid { Grid }
 import ./helpers { evidence_of, plain_grid, values_with }
 import ./peak { Peak }

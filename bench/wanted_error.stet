@@ -118,8 +118,8 @@ fn main() -> u8 {
   canceled = cores.map(seeds, canceling_bells)
   exit_code([
     holds("the bell meets 1% in five rounds", 90, cores.map(seeds, stops_soon)),
-    holds("it meets 0.1% in 10 to 30", 90, cores.map(seeds, stops_later)),
-    holds("it never meets a millionth", 100, cores.map(seeds, never_stops)),
+    holds("the bell meets 0.1% in 10 to 30", 90, cores.map(seeds, stops_later)),
+    holds("the bell never meets a millionth", 100, cores.map(seeds, never_stops)),
     holds("-3 meets 1% in five rounds", 100, cores.map(seeds, constant_stops)),
     holds("0 has too few hits", 100, cores.map(seeds, zero_goes_on)),
     holds(
@@ -127,10 +127,14 @@ fn main() -> u8 {
       100,
       canceled.map(found => not found.met_wanted_error),
     ),
-    holds("but they agree", 90, canceled.map(found => found.verdict == :agree)),
+    holds("bells that cancel agree", 90, canceled.map(found => found.verdict == :agree)),
     holds("two named bells stop early", 90, cores.map(seeds, stops_with_peaks)),
     holds("a reused grid stops early", 90, cores.map(seeds, stops_from_a_grid)),
     holds("1% stops before a late NaN", 90, cores.map(seeds, seed => not reaches_nan(0.01, seed))),
-    holds("a millionth reports it", 100, cores.map(seeds, seed => reaches_nan(0.000001, seed))),
+    holds(
+      "a millionth reports a late NaN",
+      100,
+      cores.map(seeds, seed => reaches_nan(0.000001, seed)),
+    ),
   ])
 }

@@ -34,7 +34,7 @@ test "a steep edge at 1 doesn't mislead, although the floats run out there" {
   expect not is_misleading(found, 10.0)
 }
 
-test "nor does one whose points crowd onto the last float of a bin that has plenty" {
+test "a steep edge doesn't mislead when its points crowd onto the last float of a roomy bin" {
   var rng = random.new(7)
   found = integrate(x => (1.0 - x[0]).pow(-0.8), [(0.0, 1.0)], 1_000_000, edit rng)
   expect not is_misleading(found, 5.0)

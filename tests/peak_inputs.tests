@@ -78,7 +78,7 @@ test "a value that isn't finite stops the run at a peak too" {
   panic("the run should have stopped")
 }
 
-test "it does so at any call, a scout's included" {
+test "a NaN stops a run with peaks at any call, a scout's included" {
   bad_call = each(1..=200)
   var rng = random.new(1), calls = 0, last = List<F64>()
   _ = integrate_with_peaks(

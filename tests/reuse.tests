@@ -50,7 +50,7 @@ test "a grid that's read back from JSON or bytes gives the same run" {
     == integrate_from(x => bell(x, 0.05), grid, 1_000, edit second).rounds
 }
 
-test "so does one with peaks, which keeps them as named and as learned" {
+test "a grid with peaks that's read back keeps them as named and as learned, and gives the same run" {
   peaks = [
     Peak { position: [0.45; 3], widths: [0.1; 3] },
     Peak { position: [0.0; 3], widths: [9.0; 3] },

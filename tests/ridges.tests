@@ -17,7 +17,7 @@ test "a thin ridge that's named exactly isn't lost beside another peak" {
   expect found.verdict != :agree or is_right(found, 2.0)
 }
 
-test "nor is it lost on a flat background" {
+test "a thin ridge that's named exactly isn't lost on a flat background" {
   var rng = random.new(each(1, 2, 3))
   found = integrate_with_peaks(
     x => 1.0 + normal(x, 0.3, 0.01, 0.999),
@@ -29,7 +29,7 @@ test "nor is it lost on a flat background" {
   expect found.verdict != :agree or is_right(found, 2.0)
 }
 
-test "nor is most of it lost when learning has only found its middle" {
+test "a named ridge isn't mostly lost when learning has only found its middle" {
   var rng = random.new(each(1, 2, 3))
   found = integrate_with_peaks(
     x => 0.1 * normal(x, 0.3, 0.004, 0.985) + normal(x, 0.7, 0.03),

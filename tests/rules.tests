@@ -6,7 +6,7 @@ import vegas { BadBox, BudgetTooSmall, NotFinite, Options, Overflow, Verdict, in
 
 const square = [(0.0, 1.0); 2]
 
-test "it integrates x * y over a rectangle" {
+test "x * y is integrated over a rectangle" {
   var rng = random.new(1)
   found = integrate(x => x[0] * x[1], [(0.0, 2.0), (-1.0, 3.0)], 10_000, edit rng)
   expect found.integral.is_near(8.0, 4.0 * found.standard_error) and found.standard_error < 0.2
@@ -211,18 +211,6 @@ test "a seed repeats a run exactly, and the run advances the generator" (seed: I
   repeated = integrate(x => x[0] * x[1], square, 400, edit same)
   expect repeated.rounds == first.rounds and repeated.grid.edges() == first.grid.edges()
   expect integrate(x => x[0] * x[1], square, 400, edit rng).rounds != first.rounds
-}
-
-test "with the default options, a seed keeps its numbers under 20,000 and from 60,000" {
-  (budget, integral, error, verdict) = each(
-    (19_000, 0.002505908958416792, 7.556823323001409e-7, Verdict.agree),
-    (60_000, 0.0025066235727319343, 1.8193154745188762e-7, Verdict.agree),
-    (100_000, 0.0025066313883685834, 7.166935211496016e-8, Verdict.agree),
-  )
-  var rng = random.new(1)
-  found = integrate(x => (-(x[0] - 0.37).powi(2) / 2e-6).exp(), [(0.0, 1.0)], budget, edit rng)
-  expect found.integral.is_near(integral, 1e-15) and found.standard_error.is_near(error, 1e-15)
-  expect found.verdict == verdict
 }
 
 test "learning makes a bin for every ten points in a round, from 25 to 1,000" {

@@ -2,7 +2,7 @@
 
 import json { Json }
 import random
-import vegas { Estimate, Grid, Options, integrate, integrate_from, integrate_with_peaks }
+import vegas { Estimate, Grid, Options, Verdict, integrate, integrate_from, integrate_with_peaks }
 import ../bench/common/normal { normal }
 import ./helpers { named }
 
@@ -10,6 +10,18 @@ fn bell(x: [F64], center: F64) -> F64 { normal(x, center, 0.05) }
 
 fn answer_of(found: Estimate) -> Text {
   "{found.integral.to_fixed(6)} ± {found.standard_error.to_fixed(6)}"
+}
+
+test "a plain run with the default options keeps its numbers, at three budgets" {
+  (budget, integral, error, verdict) = each(
+    (19_000, 0.002505908958416792, 7.556823323001409e-7, Verdict.agree),
+    (60_000, 0.0025066235727319343, 1.8193154745188762e-7, Verdict.agree),
+    (100_000, 0.0025066313883685834, 7.166935211496016e-8, Verdict.agree),
+  )
+  var rng = random.new(1)
+  found = integrate(x => (-(x[0] - 0.37).powi(2) / 2e-6).exp(), [(0.0, 1.0)], budget, edit rng)
+  expect found.integral.is_near(integral, 1e-15) and found.standard_error.is_near(error, 1e-15)
+  expect found.verdict == verdict
 }
 
 test "a steep corner delays a stop" {

@@ -17,7 +17,7 @@ test "a spike that's named at its tip isn't called there, or taken for a ridge t
   expect found.verdict == :agree and is_right(found, 2.380077)
 }
 
-test "nor is a mild or a slanted one, even in two measuring rounds" {
+test "a mild or a slanted spike isn't taken for a missed ridge, even in two measuring rounds" {
   (power, slant, width) = (each(0.2, 0.5, 1.0), each(0.0, 0.9, -0.9), each(0.01, 0.2))
   var rng = random.new(1)
   found = integrate_with_peaks(

@@ -1,4 +1,4 @@
-test "it's the textbook's density of two correlated coordinates" {
+test "the density of two correlated coordinates is the textbook's" {
   (x, y, r) = (each(-1.0, 0.0, 0.3), each(0.0, 2.0), each(0.0, 0.9, -0.5))
   exponent = (x * x - 2.0 * r * x * y + y * y) / (2.0 * (1.0 - r * r))
   expected = (-exponent).exp() / (tau * 0.25 * (1.0 - r * r).sqrt())
