@@ -39,7 +39,7 @@ test "zeros aren't part of the tail" {
   expect index_of([0.0, each(0.0, 5.0), 0.0, 0.0]) == F64.infinity()
 }
 
-// The index as README.md defines it, from all the values at once.
+// The index as NOTES.md defines it, from all the values at once.
 fn plain_index(values: [F64]) -> F64 {
   sizes = values.map(value => value.abs()).filter(size => size != 0.0).sorted().reversed()
   count = min(min(100, values.size.isqrt()), sizes.size - 1)
