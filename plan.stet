@@ -18,11 +18,11 @@ pub fn least_box_points(round_size: Int, peaks: Size) -> Int {
 pub fn Plan.new(grid: Grid, round_size: Int) -> Plan {
   require round_size >= least_round_size(grid.targets.size)
 
-  claim result.points() == round_size
+  claim result.box + result.bells.named.sum() + result.bells.learned.sum() == round_size
   claim result.bells.named.size == grid.targets.size
   claim result.bells.learned.size == grid.targets.size
   claim result.box >= 2 and 10 * result.box >= round_size
-  claim every count in result.bells.in_order() { count >= 2 }
+  claim every count in result.bells.named + result.bells.learned { count >= 2 }
   claim every count in result.bells.named { count >= round_size / 20 / grid.targets.size }
 
   peaks = grid.targets.size
@@ -42,13 +42,13 @@ pub fn Plan.points(self) -> Int { @box + @bells.named.sum() + @bells.learned.sum
 
 // How many points each bell gets, and then each cell.
 pub fn Plan.counts(self, strata: Strata) -> List<Int> {
-  proved require every count in @bells.in_order() { count >= 2 }
+  proved require every count in @bells.named + @bells.learned { count >= 2 }
 
-  spec of_bells = @bells.in_order()
+  spec of_bells = @bells.named + @bells.learned
 
   claim result.size == of_bells.size + cell_count(strata.slices)
   claim result[..of_bells.size] == of_bells
-  claim result.sum() == @points() and every count in result { count >= 2 }
+  claim result.sum() == @box + of_bells.sum() and every count in result { count >= 2 }
 
   @bells.in_order() + strata.allocate(@box)
 }

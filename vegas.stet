@@ -89,6 +89,11 @@ pub BudgetTooSmall is Shown {
   fn text(self) -> Text { "the budget has to be at least {@needed} evaluations" }
 }
 
+// Whether the run spent its whole budget, but for less than one call a round.
+spec fn spends(found: Estimate, budget: Int, options: Options) -> Bool {
+  found.evaluations > budget - (options.learning_rounds + options.measuring_rounds)
+}
+
 // Estimates the integral of f over a box, which has a (low, high) pair for each axis. It calls f
 // at most `budget` times, and only strictly inside the box. If f fails, so does this.
 pub fn integrate<E>(
@@ -100,6 +105,7 @@ pub fn integrate<E>(
 ) -> Estimate fails BadBox | BudgetTooSmall | NotFinite | Overflow | E {
   claim sampling.evaluate.calls.size <= max(budget, 0) except [f]
   claim if succeeds { sampling.evaluate.calls.size == result.evaluations } except [f]
+  claim if succeeds and options.wanted_error is none { spends(result, budget, options) }
   claim if succeeds { result.grid.spans(box) }
 
   integrate_from(f, Grid.uniform(box), budget, edit rng, options)
@@ -117,6 +123,7 @@ pub fn integrate_with_peaks<E>(
 ) -> Estimate fails BadBox | BadPeak | BudgetTooSmall | NotFinite | Overflow | E {
   claim sampling.evaluate.calls.size <= max(budget, 0) except [f]
   claim if succeeds { sampling.evaluate.calls.size == result.evaluations } except [f]
+  claim if succeeds and options.wanted_error is none { spends(result, budget, options) }
   claim if succeeds { result.grid.spans(box) and result.grid.names(peaks) }
 
   integrate_from(f, Grid.uniform(box).with_peaks(peaks), budget, edit rng, options)
@@ -188,6 +195,8 @@ pub fn integrate_from<E>(
   claim if succeeds {
     result.evaluations == (options.learning_rounds + result.rounds.size) * per_round
   }
+
+  claim if succeeds and options.wanted_error is none { spends(result, budget, options) }
 
   // The result's numbers and its verdict are those of these rounds, with this evidence and grid.
   claim if succeeds {
